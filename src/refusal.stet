@@ -1,0 +1,26 @@
+// Why a change was refused, in the technician's words.
+import unicode
+
+pub type Refusal = bad_name | taken(Text) | unknown(Text) | covers_itself
+
+pub Refusal is Shown {
+  fn text(self) -> Text {
+    match self {
+      :bad_name => "A name can't be blank, start or end with a space, or hold control characters."
+      :taken(name) => "There's already one called {name}."
+      :unknown(name) => "There's nothing called {name}."
+      :covers_itself => "That would put a part underneath itself."
+    }
+  }
+}
+
+// Names are printed, so none may hold a character that a terminal would act on.
+pub fn check_name(name: Str) {
+  is_printable = not name.char_list().any(char => char.is_unsafe_to_print() or Int(char) < 32)
+  if name.is_empty() or unicode.trim(name) != name or not is_printable { fail Refusal.bad_name }
+}
+
+test "a name is printable and isn't blank" {
+  check_name("Écran 11\u{2033}")
+  expect check_name(each("", " ", "a ", "a\nb", "a\tb", "a\x1b[2J")) fails :bad_name
+}
