@@ -1,7 +1,15 @@
 // Why a change was refused, in the technician's words.
 import unicode
 
-pub type Refusal = bad_name | taken(Text) | unknown(Text) | covers_itself
+pub type Refusal =
+  | bad_name
+  | taken(Text)
+  | unknown(Text)
+  | covers_itself
+  | misfit(design: Text, place: Text)
+  | occupied(kind: Text, place: Text)
+  | in_use(name: Text, user: Text)
+  | in_plan(Text)
 
 pub Refusal is Shown {
   fn text(self) -> Text {
@@ -10,6 +18,10 @@ pub Refusal is Shown {
       :taken(name) => "There's already one called {name}."
       :unknown(name) => "There's nothing called {name}."
       :covers_itself => "That would put a part underneath itself."
+      :misfit(design, place) => "The {design} can't go in {place}."
+      :occupied(kind, place) => "There's already one {kind} for {place}."
+      :in_use(name, user) => "The {name} is still used by {user}."
+      :in_plan(place) => "The plan moves parts for {place}. Cancel those moves first."
     }
   }
 }

@@ -1,0 +1,172 @@
+// The machines, bins and parts: where each part is today, and where the plan puts it.
+import ./catalog { Catalog, Design }
+import ./layout { Layout, PartId, Place, Spot }
+import ./model { Model, Slot }
+import ./refusal { Refusal, check_name }
+
+pub type Condition = good | bad
+pub data Part { design: Design, condition: Condition }
+pub type Stage = today | planned
+
+// Every workshop has these two bins, since a part that's pushed out of its slot has to go
+// somewhere.
+pub const spares = "Spares"
+pub const scrap = "Scrap"
+
+pub type Workshop {
+  pub readonly catalog: Catalog,
+  pub readonly machines: Map<Text, Text>,  // from a machine's tag to its model
+  pub readonly bins: Set<Text>,
+  pub readonly parts: Map<PartId, Part>,
+  pub readonly today: Layout,
+  pub readonly planned: Layout,
+  next_id: Int,
+}
+  // Every part is in a bin, or in a machine that it fits, both today and in the plan.
+  claim every id, part in @parts {
+    @today.places.get(id) is some(place) and @takes(place, part.design)
+  }
+  claim every id, part in @parts {
+    @planned.places.get(id) is some(place) and @takes(place, part.design)
+  }
+  // Nothing else is in a machine or a bin.
+  claim every id, _ in @today.places { @parts.has(id) }
+  claim every id, _ in @planned.places { @parts.has(id) }
+  claim every id, _ in @parts { Int(id) < @next_id }
+  claim @bins.has(spares) and @bins.has(scrap)
+
+pub fn Workshop.new() -> Workshop {
+  Workshop {
+    catalog: Catalog.new(),
+    machines: Map(),
+    bins: Set.of([spares, scrap]),
+    parts: Map(),
+    today: Layout.new(),
+    planned: Layout.new(),
+    next_id: 0,
+  }
+}
+
+// Says whether a part of this design could go there, if there were room.
+pub fn Workshop.takes(self, place: Place, design: Design) -> Bool {
+  match place {
+    :slot(spot) => spot.kind == design.kind
+      and @machines.get(spot.machine) is some(name)
+      and @catalog.fits(design, name)
+    :bin(name) => @bins.has(name)
+  }
+}
+
+pub fn Workshop.part(self, id: PartId) -> read Part {
+  @parts.get(id) else panic("an id comes from this workshop")
+}
+
+pub fn Workshop.layout(self, stage: Stage) -> read Layout {
+  match stage {
+    :today => @today
+    :planned => @planned
+  }
+}
+
+pub fn Workshop.place(self, id: PartId, stage: Stage) -> read Place {
+  @layout(stage).places.get(id) else panic("an id comes from this workshop")
+}
+
+pub fn Workshop.occupant(self, machine: Str, kind: Str, stage: Stage) -> PartId? {
+  @layout(stage).occupants.get(Spot { machine, kind })
+}
+
+pub fn Workshop.model_name(self, machine: Str) -> Str {
+  @machines.get(machine) else panic("a tag comes from this workshop")
+}
+
+pub fn Workshop.model_of(self, machine: Str) -> read Model {
+  @catalog.models.get(@model_name(machine)) else panic("a machine's model stays in the catalog")
+}
+
+pub fn Workshop.has_good(self, machine: Str, kind: Str, stage: Stage) -> Bool {
+  @occupant(machine, kind, stage) is some(id) and @part(id).condition is :good
+}
+
+// A machine works when every slot of its model holds a good part.
+pub fn Workshop.is_whole(self, machine: Str, stage: Stage) -> Bool {
+  @model_of(machine).slots.all(slot => @has_good(machine, slot.kind, stage))
+}
+
+// Returns the kinds of part that are bad or missing.
+pub fn Workshop.faults(self, machine: Str, stage: Stage) -> List<Text> {
+  @model_of(machine).slots
+    .map(slot => slot.kind)
+    .filter(kind => not @has_good(machine, kind, stage))
+}
+
+pub fn Workshop.count_whole(self, stage: Stage) -> Size {
+  @machines.count((tag, _) => @is_whole(tag, stage))
+}
+
+// Refuses a catalog that lacks a model or a design that's in use, or that a part no longer fits.
+pub fn Workshop.set_catalog(edit self, take changed: Catalog) {
+  for tag, name in @machines {
+    if not changed.models.has(name) { fail Refusal.in_use(name, tag) }
+  }
+
+  for id, part in @parts {
+    if not suits(changed, @machines, @place(id, :today), part.design) {
+      fail Refusal.in_use("{part.design}", "{@place(id, :today)}")
+    }
+
+    if not suits(changed, @machines, @place(id, :planned), part.design) {
+      fail Refusal.in_use("{part.design}", "the plan for {@place(id, :planned)}")
+    }
+  }
+
+  @catalog = changed
+}
+
+fn suits(changed: Catalog, machines: Map<Text, Text>, place: Place, design: Design) -> Bool {
+  if not changed.has(design) { return false }
+  :slot(spot) = place else return true
+  machines.get(spot.machine) is some(name) and changed.fits(design, name)
+}
+
+pub fn Workshop.add_empty_machine(edit self, tag: Str, model_name: Str) {
+  check_name(tag)
+  if @machines.has(tag) { fail Refusal.taken(tag) }
+  if not @catalog.models.has(model_name) { fail Refusal.unknown(model_name) }
+  @machines[tag] = model_name
+}
+
+// The machine starts with a good part in every slot.
+pub fn Workshop.add_machine(edit self, tag: Str, model_name: Str) {
+  @add_empty_machine(tag, model_name)
+  for slot in copy @model_of(tag).slots { @add_own_part(tag, slot.kind) }
+}
+
+fn Workshop.add_own_part(edit self, machine: Str, kind: Str) {
+  part = Part { design: Design { model: @model_name(machine), kind }, condition: :good }
+  _ = @add_part(part, :slot(Spot { machine, kind }))
+}
+
+pub fn Workshop.add_bin(edit self, name: Str) {
+  check_name(name)
+  if @bins.has(name) { fail Refusal.taken(name) }
+  _ = @bins.add(name)
+}
+
+pub fn Workshop.add_part(edit self, part: Part, place: Place) -> PartId {
+  if not @catalog.has(part.design) { fail Refusal.unknown("{part.design}") }
+  if not @takes(place, part.design) { fail Refusal.misfit("{part.design}", "{place}") }
+  if @today.occupant(place) is not none { fail Refusal.occupied(part.design.kind, "{place}") }
+  if @planned.occupant(place) is not none { fail Refusal.in_plan("{place}") }
+
+  id = PartId(@next_id)
+  @next_id += 1
+  @parts[id] = part
+  @today.put(id, place)
+  @planned.put(id, place)
+  id
+}
+
+pub fn Workshop.set_condition(edit self, id: PartId, condition: Condition) {
+  @parts[id] = Part { ..@part(id), condition }
+}
