@@ -1,4 +1,6 @@
 // The machines, bins and parts: where each part is today, and where the plan puts it.
+part plan
+
 import ./catalog { Catalog, Design }
 import ./layout { Layout, PartId, Place, Spot }
 import ./model { Model, Slot }

@@ -47,3 +47,54 @@ test "the catalog can't drop what's in use" {
   expect shop.set_catalog(no_b) fails :in_use("B", "b1")
   expect shop.set_catalog(no_c) fails :in_use("C board", "the Spares bin")
 }
+
+test "a move changes the plan and not today, and the part in the way goes to a bin" {
+  var shop = cart(["a1 screen", "a2", "b1 board"])
+  shop.plan_move(part_in(shop, "b1", "screen"), slot_of("a1", "screen"))
+  expect shop.is_whole("a1", :planned) and not shop.is_whole("a1", :today)
+  expect shop.faults("b1", :planned) == ["board", "screen"]
+  expect shop.place(part_in(shop, "a1", "screen"), :planned) == :bin(scrap)
+
+  shop.plan_move(part_in(shop, "a1", "bezel"), slot_of("a2", "bezel"))
+  expect shop.place(part_in(shop, "a2", "bezel"), :planned) == :bin(spares)
+}
+
+test "a part can't be moved into a model that isn't listed for it" {
+  var shop = cart(["a1", "b1", "c1"])
+  expect shop.plan_move(part_in(shop, "a1", "screen"), slot_of("c1", "screen")) fails :misfit(_, _)
+  expect shop.plan_move(part_in(shop, "a1", "board"), slot_of("b1", "board")) fails :misfit(_, _)
+  expect shop.moving_parts().is_empty()
+}
+
+test "canceling a move leaves the part that it pushed out in place" {
+  var shop = cart(["a1 screen", "a2 board"])
+  shop.plan_move(part_in(shop, "a2", "screen"), slot_of("a1", "screen"))
+  shop.cancel_move(part_in(shop, each("a1", "a2"), "screen"))
+  expect shop.moving_parts().is_empty()
+}
+
+test "canceling one move of a circle cancels the circle" {
+  var shop = cart(["a1", "a2", "a3"])
+  for (from, to) in [("a1", "a2"), ("a2", "a3"), ("a3", "a1")] {
+    shop.plan_move(part_in(shop, from, "screen"), slot_of(to, "screen"))
+  }
+
+  expect shop.moving_parts().size == 3
+  shop.cancel_move(part_in(shop, "a2", "screen"))
+  expect shop.moving_parts().is_empty()
+}
+
+test "a plan is finished or cleared as a whole" {
+  var shop = cart(["a1 screen", "a2 board"])
+  shop.plan_move(part_in(shop, "a2", "screen"), slot_of("a1", "screen"))
+  is_finished = each(true, false)
+  if is_finished { shop.finish_plan() } else { shop.clear_plan() }
+  expect shop.moving_parts().is_empty() and shop.is_whole("a1", :today) == is_finished
+}
+
+test "a part can't be recorded in a slot that the plan fills" {
+  var shop = cart(["a1"])
+  shop.add_empty_machine("a2", "A")
+  shop.plan_move(part_in(shop, "a1", "screen"), slot_of("a2", "screen"))
+  expect shop.add_part(good("A", "screen"), slot_of("a2", "screen")) fails :in_plan("a2")
+}
