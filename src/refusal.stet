@@ -10,6 +10,8 @@ pub type Refusal =
   | occupied(kind: Text, place: Text)
   | in_use(name: Text, user: Text)
   | in_plan(Text)
+  | not_empty(Text)
+  | built_in(Text)
 
 pub Refusal is Shown {
   fn text(self) -> Text {
@@ -22,6 +24,8 @@ pub Refusal is Shown {
       :occupied(kind, place) => "There's already one {kind} for {place}."
       :in_use(name, user) => "The {name} is still used by {user}."
       :in_plan(place) => "The plan moves parts for {place}. Cancel those moves first."
+      :not_empty(place) => "There are still parts in {place}."
+      :built_in(name) => "The {name} bin has to stay, for parts that are replaced."
     }
   }
 }

@@ -1,5 +1,5 @@
 // The machines, bins and parts: where each part is today, and where the plan puts it.
-part plan
+part plan, corrections
 
 import ./catalog { Catalog, Design }
 import ./layout { Layout, PartId, Place, Spot }

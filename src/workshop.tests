@@ -98,3 +98,43 @@ test "a part can't be recorded in a slot that the plan fills" {
   shop.plan_move(part_in(shop, "a1", "screen"), slot_of("a2", "screen"))
   expect shop.add_part(good("A", "screen"), slot_of("a2", "screen")) fails :in_plan("a2")
 }
+
+test "a machine is removed with its parts, unless the plan needs it" {
+  var shop = cart(["a1 screen", "a2 board", "a3"])
+  shop.plan_move(part_in(shop, "a2", "screen"), slot_of("a1", "screen"))
+  expect shop.remove_machine(each("a1", "a2")) fails :in_plan(_)
+  shop.remove_machine("a3")
+  expect shop.machines.keys() == ["a1", "a2"] and shop.parts.size == 12
+}
+
+test "only an empty bin of one's own can be removed" {
+  var shop = cart(["a1"])
+  shop.add_bin("Shelf")
+  screen = part_in(shop, "a1", "screen")
+  shop.plan_move(screen, :bin("Shelf"))
+  expect shop.remove_bin("Shelf") fails :in_plan(_)
+  shop.finish_plan()
+  expect shop.remove_bin("Shelf") fails :not_empty(_)
+  shop.remove_part(screen)
+  shop.remove_bin("Shelf")
+  expect shop.remove_bin(each(spares, scrap)) fails :built_in(_)
+  expect shop.bins.keys() == [spares, scrap]
+}
+
+test "a machine that works still works when its model gains or loses a slot" {
+  var shop = cart(["a1", "b1"])
+  shop.add_slot("A", Slot { kind: "fan", minutes: 2 })
+  expect shop.count_whole(:today) == 2 and shop.parts.size == 13
+  expect shop.add_slot("A", Slot { kind: "fan", minutes: 2 }) fails :taken("fan")
+  shop.remove_slot(Design { model: "A", kind: "battery" })
+  expect shop.count_whole(:today) == 2 and shop.parts.size == 12
+}
+
+test "removing a slot doesn't take a spare or another model's part with it" {
+  var shop = cart(["a1", "b1"])
+  shop.plan_move(part_in(shop, "a1", "screen"), slot_of("b1", "screen"))
+  if each(true, false) { shop.finish_plan() }
+  before = shop
+  expect shop.remove_slot(Design { model: each("A", "B"), kind: "screen" }) fails :in_use(_, _)
+  expect shop == before
+}
