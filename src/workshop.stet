@@ -78,6 +78,10 @@ pub fn Workshop.occupant(self, machine: Str, kind: Str, stage: Stage) -> PartId?
   @layout(stage).occupants.get(Spot { machine, kind })
 }
 
+pub fn Workshop.bin_contents(self, name: Str, stage: Stage) -> List<PartId> {
+  @parts.keys().filter(id => @place(id, stage) is :bin(holder) and holder == name)
+}
+
 pub fn Workshop.model_name(self, machine: Str) -> Str {
   @machines.get(machine) else panic("a tag comes from this workshop")
 }

@@ -1,0 +1,58 @@
+import ./helpers { cart, part_in, slot_of }
+
+const small_file = """
+  \{
+    "models": [
+      \{"name": "A", "slots": [\{"kind": "screen", "minutes": 4, "also_fits": ["B"]}]},
+      \{"name": "B", "slots": [\{"kind": "screen", "minutes": 5}]}
+    ],
+    "machines": [
+      \{"tag": "a1", "model": "A", "parts": [
+        \{"kind": "screen", "model": "A", "condition": "good", "move_to": \{"machine": "b1"}}
+      ]},
+      \{"tag": "b1", "model": "B", "parts": [
+        \{"kind": "screen", "model": "B", "condition": "bad", "move_to": \{"bin": "Scrap"}}
+      ]}
+    ],
+    "bins": []
+  }
+  """
+
+test "a file is read with its plan" {
+  shop = decode(small_file)
+  expect shop.is_whole("a1", :today) and not shop.is_whole("a1", :planned)
+  expect shop.is_whole("b1", :planned) and not shop.is_whole("b1", :today)
+}
+
+test "a file that breaks a rule is refused" {
+  expect decode(small_file.replace(`["B"]`, "[]")) fails Refusal.misfit("A screen", "b1")
+  expect decode(small_file.replace(`"Scrap"`, `"Attic"`)) fails Refusal.misfit(_, _)
+  expect decode(small_file.replace(`"tag": "b1"`, `"tag": "a1"`)) fails Refusal.taken("a1")
+  expect decode(small_file.replace(`, "move_to": {"bin": "Scrap"}`, "")) fails Refusal.occupied(
+    "screen",
+    "b1",
+  )
+  expect decode(small_file.replace(`"minutes": 4`, `"minutes": -4`)) fails json.Error { .. }
+  expect decode(small_file.replace("also_fits", "fits")) fails json.Error { .. }
+}
+
+test "a workshop reads back as it was saved" {
+  var shop = cart(["a1 screen", "b1 board", "c1"])
+  shop.add_bin("Shelf")
+  shop.remove_part(part_in(shop, "c1", "battery"))
+  shop.plan_move(part_in(shop, "b1", "screen"), slot_of("a1", "screen"))
+  shop.plan_move(part_in(shop, "c1", "bezel"), :bin("Shelf"))
+  if each(true, false) { shop.finish_plan() }
+
+  again = decode(encode(shop))
+  expect again.catalog == shop.catalog
+    and again.machines == shop.machines
+    and again.bins == shop.bins
+  expect inventory(again) == inventory(shop)
+}
+
+fn inventory(shop: Workshop) -> List<Text> {
+  shop.parts
+    .map((id, part) => "{part} {shop.place(id, :today)} {shop.place(id, :planned)}")
+    .sorted()
+}
