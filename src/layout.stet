@@ -17,6 +17,23 @@ pub Place is Shown {
   }
 }
 
+// A whole machine, or a bin.
+pub type Holder = machine(Text) | bin(Text)
+
+pub fn Place.holder(self) -> Holder {
+  match self {
+    :slot(spot) => :machine(spot.machine)
+    :bin(name) => :bin(name)
+  }
+}
+
+pub fn Holder.place_for(self, kind: Str) -> Place {
+  match self {
+    :machine(tag) => :slot(Spot { machine: tag, kind })
+    :bin(name) => :bin(name)
+  }
+}
+
 pub type Layout {
   pub readonly places: Map<PartId, Place>,
   pub readonly occupants: Map<Spot, PartId>,

@@ -3,7 +3,7 @@
 // edited by hand has to meet the same rules.
 import json { Json }
 import ./catalog { Design }
-import ./layout { PartId, Place, Spot }
+import ./layout { Holder, PartId, Place }
 import ./model { Minutes, Model, Slot }
 import ./refusal { Refusal }
 import ./workshop { Condition, Part, Workshop, scrap, spares }
@@ -21,7 +21,6 @@ pub data SlotRecord {
 pub data MachineRecord { tag: Text, model: Text, parts: List<PartRecord> }
 pub data BinRecord { name: Text, parts: List<PartRecord> }
 pub data PartRecord { kind: Text, model: Text, condition: Condition, move_to: Holder? = none }
-pub type Holder = machine(Text) | bin(Text)
 
 pub Record is Json { is_saved = true }
 
@@ -53,23 +52,11 @@ fn model_record(shop: Workshop, name: Str, found: Model) -> ModelRecord {
 
 fn part_record(shop: Workshop, id: PartId) -> PartRecord {
   part = shop.part(id)
-  holder: Holder = match shop.place(id, :planned) {
-    :slot(spot) => :machine(spot.machine)
-    :bin(name) => :bin(name)
-  }
-
   PartRecord {
     kind: part.design.kind,
     model: part.design.model,
     condition: part.condition,
-    move_to: if shop.is_moving(id) { some(holder) } else { none },
-  }
-}
-
-fn Holder.place_for(self, kind: Str) -> Place {
-  match self {
-    :machine(tag) => :slot(Spot { machine: tag, kind })
-    :bin(name) => :bin(name)
+    move_to: if shop.is_moving(id) { some(shop.place(id, :planned).holder()) } else { none },
   }
 }
 

@@ -1,0 +1,96 @@
+// The outline of machines and bins, and its keys.
+import extra/term_ui as ui
+import extra/tui { Run }
+import ./app { App }
+import ./layout { Holder, PartId }
+import ./look { good, bad, moving, muted, plain, strong }
+import ./opening { Opening }
+import ./outline { Row }
+import ./workshop { Stage, Workshop }
+
+const columns = [
+  ui.TableColumn { title: "Machine or bin", width: :weighted(17) },
+  ui.TableColumn { title: "Model", width: :weighted(13) },
+  ui.TableColumn { title: "Today", width: :weighted(24) },
+  ui.TableColumn { title: "Plan", width: :weighted(22) },
+]
+
+pub fn show(edit state: App) {
+  rows = state.cart_rows()
+  state.cart_row = ui.table_list("cart", columns, rows.size, state.cart_row, (at, column) => {
+    ui.styled_text([cells(state, rows[at])[column]], wraps: false)
+  })
+
+  fold_keys(edit state, rows[state.cart_row].holder(state.shop))
+}
+
+fn fold_keys(edit state: App, holder: Holder) {
+  is_unfolded = state.unfolded.has(holder)
+  if ui.is_pressed(:enter, help: if is_unfolded { "fold" } else { "unfold" }) {
+    state.go_to(holder, not is_unfolded)
+  }
+
+  if ui.is_pressed(:right) { _ = state.unfolded.add(holder) }
+  if ui.is_pressed(:left) { state.go_to(holder, false) }
+}
+
+fn cells(state: App, row: Row) -> [Run; 4] {
+  arrow = if state.unfolded.has(row.holder(state.shop)) { "▾" } else { "▸" }
+  match row {
+    :heading(:machine(tag)) => [
+      strong("{arrow} {tag}"),
+      plain(state.shop.model_name(tag)),
+      health(state.shop, tag),
+      outcome(state.shop, tag),
+    ]
+    :heading(:bin(name)) => {
+      today = state.shop.bin_contents(name, :today).size
+      planned = state.shop.bin_contents(name, :planned).size
+      [
+        strong("{arrow} {name}"),
+        muted("bin"),
+        plain(today.with_noun("part", "parts")),
+        moving(if planned == today { "" } else { planned.with_noun("part", "parts") }),
+      ]
+    }
+    :part(id, stage) => part_cells(state.shop, id, stage)
+    :gap(spot) => [plain("    {spot.kind}"), plain(""), bad("missing"), plain("")]
+  }
+}
+
+fn health(shop: Workshop, tag: Str) -> Run {
+  faults = shop.faults(tag, :today)
+  if faults.is_empty() { good("works") } else { bad("needs {faults.join(", ")}") }
+}
+
+fn outcome(shop: Workshop, tag: Str) -> Run {
+  work = Opening.new(shop, tag)
+  if work.handlings.is_empty() { return plain("") }
+
+  time = "{work.minutes()} min"
+  match (shop.is_whole(tag, :today), shop.is_whole(tag, :planned)) {
+    (false, true) => good("becomes whole, {time}")
+    (true, true) => good("still works, {time}")
+    (true, false) => bad("stops working, {time}")
+    (false, false) => moving("stays broken, {time}")
+  }
+}
+
+fn part_cells(shop: Workshop, id: PartId, stage: Stage) -> [Run; 4] {
+  part = shop.part(id)
+  condition = if part.condition is :good { good("good") } else { bad("bad") }
+  match stage {
+    :today => [
+      plain("    {part.design.kind}"),
+      muted(part.design.model),
+      condition,
+      moving(if shop.is_moving(id) { "→ {shop.place(id, :planned)}" } else { "" }),
+    ]
+    :planned => [
+      moving("  + {part.design.kind}"),
+      muted(part.design.model),
+      condition,
+      moving("← {shop.place(id, :today)}"),
+    ]
+  }
+}

@@ -1,0 +1,30 @@
+import ./helpers { cart, part_in, slot_of }
+import ./typist { Typist, down, has_line, left, right }
+
+test "the outline shows what works, and what each broken machine needs" {
+  var user = Typist.new(cart(["a1", "b1 screen board"]))
+  screen = user.press("")
+  expect has_line(screen, "▸ a1 A works") and has_line(screen, "▸ b1 B needs board, screen")
+  expect has_line(screen, "▸ Spares bin 0 parts") and screen.contains("1 of 2 work")
+}
+
+test "a machine unfolds into its parts, and folds from any of them" {
+  var shop = cart(["a1 screen"])
+  shop.remove_part(part_in(shop, "a1", "battery"))
+  var user = Typist.new(shop)
+  screen = user.press(each("\r", right))
+  expect has_line(screen, "screen A bad") and has_line(screen, "battery missing")
+  expect not user.press("{down}{down}{left}").contains("bezel") and user.state.cart_row == 0
+}
+
+test "a planned move shows at both ends, with the machine that becomes whole" {
+  var shop = cart(["a1 screen", "b1 board"])
+  shop.plan_move(part_in(shop, "b1", "screen"), slot_of("a1", "screen"))
+  var user = Typist.new(shop)
+  screen = user.press("{down}\r{typist.up}\r")
+  expect has_line(screen, "▾ a1 A needs screen becomes whole, 12 min")
+  expect has_line(screen, "screen A bad → the Scrap bin")
+    and has_line(screen, "+ screen B good ← b1")
+  expect has_line(screen, "screen B good → a1")
+  expect screen.contains("0 of 2 work → 1 after 2 moves, 20 min")
+}

@@ -1,0 +1,28 @@
+// Types into the view, with no terminal.
+import extra/term_ui as ui
+import ./app { App }
+import ./view
+import ./workshop { Workshop }
+
+pub const up = "\x1b[A"
+pub const down = "\x1b[B"
+pub const right = "\x1b[C"
+pub const left = "\x1b[D"
+pub const escape = "\x1b"
+
+pub data Typist { state: App, session: ui.Session }
+
+pub fn Typist.new(take shop: Workshop) -> Typist {
+  Typist { state: App.new(shop), session: ui.Session.new((80, 24)) }
+}
+
+// Returns the screen after these keys.
+pub fn Typist.press(edit self, keys: Str) -> Text {
+  @session.send_keys(keys)
+  @session.render((edit provider) => with ui.View = edit provider { view.show(edit @state) }).text()
+}
+
+// Says whether the screen has this line, whatever the spaces between its words.
+pub fn has_line(screen: Str, wanted: Str) -> Bool {
+  screen.lines().any(line => line.words().list().join(" ") == wanted)
+}
