@@ -2,7 +2,11 @@
 import ./layout { Holder }
 import ./opening { plan_minutes }
 import ./outline { Row }
+import ./refusal { Refusal }
 import ./workshop { Workshop }
+
+// Each step keeps a whole workshop in memory.
+const max_undo_steps = 100
 
 // These take a pass over every machine, so they're worked out once for each change.
 pub data Totals { whole_today: Size, whole_planned: Size, moves: Size, minutes: Int }
@@ -16,9 +20,16 @@ pub fn Totals.of(shop: Workshop) -> Totals {
   }
 }
 
+// The result of the last key.
+pub type Notice = done(Text) | refused(Text)
+
 pub type App {
   pub readonly shop: Frozen<Workshop>,
   pub readonly totals: Totals,
+  pub readonly revision: Int = 0,  // goes up whenever `shop` changes
+  past: List<Frozen<Workshop>> = [],
+  undone: List<Frozen<Workshop>> = [],
+  pub notice: Notice? = none,
   pub unfolded: Set<Holder> = Set(),
   pub cart_row: Size = 0,
 }
@@ -26,6 +37,49 @@ pub type App {
 pub fn App.new(take shop: Workshop) -> App {
   totals = Totals.of(shop)
   App { shop: Frozen.of(shop), totals }
+}
+
+// Makes the whole change as one step that can be undone, or else none of it, and says which.
+pub fn App.change(edit self, done: Str, change: fn(edit Workshop) fails Refusal) -> Bool {
+  var changed: Workshop = @shop
+  change(edit changed) catch refusal {
+    @notice = :refused("{refusal}")
+    return false
+  }
+
+  @adopt(changed)
+  @notice = :done(done)
+  true
+}
+
+// Replaces the workshop, in a way that can be undone.
+pub fn App.adopt(edit self, take shop: Workshop) {
+  if @past.size == max_undo_steps { _ = @past.remove(0) }
+  @past.push(@shop)
+  @undone.clear()
+  @set_shop(Frozen.of(shop))
+}
+
+pub fn App.undo(edit self) {
+  earlier = @past.pop() else return @refuse("There's nothing to undo.")
+  @undone.push(@shop)
+  @set_shop(earlier)
+  @notice = :done("Undone. U redoes it.")
+}
+
+pub fn App.redo(edit self) {
+  later = @undone.pop() else return @refuse("There's nothing to redo.")
+  @past.push(@shop)
+  @set_shop(later)
+  @notice = :done("Redone.")
+}
+
+pub fn App.refuse(edit self, reason: Str) { @notice = :refused(reason) }
+
+fn App.set_shop(edit self, take shop: Frozen<Workshop>) {
+  @totals = Totals.of(shop)
+  @shop = shop
+  @revision += 1
 }
 
 pub fn App.cart_rows(self) -> List<Row> { outline.rows(@shop, @unfolded) }

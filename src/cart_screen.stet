@@ -6,6 +6,7 @@ import ./layout { Holder, PartId }
 import ./look { good, bad, moving, muted, plain, strong }
 import ./opening { Opening }
 import ./outline { Row }
+import ./recording
 import ./workshop { Stage, Workshop }
 
 const columns = [
@@ -21,7 +22,9 @@ pub fn show(edit state: App) {
     ui.styled_text([cells(state, rows[at])[column]], wraps: false)
   })
 
-  fold_keys(edit state, rows[state.cart_row].holder(state.shop))
+  row = rows[state.cart_row]
+  fold_keys(edit state, row.holder(state.shop))
+  record_keys(edit state, row)
 }
 
 fn fold_keys(edit state: App, holder: Holder) {
@@ -32,6 +35,18 @@ fn fold_keys(edit state: App, holder: Holder) {
 
   if ui.is_pressed(:right) { _ = state.unfolded.add(holder) }
   if ui.is_pressed(:left) { state.go_to(holder, false) }
+}
+
+fn record_keys(edit state: App, row: Row) {
+  if row is :part(id, _) and ui.is_pressed(:char(' '), help: "good/bad") {
+    recording.toggle_condition(edit state, id)
+  }
+
+  // A part is removed from the row where it is today.
+  if row is :part(_, :planned) | :gap(_) { return }
+  if ui.is_pressed(:char('x'), help: if row is :part(_, _) { "missing" } else { "remove" }) {
+    recording.remove(edit state, row)
+  }
 }
 
 fn cells(state: App, row: Row) -> [Run; 4] {

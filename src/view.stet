@@ -2,16 +2,33 @@
 import extra/term_ui as ui
 import ./app { App }
 import ./cart_screen
+import ./look
 
 // This runs again after every key or timer, so change the state only inside a handler, such as
 // `if ui.is_pressed(…)` or `if ui.every(…)`.
 pub fn show(edit state: App) {
+  ui.intercept_keys(event => {
+    if event is :key(_, _) { state.notice = none }
+    false
+  })
+
   ui.label(summary(state), align: :right)
   ui.separator()
   cart_screen.show(edit state)
   ui.separator()
+  if ui.is_pressed(:char('u'), help: "undo") { state.undo() }
+  if ui.is_pressed(:char('U')) { state.redo() }
   if ui.is_pressed(:char('q'), help: "quit") { ui.quit() }
+  notice_line(state)
   ui.key_help()
+}
+
+fn notice_line(state: App) {
+  match state.notice {
+    some(:done(text)) => ui.text(text)
+    some(:refused(text)) => ui.styled_text([look.bad(text)])
+    none => ui.label("")
+  }
 }
 
 fn summary(state: App) -> Text {
