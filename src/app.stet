@@ -30,6 +30,7 @@ pub type App {
   past: List<Frozen<Workshop>> = [],
   undone: List<Frozen<Workshop>> = [],
   pub notice: Notice? = none,
+  pub save_warning: Text? = none,  // stays until a save succeeds
   pub unfolded: Set<Holder> = Set(),
   pub cart_row: Size = 0,
 }
@@ -52,8 +53,13 @@ pub fn App.change(edit self, done: Str, change: fn(edit Workshop) fails Refusal)
   true
 }
 
-// Replaces the workshop, in a way that can be undone.
-pub fn App.adopt(edit self, take shop: Workshop) {
+// Shows the workshop that someone else has saved. The technician's own is one undo away.
+pub fn App.give_way_to(edit self, take theirs: Workshop) {
+  @adopt(theirs)
+  @save_warning = "Someone else changed the file, and this is their version. u goes back to yours."
+}
+
+fn App.adopt(edit self, take shop: Workshop) {
   if @past.size == max_undo_steps { _ = @past.remove(0) }
   @past.push(@shop)
   @undone.clear()

@@ -8,43 +8,73 @@ import system
 import terminal
 import extra/term_ui as ui
 import ./app { App }
-import ./storage
+import ./record
+import ./storage { Failure, Storage }
 import ./view
 
-// Plans which broken laptops give parts to which. The cart is kept in FILE.
+// Plans which broken laptops give parts to which. The cart is saved in FILE as it changes.
 data Options { file: cli.File }
 
 Options is cli.Cli { file as "FILE" }
 
 // How long the program has to finish after a signal such as SIGTERM.
 const time_to_stop = 5s
+const save_interval = 250ms
 
-// Takes over the terminal, runs the view until it ends, and then puts the terminal back.
-fn run_on_screen(edit app: App) -> ui.Ending {
+type State { app: App, file: Storage, saved_revision: Int = 0 }
+
+fn State.is_unsaved(self) -> Bool { @app.revision != @saved_revision }
+
+// After a failure the work goes on, with a warning, and the save is tried again.
+fn autosave(edit state: State) {
+  if not state.is_unsaved() or not ui.every("save", save_interval) { return }
+  outcome = state.file.save(state.app.shop) catch failure {
+    state.app.save_warning = "Not saved: {failure.reason}"
+    return
+  }
+
+  state.app.save_warning = none
+  if take outcome is :changed_elsewhere(theirs) { state.app.give_way_to(theirs) }
+  state.saved_revision = state.app.revision
+}
+
+fn save_at_exit(edit state: State) {
+  if state.is_unsaved() and state.file.save(state.app.shop) is :changed_elsewhere(_) {
+    fail Failure { reason: "someone else has changed the file" }
+  }
+}
+
+// Takes over the terminal, runs the view until it ends, and returns the exit code.
+fn run_on_screen(edit state: State) -> u8 {
   (ending, received) = terminal.full_screen(time_to_stop, screen => with ScreenIo = screen.io() {
-    ui.run(edit app, (edit draft, edit provider) => with ui.View = edit provider {
-      view.show(edit draft)
+    ui.run(edit state, (edit draft, edit provider) => with ui.View = edit provider {
+      view.show(edit draft.app)
+      autosave(edit draft)
     })
   })
 
   // If a signal stopped the program, it exits by that signal once main has returned.
   if received is some(signal) { Signals.exit_with_signal(signal) }
-  ending
-}
-
-fn main() -> u8 {
-  options = cli.read<Options>("donor-bench") catch e { return cli.report(e) }
-  shop = storage.load(options.file.path()) catch e {
-    return io.report(1, "donor-bench: can't read the cart: {system.unquoted_line(e.reason)}")
-  }
-
-  var app = App.new(shop)
-  ending = run_on_screen(edit app) catch e {
-    return io.report(1, "donor-bench: can't use the terminal: {e}")
-  }
-
   match ending {
     :quit => 0
     :interrupted => 130  // as a shell reports Ctrl-C
   }
+}
+
+fn report(problem: Str) -> u8 { io.report(1, "donor-bench: {system.unquoted_line(problem)}") }
+
+fn main() -> u8 {
+  options = cli.read<Options>("donor-bench") catch e { return cli.report(e) }
+  (file, shop) = storage.open(options.file.path()) catch failure {
+    return report("can't read the cart: {failure.reason}")
+  }
+
+  var state = State { app: App.new(shop), file }
+  exit_code = run_on_screen(edit state) catch e { report("can't use the terminal: {e}") }
+  save_at_exit(edit state) catch failure {
+    Console.print(record.encode(state.app.shop))
+    return report("can't save the cart, so it's printed above: {failure.reason}")
+  }
+
+  exit_code
 }

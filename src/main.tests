@@ -1,45 +1,119 @@
-// These tests run the real main on a fake terminal. Time is simulated, so waiting takes no time.
-import sockets { FakeSignals }
-import system { FakeDisk, FakeEnv, FakeLog, FakeStdin, FakeStdout }
-import unix { FakeTerminal }
+// These tests run the real main on a simulated machine. Time is simulated, so waiting takes none.
+import tasks
+import extra/tui
+import server/scenarios {
+  HostProcess, becomes_true, main_host, read_file, run_command, start_command, write_file,
+}
+import ./helpers { cart }
+import ./typist { down }
 
-with Env = FakeEnv { vars: Map(), arguments: ["cart.json"] },
-  Fs, Disk, FileInfo, FileControl = FakeDisk.new(),
-  Log = FakeLog.new(),
-  Signals = FakeSignals.new(),
-  Stdin = FakeStdin { input: [], stays_open: true },
-  Stdout, Console = FakeStdout.new(),
-  Terminal = FakeTerminal.new()
-
-test "q quits, and the terminal is put back" {
-  // If the q were lost, the program would rightly keep running.
-  run_as_written()
-  Stdin.after(2s, "q")
-  expect main() == 0 and Terminal.mode is :normal
-  expect Stdout.out.contains("Spares")
+fn screen(program: HostProcess) -> Text {
+  var pane = tui.Pane.new(80, 24, 0)
+  _ = pane.push(program.terminal_output().bytes)
+  pane.frame(0).text()
 }
 
-test "Ctrl-C isn't a success" {
-  run_as_written()
-  Stdin.after(1s, "\x03")
-  expect main() == 130
+// Types the keys, and waits for the screen to show the text.
+fn press(program: HostProcess, keys: Str, expected: Str) {
+  program.type_text(keys)
+  expect becomes_true(5s, () => screen(program).contains(expected))
 }
 
-test "the terminal is put back after SIGTERM" {
-  run_as_written()  // If the signal were lost, the program would rightly keep running.
-  Signals.after(1s, :term)
-  _ = main()
-  expect Terminal.mode is :normal and Signals.exit_signal == :term
+fn write_cart() {
+  write_file("cart.json", record.encode(cart(["a1", "a2", "a3"])))
 }
 
-test "it says so if there's no terminal" {
-  Terminal.attached = false
-  expect main() == 1 and Log.lines.any(line => line.contains("can't use the terminal"))
+fn start() -> HostProcess {
+  program = start_command("cart.json", has_terminal: true)
+  press(program, "", "Spares")
+  program
 }
 
-test "a file that isn't a cart is reported and left alone" {
-  run_as_written()
-  Fs.files["cart.json"] = copy "shopping list".bytes
-  expect main() == 1 and Fs.files["cart.json"] == "shopping list"
-  expect Log.lines.any(line => line.contains("can't read the cart"))
+fn saved_tags() -> List<Text> {
+  record.decode(read_file("cart.json") else panic("the file is gone")).machines.keys()
+}
+
+test "a change is saved however the program is ended" with scenarios {
+  scenarios.run(main, autostart: false, () => {
+    write_cart()
+    program = start()
+    press(program, "x", "Removed")
+    match each("q", "Ctrl-C", "SIGTERM") {
+      "q" => {
+        program.type_text("q")
+        expect program.wait_for_exit(5s) == 0
+      }
+      "Ctrl-C" => {
+        program.type_text("\x03")
+        expect program.wait_for_exit(5s) == 130
+      }
+      else => {
+        program.signal(:term)
+        expect program.wait_for_exit(5s) == 143
+      }
+    }
+
+    // This leaves the alternate screen.
+    expect program.terminal_output().contains("\x1b[?1049l")
+    expect saved_tags() == ["a2", "a3"]
+  })
+}
+
+test "a change is saved within a second, without quitting" with scenarios {
+  scenarios.run(main, autostart: false, () => {
+    write_cart()
+    program = start()
+    press(program, "x", "Removed")
+    _ = tasks.sleep(1s)
+    program.signal(:kill)
+    expect saved_tags() == ["a2", "a3"]
+  })
+}
+
+test "when two people change the file at once, one is told and can get their version back"
+    with scenarios {
+  scenarios.run(main, autostart: false, () => {
+    write_cart()
+    programs = [start(), start()]
+    versions: List<List<Text>> = [["a2", "a3"], ["a1", "a3"]]
+    programs[0].type_text("x")
+    programs[1].type_text("{down}x")
+    _ = tasks.sleep(3s)
+
+    loser = if saved_tags() == versions[0] { 1 } else { 0 }
+    expect saved_tags() == versions[1 - loser]
+    expect screen(programs[loser]).contains("Someone else changed the file")
+    programs[loser].type_text("uq")
+    expect programs[loser].wait_for_exit(5s) == 0 and saved_tags() == versions[loser]
+    programs[1 - loser].signal(:kill)
+  })
+}
+
+test "on a full disk the screen warns, the file stays, and the cart is printed at the end"
+    with scenarios {
+  scenarios.run(main, autostart: false, () => {
+    write_cart()
+    program = start()
+    main_host().edit_disk(disk => disk.free_bytes = 0)
+    press(program, "x", "Not saved")
+    program.type_text("q")
+    expect program.wait_for_exit(5s) == 1 and saved_tags() == ["a1", "a2", "a3"]
+    expect program.terminal_output().contains(`"tag": "a2"`)
+  })
+}
+
+test "a file that isn't a cart is reported and left alone" with scenarios {
+  scenarios.run(main, autostart: false, () => {
+    write_file("cart.json", "shopping list")
+    result = run_command("cart.json")
+    expect result.exit_code == 1 and result.stderr.contains("can't read the cart")
+    expect read_file("cart.json") == "shopping list"
+  })
+}
+
+test "it says so if there's no terminal" with scenarios {
+  scenarios.run(main, autostart: false, () => {
+    result = run_command("cart.json")
+    expect result.exit_code == 1 and result.stderr.contains("can't use the terminal")
+  })
 }

@@ -24,6 +24,7 @@ pub fn show(edit state: App) {
 }
 
 fn notice_line(state: App) {
+  if state.save_warning is some(warning) { ui.styled_text([look.bad(warning)]) }
   match state.notice {
     some(:done(text)) => ui.text(text)
     some(:refused(text)) => ui.styled_text([look.bad(text)])
