@@ -1,4 +1,5 @@
 // The state of the interface. There are no ports here.
+import ./dialog { Choice, Dialog, Menu, Purpose, Question }
 import ./layout { Holder }
 import ./opening { plan_minutes }
 import ./outline { Row }
@@ -29,6 +30,7 @@ pub type App {
   pub readonly revision: Int = 0,  // goes up whenever `shop` changes
   past: List<Frozen<Workshop>> = [],
   undone: List<Frozen<Workshop>> = [],
+  pub dialog: Dialog? = none,
   pub notice: Notice? = none,
   pub save_warning: Text? = none,  // stays until a save succeeds
   pub unfolded: Set<Holder> = Set(),
@@ -56,7 +58,7 @@ pub fn App.change(edit self, done: Str, change: fn(edit Workshop) fails Refusal)
 // Shows the workshop that someone else has saved. The technician's own is one undo away.
 pub fn App.give_way_to(edit self, take theirs: Workshop) {
   @adopt(theirs)
-  @save_warning = "Someone else changed the file, and this is their version. u goes back to yours."
+  @dialog = :changed_elsewhere
 }
 
 fn App.adopt(edit self, take shop: Workshop) {
@@ -86,6 +88,16 @@ fn App.set_shop(edit self, take shop: Frozen<Workshop>) {
   @totals = Totals.of(shop)
   @shop = shop
   @revision += 1
+}
+
+pub fn App.ask(edit self, title: Str, purpose: Purpose) {
+  @dialog = :question(Question { title, purpose })
+}
+
+// With nothing to choose from, this says `otherwise`.
+pub fn App.offer(edit self, title: Str, take choices: List<Choice>, otherwise: Str) {
+  if choices.is_empty() { return @refuse(otherwise) }
+  @dialog = :menu(Menu { title, choices: Frozen.of(choices) })
 }
 
 pub fn App.cart_rows(self) -> List<Row> { outline.rows(@shop, @unfolded) }

@@ -2,6 +2,7 @@
 import extra/term_ui as ui
 import extra/tui { Run }
 import ./app { App }
+import ./dialog { Choice }
 import ./layout { Holder, PartId }
 import ./look { good, bad, moving, muted, plain, strong }
 import ./opening { Opening }
@@ -25,6 +26,9 @@ pub fn show(edit state: App) {
   row = rows[state.cart_row]
   fold_keys(edit state, row.holder(state.shop))
   record_keys(edit state, row)
+  if ui.is_pressed(:char('a'), help: "add machine") { recording.choose_model(edit state) }
+  if ui.is_pressed(:char('b'), help: "add bin") { state.ask("Name the new bin", :bin_name) }
+  if ui.is_pressed(:char('/'), help: "find") { find(edit state) }
 }
 
 fn fold_keys(edit state: App, holder: Holder) {
@@ -37,7 +41,28 @@ fn fold_keys(edit state: App, holder: Holder) {
   if ui.is_pressed(:left) { state.go_to(holder, false) }
 }
 
+fn find(edit state: App) {
+  choices = outline.holders(state.shop).map(holder => match holder {
+    :machine(tag) => Choice {
+      label: tag,
+      detail: health(state.shop, tag).text,
+      action: :go_to(holder),
+    }
+    :bin(name) => Choice { label: name, detail: "bin", action: :go_to(holder) }
+  })
+
+  state.offer("Find a machine or a bin", choices, "There's nothing to find.")
+}
+
 fn record_keys(edit state: App, row: Row) {
+  if row is :gap(spot) and ui.is_pressed(:char('n'), help: "it's there") {
+    recording.choose_design(edit state, :slot(spot))
+  }
+
+  if row.holder(state.shop) is :bin(name) and ui.is_pressed(:char('n'), help: "new part") {
+    recording.choose_design(edit state, :bin(name))
+  }
+
   if row is :part(id, _) and ui.is_pressed(:char(' '), help: "good/bad") {
     recording.toggle_condition(edit state, id)
   }

@@ -5,7 +5,7 @@ import server/scenarios {
   HostProcess, becomes_true, main_host, read_file, run_command, start_command, write_file,
 }
 import ./helpers { cart }
-import ./typist { down }
+import ./typist { down, escape }
 
 fn screen(program: HostProcess) -> Text {
   var pane = tui.Pane.new(80, 24, 0)
@@ -83,6 +83,8 @@ test "when two people change the file at once, one is told and can get their ver
     loser = if saved_tags() == versions[0] { 1 } else { 0 }
     expect saved_tags() == versions[1 - loser]
     expect screen(programs[loser]).contains("Someone else changed the file")
+    programs[loser].type_text(escape)
+    _ = tasks.sleep(1s)
     programs[loser].type_text("uq")
     expect programs[loser].wait_for_exit(5s) == 0 and saved_tags() == versions[loser]
     programs[1 - loser].signal(:kill)

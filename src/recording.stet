@@ -1,8 +1,67 @@
 // What the technician does to record the cart as it is today.
+import unicode
 import ./app { App }
-import ./layout { PartId }
+import ./catalog { Design }
+import ./dialog { Choice }
+import ./layout { PartId, Place }
 import ./outline { Row }
-import ./workshop { Condition }
+import ./refusal { Refusal }
+import ./workshop { Condition, Part }
+
+// A name that differs from another only in case is most likely the same thing entered twice.
+pub fn check_unused(name: Str, others: [Text]) {
+  key = unicode.name_key(name)
+  if others.first_where(other => unicode.name_key(other) == key) is some(other) {
+    fail Refusal.taken(other)
+  }
+}
+
+pub fn choose_model(edit state: App) {
+  choices = state.shop.catalog.models.keys()
+    .map(name => { Choice { label: name, action: :add_machine(name) } })
+
+  state.offer("Which model is the new machine?", choices, "Add a model first: press 2, and then a.")
+}
+
+pub fn ask_for_tag(edit state: App, model: Str) {
+  state.ask("Asset tag of the new {model}", :machine_tag(model))
+}
+
+pub fn add_machine(edit state: App, tag: Str, model: Str) {
+  done = "Added {tag} with every part good. Go down to each bad one and press Space."
+  is_added = state.change(done, (edit shop) => {
+    check_unused(tag, shop.machines.keys())
+    shop.add_machine(tag, model)
+  })
+
+  if is_added { state.go_to(:machine(tag), true) }
+}
+
+pub fn add_bin(edit state: App, name: Str) {
+  is_added = state.change("Added the {name} bin.", (edit shop) => {
+    check_unused(name, shop.bins.keys())
+    shop.add_bin(name)
+  })
+
+  if is_added { state.go_to(:bin(name), true) }
+}
+
+pub fn choose_design(edit state: App, place: Place) {
+  choices = state.shop.catalog.designs()
+    .filter(design => state.shop.takes(place, design))
+    .map(design => {
+      Choice { label: "{design}", action: :add_part(design, place) }
+    })
+
+  state.offer("Which part is in {place}?", choices, "Add a model first: press 2, and then a.")
+}
+
+pub fn add_part(edit state: App, design: Design, place: Place) {
+  _ = state.unfolded.add(place.holder())
+  _ = state.change("Recorded a good {design} in {place}.", (edit shop) => {
+    _ = shop.add_part(Part { design, condition: :good }, place)
+  })
+}
 
 pub fn toggle_condition(edit state: App, id: PartId) {
   part = copy state.shop.part(id)

@@ -2,6 +2,7 @@
 import extra/term_ui as ui
 import ./app { App }
 import ./cart_screen
+import ./dialog_view
 import ./look
 
 // This runs again after every key or timer, so change the state only inside a handler, such as
@@ -21,6 +22,7 @@ pub fn show(edit state: App) {
   if ui.is_pressed(:char('q'), help: "quit") { ui.quit() }
   notice_line(state)
   ui.key_help()
+  dialog_view.show(edit state)
 }
 
 fn notice_line(state: App) {

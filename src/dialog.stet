@@ -1,0 +1,30 @@
+// What a dialog asks, and what its answer leads to. These are data, since a closure can't be
+// stored.
+import unicode
+import ./catalog { Design }
+import ./layout { Holder, Place }
+
+pub type Dialog = question(Question) | menu(Menu) | changed_elsewhere
+
+// Asks for a line of text.
+pub data Question { title: Text, purpose: Purpose, typed: Text = "", problem: Text = "" }
+
+pub type Purpose = machine_tag(model: Text) | bin_name
+
+// Offers choices, which typing narrows down.
+pub data Menu { title: Text, choices: Frozen<List<Choice>>, filter: Text = "", selected: Size = 0 }
+
+pub data Choice { label: Text, detail: Text = "", action: Action }
+
+pub type Action = go_to(Holder) | add_machine(model: Text) | add_part(Design, Place)
+
+// Returns the positions of the choices whose label holds what was typed, in any case.
+pub fn Menu.matches(self) -> List<Size> {
+  wanted = unicode.name_key(@filter)
+  var found = List<Size>()
+  for at, choice in @choices {
+    if wanted.is_empty() or unicode.name_key(choice.label).contains(wanted) { found.push(at) }
+  }
+
+  found
+}

@@ -1,0 +1,91 @@
+// Draws the open dialog, and acts on its answer.
+import unicode
+import extra/term_ui as ui
+import ./app { App }
+import ./dialog { Action, Menu, Purpose, Question }
+import ./look { bad, muted, plain }
+import ./recording
+
+const menu_rows = 12
+
+pub fn show(edit state: App) {
+  match copy state.dialog {
+    some(:question(question)) => show_question(edit state, question)
+    some(:menu(menu)) => show_menu(edit state, menu)
+    some(:changed_elsewhere) => show_changed_elsewhere(edit state)
+    none => {}
+  }
+}
+
+fn show_question(edit state: App, question: Question) {
+  var asked = question
+  ui.dialog(question.title, question.title, width: :fixed(64), () => {
+    is_entered = ui.text_input("answer", edit asked.typed)
+    if not asked.problem.is_empty() { ui.styled_text([bad(asked.problem)]) }
+    ui.styled_text([muted("Enter accepts, and Esc cancels.")])
+    state.dialog = :question(asked)
+    if ui.is_pressed(:escape) { state.dialog = none }
+    if is_entered {
+      state.dialog = none
+      answer(edit state, asked.purpose, unicode.trim(asked.typed))
+
+      // A refused answer stays, to be corrected.
+      if state.notice is some(:refused(problem)) {
+        state.dialog = :question(Question { ..asked, problem })
+      }
+    }
+  })
+}
+
+fn answer(edit state: App, purpose: Purpose, text: Str) {
+  match purpose {
+    :machine_tag(model) => recording.add_machine(edit state, text, model)
+    :bin_name => recording.add_bin(edit state, text)
+  }
+}
+
+fn show_menu(edit state: App, menu: Menu) {
+  var open = menu
+  ui.dialog(menu.title, menu.title, width: :fixed(76), () => {
+    is_entered = ui.text_input("filter", edit open.filter, placeholder: "Type to narrow the list")
+    if ui.has_changed("filter text", open.filter) { open.selected = 0 }
+    matches = open.matches()
+    height = ui.Length.fixed(min(open.choices.size, menu_rows))
+    open.selected = ui.list(
+      "choices",
+      matches.size,
+      open.selected,
+      takes_focus: false,
+      height: height,
+      at => {
+        choice = open.choices[matches[at]]
+        ui.styled_text([plain(choice.label.pad_end(26)), plain("  {choice.detail}")], wraps: false)
+      },
+    )
+
+    ui.styled_text([muted("Enter chooses, and Esc cancels.")])
+    state.dialog = :menu(open)
+    if ui.is_pressed(:escape) { state.dialog = none }
+    if is_entered and matches.get(open.selected) is some(at) {
+      state.dialog = none
+      act(edit state, open.choices[at].action)
+    }
+  })
+}
+
+fn act(edit state: App, action: Action) {
+  match action {
+    :go_to(holder) => state.go_to(holder, true)
+    :add_machine(model) => recording.ask_for_tag(edit state, model)
+    :add_part(design, place) => recording.add_part(edit state, design, place)
+  }
+}
+
+// This appears by itself, so it's only closed by a key that the technician isn't likely to be
+// typing.
+fn show_changed_elsewhere(edit state: App) {
+  ui.dialog("changed elsewhere", "Someone else changed the file", () => {
+    ui.text("The cart now shows their version. To replace it with yours, press Esc and then u.")
+    if ui.is_pressed(:escape) { state.dialog = none }
+  })
+}
