@@ -24,6 +24,11 @@ pub fn Totals.of(shop: Workshop) -> Totals {
 // The result of the last key.
 pub type Notice = done(Text) | refused(Text)
 
+pub table Screen | key: Char | title: Str {
+  cart           | '1'       | "Cart"
+  models         | '2'       | "Models"
+}
+
 pub type App {
   pub readonly shop: Frozen<Workshop>,
   pub readonly totals: Totals,
@@ -34,12 +39,15 @@ pub type App {
   pub notice: Notice? = none,
   pub save_warning: Text? = none,  // stays until a save succeeds
   pub unfolded: Set<Holder> = Set(),
+  pub screen: Screen,
   pub cart_row: Size = 0,
+  pub model_row: Size = 0,
 }
 
 pub fn App.new(take shop: Workshop) -> App {
   totals = Totals.of(shop)
-  App { shop: Frozen.of(shop), totals }
+  screen: Screen = if shop.catalog.models.is_empty() { :models } else { :cart }
+  App { shop: Frozen.of(shop), totals, screen }
 }
 
 // Makes the whole change as one step that can be undone, or else none of it, and says which.

@@ -9,14 +9,24 @@ pub type Dialog = question(Question) | menu(Menu) | changed_elsewhere
 // Asks for a line of text.
 pub data Question { title: Text, purpose: Purpose, typed: Text = "", problem: Text = "" }
 
-pub type Purpose = machine_tag(model: Text) | bin_name
+pub type Purpose =
+  | machine_tag(model: Text)
+  | bin_name
+  | model_name
+  | slot_kind(model: Text)
+  | minutes(Design)
 
 // Offers choices, which typing narrows down.
 pub data Menu { title: Text, choices: Frozen<List<Choice>>, filter: Text = "", selected: Size = 0 }
 
 pub data Choice { label: Text, detail: Text = "", action: Action }
 
-pub type Action = go_to(Holder) | add_machine(model: Text) | add_part(Design, Place)
+pub type Action =
+  | go_to(Holder)
+  | add_machine(model: Text)
+  | add_part(Design, Place)
+  | toggle_cover(Design, Text)
+  | toggle_fit(design: Design, host: Text, listed_for: Design)
 
 // Returns the positions of the choices whose label holds what was typed, in any case.
 pub fn Menu.matches(self) -> List<Size> {

@@ -4,6 +4,7 @@ import extra/term_ui as ui
 import ./app { App }
 import ./dialog { Action, Menu, Purpose, Question }
 import ./look { bad, muted, plain }
+import ./modeling
 import ./recording
 
 const menu_rows = 12
@@ -41,6 +42,9 @@ fn answer(edit state: App, purpose: Purpose, text: Str) {
   match purpose {
     :machine_tag(model) => recording.add_machine(edit state, text, model)
     :bin_name => recording.add_bin(edit state, text)
+    :model_name => modeling.add_model(edit state, text)
+    :slot_kind(model) => modeling.add_slot(edit state, model, text)
+    :minutes(design) => modeling.set_minutes(edit state, design, text)
   }
 }
 
@@ -69,6 +73,11 @@ fn show_menu(edit state: App, menu: Menu) {
     if is_entered and matches.get(open.selected) is some(at) {
       state.dialog = none
       act(edit state, open.choices[at].action)
+
+      // A checklist opens again after each tick, and keeps its place.
+      if state.dialog is some(:menu(again)) and again.title == open.title {
+        state.dialog = :menu(Menu { ..open, choices: again.choices })
+      }
     }
   })
 }
@@ -78,6 +87,14 @@ fn act(edit state: App, action: Action) {
     :go_to(holder) => state.go_to(holder, true)
     :add_machine(model) => recording.ask_for_tag(edit state, model)
     :add_part(design, place) => recording.add_part(edit state, design, place)
+    :toggle_cover(design, cover) => {
+      modeling.toggle_cover(edit state, design, cover)
+      modeling.choose_covers(edit state, design)
+    }
+    :toggle_fit(design, host, listed_for) => {
+      modeling.toggle_fit(edit state, design, host)
+      modeling.choose_fits(edit state, listed_for)
+    }
   }
 }
 

@@ -22,7 +22,7 @@ pub fn Typist.press(edit self, keys: Str) -> Text {
   @session.render((edit provider) => with ui.View = edit provider { view.show(edit @state) }).text()
 }
 
-// Says whether the screen has this line, whatever the spaces between its words.
+// Says whether the screen has this line, whatever the spaces between its words, and any scrollbar.
 pub fn has_line(screen: Str, wanted: Str) -> Bool {
-  screen.lines().any(line => line.words().list().join(" ") == wanted)
+  screen.lines().any(line => line.trim_suffix("┃").words().list().join(" ") == wanted)
 }

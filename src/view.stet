@@ -1,9 +1,11 @@
-// What surrounds every screen: the totals above it, and the keys below.
+// What surrounds every screen: the tabs and totals above it, and the keys below.
 import extra/term_ui as ui
-import ./app { App }
+import extra/tui { Style }
+import ./app { App, Screen }
 import ./cart_screen
 import ./dialog_view
 import ./look
+import ./model_screen
 
 // This runs again after every key or timer, so change the state only inside a handler, such as
 // `if ui.is_pressed(…)` or `if ui.every(…)`.
@@ -13,9 +15,13 @@ pub fn show(edit state: App) {
     false
   })
 
-  ui.label(summary(state), align: :right)
+  header(edit state)
   ui.separator()
-  cart_screen.show(edit state)
+  match state.screen {
+    :cart => cart_screen.show(edit state)
+    :models => model_screen.show(edit state)
+  }
+
   ui.separator()
   if ui.is_pressed(:char('u'), help: "undo") { state.undo() }
   if ui.is_pressed(:char('U')) { state.redo() }
@@ -23,6 +29,17 @@ pub fn show(edit state: App) {
   notice_line(state)
   ui.key_help()
   dialog_view.show(edit state)
+}
+
+fn header(edit state: App) {
+  ui.row(gap: 1, () => {
+    for screen in Screen.all {
+      ui.label(" {screen.key} {screen.title} ", style: Style { reverse: screen == state.screen })
+      if ui.is_pressed(:char(screen.key)) { state.screen = screen }
+    }
+
+    ui.label(summary(state), align: :right, width: :fill)
+  })
 }
 
 fn notice_line(state: App) {

@@ -28,8 +28,8 @@ fn main() {
   :started(child) = exec.start("{program} cart.json", options) else panic("it didn't start")
   terminal = Exec.stream(child, :input) else panic("it has no terminal")
   var screen = tui.Pane.new(80, 24, 0)
-  wait_for(terminal, edit screen, "▸ Spares")
-  terminal.add("\r".bytes)
+  wait_for(terminal, edit screen, "Start here")
+  terminal.add("1\r".bytes)
   wait_for(terminal, edit screen, "▾ Spares")
   terminal.add("q".bytes)
 

@@ -1,0 +1,74 @@
+// The outline of models and their parts, and its keys.
+import extra/term_ui as ui
+import extra/tui { Run }
+import ./app { App }
+import ./catalog { Design }
+import ./look { muted, plain, strong }
+import ./modeling { Row }
+import ./workshop { Workshop }
+
+const columns = [
+  ui.TableColumn { title: "Model and parts", width: :weighted(20) },
+  ui.TableColumn { title: "Each way", width: :fixed(12) },
+  ui.TableColumn { title: "Lies under", width: :weighted(20) },
+  ui.TableColumn { title: "Also fits", width: :weighted(26) },
+]
+
+pub fn show(edit state: App) {
+  rows = modeling.rows(state.shop)
+  if rows.is_empty() {
+    ui.text(
+      "Start here: press a to add a model of laptop. Then press 1, and a to add each machine."
+    )
+    ui.spacer()
+  } else {
+    state.model_row = ui.table_list("models", columns, rows.size, state.model_row, (at, column) => {
+      ui.styled_text([cells(state.shop, rows[at])[column]], wraps: false)
+    })
+
+    row_keys(edit state, rows[state.model_row])
+  }
+
+  if ui.is_pressed(:char('a'), help: "add model") { state.ask("Name the new model", :model_name) }
+}
+
+fn row_keys(edit state: App, row: Row) {
+  if row is :slot(design) { slot_keys(edit state, design) }
+  if ui.is_pressed(:char('n'), help: "new part") {
+    name = match row {
+      :model(model_name) => model_name
+      :slot(design) => design.model
+    }
+
+    state.ask("Name the new part of the {name}", :slot_kind(name))
+  }
+
+  if ui.is_pressed(:char('x'), help: "remove") { modeling.remove(edit state, row) }
+}
+
+fn slot_keys(edit state: App, design: Design) {
+  if ui.is_pressed(:char('t'), help: "time") {
+    state.ask("Minutes to take out the {design}", :minutes(design))
+  }
+
+  if ui.is_pressed(:char('c'), help: "covers") { modeling.choose_covers(edit state, design) }
+  if ui.is_pressed(:char('f'), help: "fits") { modeling.choose_fits(edit state, design) }
+}
+
+fn cells(shop: Workshop, row: Row) -> [Run; 4] {
+  match row {
+    :model(name) => {
+      count = shop.machines.count((_, other) => other == name)
+      [strong(name), plain(""), plain(""), muted("({count.with_noun("machine", "machines")})")]
+    }
+    :slot(design) => {
+      slot = modeling.slot_of(shop, design)
+      [
+        plain("    {slot.kind}"),
+        plain("{slot.minutes} min"),
+        plain(slot.under.join(", ")),
+        plain(shop.catalog.also_fits(design).join(", ")),
+      ]
+    }
+  }
+}

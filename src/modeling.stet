@@ -1,0 +1,130 @@
+// What the technician does to describe models: their parts, what covers what, and what fits where.
+import unicode
+import ./app { App }
+import ./catalog { Design }
+import ./dialog { Choice }
+import ./model { Minutes, Model, Slot, typical_slots }
+import ./recording { check_unused }
+import ./workshop { Workshop }
+
+// The Models screen's outline, which is always unfolded.
+pub type Row = model(Text) | slot(Design)
+
+pub fn rows(shop: Workshop) -> List<Row> {
+  shop.catalog.models.keys().flat_map(name => {
+    [Row.model(name)]
+      + slots_of(shop, name).map(slot => Row.slot(Design { model: name, kind: slot.kind }))
+  })
+}
+
+fn slots_of(shop: Workshop, name: Str) -> [Slot] {
+  (shop.catalog.models.get(name) else panic("a model's name comes from the catalog")).slots
+}
+
+pub fn slot_of(shop: Workshop, design: Design) -> Slot {
+  slots_of(shop, design.model).first_where(slot => slot.kind == design.kind)
+    else panic("a design comes from the catalog")
+}
+
+fn select(edit state: App, row: Row) {
+  if rows(state.shop).find(row) is some(at) { state.model_row = at }
+}
+
+pub fn add_model(edit state: App, name: Str) {
+  done = "Added {name} with typical parts and times. Correct them to match the real machine."
+  _ = state.change(done, (edit shop) => {
+    check_unused(name, shop.catalog.models.keys())
+    shop.change_catalog((edit models) => models.add_model(name, Model.new(typical_slots)))
+  })
+
+  select(edit state, :model(name))
+}
+
+// Models share parts of the same kind, so "Screen" and "screen" mustn't be two kinds.
+pub fn kind_named(typed: Str) -> Text { unicode.lower(typed) }
+
+pub fn add_slot(edit state: App, model_name: Str, typed: Str) {
+  kind = kind_named(typed)
+  _ = state.change(
+    "Every {model_name} now has a good {kind}. Press t to set its time.",
+    (edit shop) => { shop.add_slot(model_name, Slot { kind, minutes: 1 }) },
+  )
+
+  select(edit state, :slot(Design { model: model_name, kind }))
+}
+
+pub fn remove(edit state: App, row: Row) {
+  _ = state.change("Removed from the record. u brings it back.", (edit shop) => match row {
+    :model(name) => shop.change_catalog((edit models) => models.remove_model(name))
+    :slot(design) => shop.remove_slot(design)
+  })
+}
+
+fn change_slot(edit state: App, design: Design, done: Str, slot: Slot) {
+  _ = state.change(done, (edit shop) => shop.change_catalog((edit models) => {
+    models.change_model(design.model, found => found.with_slot(slot))
+  }))
+
+  // A change of covers can reorder the slots.
+  select(edit state, :slot(design))
+}
+
+pub fn set_minutes(edit state: App, design: Design, typed: Str) {
+  problem = "Enter whole minutes, from 0 to 999."
+  number = typed.to_int() else return state.refuse(problem)
+  minutes = Minutes.of(number) else return state.refuse(problem)
+  slot = Slot { ..slot_of(state.shop, design), minutes }
+  change_slot(edit state, design, "The {design} takes {minutes} min.", slot)
+}
+
+fn ticked(is_ticked: Bool, text: Str) -> Text { "[{if is_ticked { "x" } else { " " }}] {text}" }
+
+pub fn choose_covers(edit state: App, design: Design) {
+  under = slot_of(state.shop, design).under
+  others =
+    slots_of(state.shop, design.model).map(slot => slot.kind).filter(kind => kind != design.kind)
+
+  // By name, so that the list holds still when a tick reorders the slots.
+  choices = others.sorted().map(kind => {
+    Choice { label: ticked(under.has(kind), kind), action: :toggle_cover(design, kind) }
+  })
+
+  state.offer("What has to come out to reach the {design}?", choices, "It has no other parts.")
+}
+
+pub fn toggle_cover(edit state: App, design: Design, cover: Text) {
+  var slot = slot_of(state.shop, design)
+  if slot.under.has(cover) {
+    slot.under.retain(kind => kind != cover)
+  } else {
+    slot.under.push(cover)
+  }
+
+  change_slot(edit state, design, "Press Esc when the list is right.", slot)
+}
+
+// Each direction has its own line, since a part may fit a model whose own part doesn't fit back.
+pub fn choose_fits(edit state: App, design: Design) {
+  var choices = List<Choice>()
+  for other in state.shop.catalog.designs() {
+    if other.kind != design.kind or other == design { continue }
+    for (part, host) in [(design, other.model), (other, design.model)] {
+      label = ticked(state.shop.catalog.fits(part, host), "{part} fits {host}")
+      choices.push(Choice { label, action: :toggle_fit(part, host, design) })
+    }
+  }
+
+  state.offer(
+    "Which models share the {design.kind}?",
+    choices,
+    "No other model has a {design.kind}.",
+  )
+}
+
+pub fn toggle_fit(edit state: App, design: Design, host: Str) {
+  _ = state.change("Press Esc when the list is right.", (edit shop) => {
+    shop.change_catalog(
+      (edit models) => models.set_fit(design, host, not models.fits(design, host))
+    )
+  })
+}
