@@ -8,6 +8,7 @@ import ./look { good, bad, moving, muted, plain, strong }
 import ./opening { Opening }
 import ./outline { Row }
 import ./recording
+import ./renaming
 import ./workshop { Stage, Workshop }
 
 const columns = [
@@ -65,6 +66,13 @@ fn record_keys(edit state: App, row: Row) {
 
   if row is :part(id, _) and ui.is_pressed(:char(' '), help: "good/bad") {
     recording.toggle_condition(edit state, id)
+  }
+
+  if row is :heading(holder) and ui.is_pressed(:char('r'), help: "rename") {
+    match holder {
+      :machine(tag) => renaming.ask(edit state, :machine, tag)
+      :bin(name) => renaming.ask(edit state, :bin, name)
+    }
   }
 
   // A part is removed from the row where it is today.

@@ -3,6 +3,7 @@
 import unicode
 import ./catalog { Design }
 import ./layout { Holder, Place }
+import ./renaming { Subject }
 
 pub type Dialog = question(Question) | menu(Menu) | changed_elsewhere
 
@@ -15,6 +16,7 @@ pub type Purpose =
   | model_name
   | slot_kind(model: Text)
   | minutes(Design)
+  | rename(Subject, Text)
 
 // Offers choices, which typing narrows down.
 pub data Menu { title: Text, choices: Frozen<List<Choice>>, filter: Text = "", selected: Size = 0 }

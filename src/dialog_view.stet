@@ -6,6 +6,7 @@ import ./dialog { Action, Menu, Purpose, Question }
 import ./look { bad, muted, plain }
 import ./modeling
 import ./recording
+import ./renaming
 
 const menu_rows = 12
 
@@ -45,6 +46,7 @@ fn answer(edit state: App, purpose: Purpose, text: Str) {
     :model_name => modeling.add_model(edit state, text)
     :slot_kind(model) => modeling.add_slot(edit state, model, text)
     :minutes(design) => modeling.set_minutes(edit state, design, text)
+    :rename(subject, name) => renaming.rename(edit state, subject, name, text)
   }
 }
 

@@ -5,6 +5,7 @@ import ./app { App }
 import ./catalog { Design }
 import ./look { muted, plain, strong }
 import ./modeling { Row }
+import ./renaming
 import ./workshop { Workshop }
 
 const columns = [
@@ -41,6 +42,13 @@ fn row_keys(edit state: App, row: Row) {
     }
 
     state.ask("Name the new part of the {name}", :slot_kind(name))
+  }
+
+  if ui.is_pressed(:char('r'), help: "rename") {
+    match row {
+      :model(name) => renaming.ask(edit state, :model, name)
+      :slot(design) => renaming.ask(edit state, :kind, design.kind)
+    }
   }
 
   if ui.is_pressed(:char('x'), help: "remove") { modeling.remove(edit state, row) }
