@@ -7,6 +7,7 @@ import ./layout { Holder, PartId }
 import ./look { good, bad, moving, muted, plain, strong }
 import ./opening { Opening }
 import ./outline { Row }
+import ./planning
 import ./recording
 import ./renaming
 import ./workshop { Stage, Workshop }
@@ -26,6 +27,7 @@ pub fn show(edit state: App) {
 
   row = rows[state.cart_row]
   fold_keys(edit state, row.holder(state.shop))
+  plan_keys(edit state, row)
   record_keys(edit state, row)
   if ui.is_pressed(:char('a'), help: "add machine") { recording.choose_model(edit state) }
   if ui.is_pressed(:char('b'), help: "add bin") { state.ask("Name the new bin", :bin_name) }
@@ -53,6 +55,14 @@ fn find(edit state: App) {
   })
 
   state.offer("Find a machine or a bin", choices, "There's nothing to find.")
+}
+
+fn plan_keys(edit state: App, row: Row) {
+  :part(id, _) = row else return
+  if ui.is_pressed(:char('m'), help: "move") { planning.choose_destination(edit state, id) }
+  if state.shop.is_moving(id) and ui.is_pressed(:char('c'), help: "cancel move") {
+    planning.cancel_move(edit state, id)
+  }
 }
 
 fn record_keys(edit state: App, row: Row) {

@@ -2,7 +2,7 @@
 // stored.
 import unicode
 import ./catalog { Design }
-import ./layout { Holder, Place }
+import ./layout { Holder, PartId, Place }
 import ./renaming { Subject }
 
 pub type Dialog = question(Question) | menu(Menu) | changed_elsewhere
@@ -27,6 +27,7 @@ pub type Action =
   | go_to(Holder)
   | add_machine(model: Text)
   | add_part(Design, Place)
+  | move(PartId, Place)
   | toggle_cover(Design, Text)
   | toggle_fit(design: Design, host: Text, listed_for: Design)
 

@@ -5,6 +5,7 @@ import ./app { App }
 import ./dialog { Action, Menu, Purpose, Question }
 import ./look { bad, muted, plain }
 import ./modeling
+import ./planning
 import ./recording
 import ./renaming
 
@@ -89,6 +90,7 @@ fn act(edit state: App, action: Action) {
     :go_to(holder) => state.go_to(holder, true)
     :add_machine(model) => recording.ask_for_tag(edit state, model)
     :add_part(design, place) => recording.add_part(edit state, design, place)
+    :move(id, place) => planning.move(edit state, id, place)
     :toggle_cover(design, cover) => {
       modeling.toggle_cover(edit state, design, cover)
       modeling.choose_covers(edit state, design)

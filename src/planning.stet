@@ -1,0 +1,55 @@
+// What the technician does to the plan.
+import ./app { App }
+import ./dialog { Choice }
+import ./layout { PartId, Place, Spot }
+import ./workshop { Workshop }
+
+// Offers every place that the part fits: first the machines that lack one, then the bins, and then
+// the machines that have a good one already.
+pub fn choose_destination(edit state: App, id: PartId) {
+  part = copy state.shop.part(id)
+  kind = part.design.kind
+  slots = state.shop.machines.keys()
+    .sorted_by(tag => state.shop.faults(tag, :planned).size)
+    .map(tag => { Place.slot(Spot { machine: tag, kind }) })
+
+  places = (slots + state.shop.bins.keys().map(name => Place.bin(name))).filter(place => {
+    state.shop.takes(place, part.design) and place != state.shop.place(id, :planned)
+  })
+
+  choices = places
+    .sorted_by(place => match place {
+      :slot(spot) => if state.shop.has_good(spot.machine, kind, :planned) { 2 } else { 0 }
+      :bin(_) => 1
+    })
+    .map(place => Choice {
+      label: "{place}",
+      detail: effect(state.shop, id, place),
+      action: :move(id, place),
+    })
+
+  state.offer("Move the {part.condition.name} {part.design} to", choices, "It fits nowhere else.")
+}
+
+fn effect(shop: Workshop, id: PartId, place: Place) -> Text {
+  :slot(spot) = place else return ""
+  faults = shop.faults(spot.machine, :planned)
+  if not faults.has(spot.kind) { return "has a good {spot.kind} already" }
+  left = if shop.part(id).condition is :good {
+    faults.filter(kind => kind != spot.kind)
+  } else {
+    faults
+  }
+
+  if left.is_empty() { "becomes whole" } else { "still needs {left.join(", ")}" }
+}
+
+pub fn move(edit state: App, id: PartId, place: Place) {
+  done = "The {state.shop.part(id).design.kind} goes to {place}."
+  _ = state.change(done, (edit shop) => shop.plan_move(id, place))
+}
+
+pub fn cancel_move(edit state: App, id: PartId) {
+  done = "The {state.shop.part(id).design.kind} stays in {state.shop.place(id, :today)}."
+  _ = state.change(done, (edit shop) => shop.cancel_move(id))
+}

@@ -1,0 +1,32 @@
+import ./helpers { cart }
+import ./typist { Typist, down, has_line }
+
+// Opens the menu of places for the first machine's screen.
+fn moving_screen(shop: Workshop) -> Typist {
+  var user = Typist.new(shop)
+  _ = user.press("\r{down.repeat(6)}m")
+  user
+}
+
+test "a part is offered the places that it fits, with the machines that it would finish first" {
+  user = moving_screen(cart(["a1 board", "a2", "a3 screen battery", "b1 screen", "c1 screen"]))
+  some(:menu(menu)) = user.state.dialog else panic("no menu")
+  expect menu.choices.map(choice => "{choice.label}: {choice.detail}") == [
+    "b1: becomes whole",
+    "a3: still needs battery",
+    "the Spares bin: ",
+    "the Scrap bin: ",
+    "a2: has a good screen already",
+  ]
+}
+
+test "a move shows which machine becomes whole, and c cancels it" {
+  var user = moving_screen(cart(["a1 board", "b1 screen"]))
+  expect has_line(user.press("\r"), "▸ b1 B needs screen becomes whole, 12 min")
+  expect has_line(user.press("c"), "▸ b1 B needs screen") and user.state.totals.moves == 0
+}
+
+test "the technician may take a part from a working machine, and sees what that does" {
+  var user = moving_screen(cart(["a1", "b1 screen"]))
+  expect has_line(user.press("\r"), "▾ a1 A works stops working, 8 min")
+}
