@@ -4,6 +4,7 @@ import ./layout { Holder }
 import ./opening { plan_minutes }
 import ./outline { Row }
 import ./refusal { Refusal }
+import ./sheet
 import ./workshop { Workshop }
 
 // Each step keeps a whole workshop in memory.
@@ -27,17 +28,20 @@ pub type Notice = done(Text) | refused(Text)
 pub table Screen | key: Char | title: Str {
   cart           | '1'       | "Cart"
   models         | '2'       | "Models"
+  bench          | '3'       | "Bench"
 }
 
 pub type App {
   pub readonly shop: Frozen<Workshop>,
   pub readonly totals: Totals,
+  pub readonly sheet: Frozen<List<Text>>,
   pub readonly revision: Int = 0,  // goes up whenever `shop` changes
   past: List<Frozen<Workshop>> = [],
   undone: List<Frozen<Workshop>> = [],
   pub dialog: Dialog? = none,
   pub notice: Notice? = none,
-  pub save_warning: Text? = none,  // stays until a save succeeds
+  pub save_warning: Text? = none,    // stays until a save succeeds
+  pub wants_printing: Bool = false,  // for main, which has the files
   pub unfolded: Set<Holder> = Set(),
   pub screen: Screen,
   pub cart_row: Size = 0,
@@ -47,7 +51,8 @@ pub type App {
 pub fn App.new(take shop: Workshop) -> App {
   totals = Totals.of(shop)
   screen: Screen = if shop.catalog.models.is_empty() { :models } else { :cart }
-  App { shop: Frozen.of(shop), totals, screen }
+  lines = Frozen.of(sheet.lines(shop))
+  App { shop: Frozen.of(shop), totals, sheet: lines, screen }
 }
 
 // Makes the whole change as one step that can be undone, or else none of it, and says which.
@@ -94,6 +99,7 @@ pub fn App.refuse(edit self, reason: Str) { @notice = :refused(reason) }
 
 fn App.set_shop(edit self, take shop: Frozen<Workshop>) {
   @totals = Totals.of(shop)
+  @sheet = Frozen.of(sheet.lines(shop))
   @shop = shop
   @revision += 1
 }

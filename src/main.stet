@@ -1,4 +1,4 @@
-// donor-bench FILE
+// donor-bench [--print] [--sheet OUT] FILE
 //
 // Plans which broken laptops give parts to which. The cart is kept in FILE.
 import cli
@@ -9,19 +9,24 @@ import terminal
 import extra/term_ui as ui
 import ./app { App }
 import ./record
+import ./sheet
 import ./storage { Failure, Storage }
 import ./view
 
 // Plans which broken laptops give parts to which. The cart is saved in FILE as it changes.
-data Options { file: cli.File }
+data Options {
+  file: cli.File,
+  print: Bool,       // write the bench instructions to standard output, and exit
+  sheet: cli.File?,  // where the p key writes them, in place of bench-sheet.txt
+}
 
-Options is cli.Cli { file as "FILE" }
+Options is cli.Cli { file as "FILE", sheet as "--sheet OUT" }
 
 // How long the program has to finish after a signal such as SIGTERM.
 const time_to_stop = 5s
 const save_interval = 250ms
 
-type State { app: App, file: Storage, saved_revision: Int = 0 }
+type State { app: App, file: Storage, sheet_path: Path, saved_revision: Int = 0 }
 
 fn State.is_unsaved(self) -> Bool { @app.revision != @saved_revision }
 
@@ -38,6 +43,23 @@ fn autosave(edit state: State) {
   state.saved_revision = state.app.revision
 }
 
+fn print_sheet(edit state: State) {
+  state.app.wants_printing = false
+  {
+    if io.is_same_file(state.sheet_path, state.file.path) {
+      return state.app.refuse(
+        "The instructions would overwrite the cart. Use --sheet to name another file."
+      )
+    }
+
+    io.save(state.sheet_path, sheet.text(state.app.shop))
+  } catch e {
+    return state.app.refuse("Can't write the instructions: {e}")
+  }
+
+  state.app.notice = :done("The instructions are in {state.sheet_path.display()}, ready to print.")
+}
+
 fn save_at_exit(edit state: State) {
   if state.is_unsaved() and state.file.save(state.app.shop) is :changed_elsewhere(_) {
     fail Failure { reason: "someone else has changed the file" }
@@ -49,6 +71,7 @@ fn run_on_screen(edit state: State) -> u8 {
   (ending, received) = terminal.full_screen(time_to_stop, screen => with ScreenIo = screen.io() {
     ui.run(edit state, (edit draft, edit provider) => with ui.View = edit provider {
       view.show(edit draft.app)
+      if draft.app.wants_printing { print_sheet(edit draft) }
       autosave(edit draft)
     })
   })
@@ -69,7 +92,14 @@ fn main() -> u8 {
     return report("can't read the cart: {failure.reason}")
   }
 
-  var state = State { app: App.new(shop), file }
+  if options.print {
+    if file.is_new() { return report("can't read the cart: there's no such file") }
+    io.write_stdout(sheet.text(shop)) catch e { return report("output was lost: {e}") }
+    return 0
+  }
+
+  sheet_path: Path = options.sheet?.path() else "bench-sheet.txt"
+  var state = State { app: App.new(shop), file, sheet_path }
   exit_code = run_on_screen(edit state) catch e { report("can't use the terminal: {e}") }
   save_at_exit(edit state) catch failure {
     Console.print(record.encode(state.app.shop))

@@ -4,7 +4,7 @@ import extra/tui
 import server/scenarios {
   HostProcess, becomes_true, main_host, read_file, run_command, start_command, write_file,
 }
-import ./helpers { cart }
+import ./helpers { cart, part_in, slot_of }
 import ./typist { down, escape }
 
 fn screen(program: HostProcess) -> Text {
@@ -117,5 +117,36 @@ test "it says so if there's no terminal" with scenarios {
   scenarios.run(main, autostart: false, () => {
     result = run_command("cart.json")
     expect result.exit_code == 1 and result.stderr.contains("can't use the terminal")
+  })
+}
+
+// Saves a cart with a plan, and returns its instructions.
+fn write_plan() -> Text {
+  var shop = cart(["a1 screen", "a2 board"])
+  shop.plan_move(part_in(shop, "a2", "screen"), slot_of("a1", "screen"))
+  write_file("cart.json", record.encode(shop))
+  sheet.text(shop)
+}
+
+test "--print writes the instructions, with no terminal" with scenarios {
+  scenarios.run(main, autostart: false, () => {
+    instructions = write_plan()
+    result = run_command("--print cart.json")
+    expect result.exit_code == 0 and result.stdout == instructions
+    expect run_command("--print other.json").exit_code == 1
+  })
+}
+
+test "p writes the instructions to a file, but never over the cart" with scenarios {
+  scenarios.run(main, autostart: false, () => {
+    instructions = write_plan()
+    (option, written) =
+      each(("", "bench-sheet.txt"), ("--sheet out.txt", "out.txt"), ("--sheet cart.json", ""))
+    program = start_command("{option} cart.json".trim(), has_terminal: true)
+    press(program, "", "Spares")
+    press(program, "3p", if written.is_empty() { "would overwrite" } else { "are in {written}" })
+    program.type_text("q")
+    expect program.wait_for_exit(5s) == 0 and saved_tags() == ["a1", "a2"]
+    if not written.is_empty() { expect read_file(written) == instructions }
   })
 }

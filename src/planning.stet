@@ -53,3 +53,12 @@ pub fn cancel_move(edit state: App, id: PartId) {
   done = "The {state.shop.part(id).design.kind} stays in {state.shop.place(id, :today)}."
   _ = state.change(done, (edit shop) => shop.cancel_move(id))
 }
+
+pub fn clear(edit state: App) {
+  _ = state.change("The plan is cleared. u brings it back.", (edit shop) => shop.clear_plan())
+}
+
+pub fn finish(edit state: App) {
+  done = "Every move is recorded as done. If they aren't, press u."
+  _ = state.change(done, (edit shop) => shop.finish_plan())
+}

@@ -30,3 +30,11 @@ test "the technician may take a part from a working machine, and sees what that 
   var user = moving_screen(cart(["a1", "b1 screen"]))
   expect has_line(user.press("\r"), "▾ a1 A works stops working, 8 min")
 }
+
+test "the Bench screen shows the instructions, and finishes or clears the plan" {
+  var user = moving_screen(cart(["a1 board", "b1 screen"]))
+  expect user.press("\r3").contains("Fit the screen from a1")
+  (key, working) = each(("d", "1 of 2 work"), ("x", "0 of 2 work"))
+  screen = user.press(key)
+  expect screen.contains("No moves are planned.") and screen.contains(working)
+}

@@ -26,6 +26,8 @@ pub fn open(path: Path) -> (Storage, Workshop) {
   (Storage { path, last_seen: Frozen.of(contents) }, shop)
 }
 
+pub fn Storage.is_new(self) -> Bool { @last_seen is none }
+
 // If someone else has changed the file, this leaves it alone and returns their workshop. A later
 // save may then replace that.
 pub fn Storage.save(edit self, shop: Workshop) -> Outcome {

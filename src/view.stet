@@ -2,6 +2,7 @@
 import extra/term_ui as ui
 import extra/tui { Style }
 import ./app { App, Screen }
+import ./bench_screen
 import ./cart_screen
 import ./dialog_view
 import ./look
@@ -20,6 +21,7 @@ pub fn show(edit state: App) {
   match state.screen {
     :cart => cart_screen.show(edit state)
     :models => model_screen.show(edit state)
+    :bench => bench_screen.show(edit state)
   }
 
   ui.separator()

@@ -1,0 +1,17 @@
+// The bench instructions, and the keys that act on the whole plan.
+import extra/term_ui as ui
+import ./app { App }
+import ./look { plain, strong }
+import ./planning
+
+pub fn show(edit state: App) {
+  ui.scroll_list("sheet", state.sheet.size, at => {
+    line = state.sheet[at]
+    ui.styled_text([if line.starts_with(" ") { plain(line) } else { strong(line) }])
+  })
+
+  if state.totals.moves == 0 { return }
+  if ui.is_pressed(:char('p'), help: "print") { state.wants_printing = true }
+  if ui.is_pressed(:char('d'), help: "all done") { planning.finish(edit state) }
+  if ui.is_pressed(:char('x'), help: "clear plan") { planning.clear(edit state) }
+}
