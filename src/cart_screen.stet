@@ -58,6 +58,12 @@ fn find(edit state: App) {
 }
 
 fn plan_keys(edit state: App, row: Row) {
+  if row.spot(state.shop) is some(spot)
+      and not state.shop.has_good(spot.machine, spot.kind, :planned)
+      and ui.is_pressed(:char('s'), help: "suggest donors") {
+    planning.choose_donor(edit state, spot)
+  }
+
   :part(id, _) = row else return
   if ui.is_pressed(:char('m'), help: "move") { planning.choose_destination(edit state, id) }
   if state.shop.is_moving(id) and ui.is_pressed(:char('c'), help: "cancel move") {

@@ -1,8 +1,9 @@
 // Workshops for the tests.
+import random
 import ./catalog { Catalog, Design }
 import ./layout { PartId, Place, Spot }
 import ./model { Model, typical_slots }
-import ./workshop { Workshop }
+import ./workshop { Part, Workshop }
 
 // Builds a workshop from lines such as "a1 screen keyboard", which is a machine of model A whose
 // screen and keyboard are bad. A and B share screens, and C shares nothing. Their slots are:
@@ -30,3 +31,43 @@ pub fn part_in(shop: Workshop, machine: Str, kind: Str) -> PartId {
 }
 
 pub fn slot_of(machine: Str, kind: Str) -> Place { :slot(Spot { machine, kind }) }
+
+// Builds a cart with bad and missing parts, a spare or two and some moves already planned. Besides
+// the usual sharing, A's keyboard fits C, and C's screen fits A, and neither fits the other way.
+pub fn random_cart(seed: Int, machines: Size) -> Workshop {
+  var rng = random.new(u64(seed)), shop = cart([])
+  shop.change_catalog((edit models) => {
+    models.set_fit(Design { model: "A", kind: "keyboard" }, "C", true)
+    models.set_fit(Design { model: "C", kind: "screen" }, "A", true)
+  })
+
+  for number in 0..machines {
+    tag = "m{number}"
+    shop.add_machine(tag, ["A", "A", "A", "B", "C"][rng.below(5)])
+    for slot in typical_slots {
+      match rng.below(16) {
+        0 => shop.remove_part(part_in(shop, tag, slot.kind))
+        1..=3 => shop.set_condition(part_in(shop, tag, slot.kind), :bad)
+        else => {}
+      }
+    }
+  }
+
+  designs = shop.catalog.designs()
+  for _ in 0..rng.below(3) {
+    _ = shop.add_part(
+      Part { design: designs[rng.below(designs.size)], condition: :good },
+      :bin("Spares"),
+    )
+  }
+
+  for _ in 0..rng.below(3) {
+    ids = shop.parts.keys()
+    id = ids[rng.below(ids.size)]
+    design = copy shop.part(id).design
+    target = slot_of("m{rng.below(machines)}", design.kind)
+    shop.plan_move(id, if shop.takes(target, design) { target } else { :bin("Spares") })
+  }
+
+  shop
+}

@@ -10,6 +10,14 @@ pub data Handling { slot: Slot, comes_out: PartId?, goes_in: PartId? }
 // of `handlings`, and go in the other way round.
 pub data Opening { machine: Text, handlings: List<Handling> }
 
+pub fn Handling.new(shop: Workshop, machine: Str, slot: Slot) -> Handling {
+  Handling {
+    slot,
+    comes_out: shop.occupant(machine, slot.kind, :today),
+    goes_in: shop.occupant(machine, slot.kind, :planned),
+  }
+}
+
 pub fn Handling.minutes(self) -> Int {
   removal = if @comes_out is none { 0 } else { @slot.minutes }
   fitting = if @goes_in is none { 0 } else { @slot.minutes }
@@ -35,14 +43,9 @@ pub fn Opening.new(shop: Workshop, machine: Str) -> Opening {
     == charge(shop, machine, shop.model_of(machine).slots, cleared_kinds(shop, machine))
 
   cleared = cleared_kinds(shop, machine)
-  handlings = shop.model_of(machine).slots.filter(slot => cleared.has(slot.kind)).map(slot => {
-    Handling {
-      slot,
-      comes_out: shop.occupant(machine, slot.kind, :today),
-      goes_in: shop.occupant(machine, slot.kind, :planned),
-    }
-  })
-
+  handlings = shop.model_of(machine).slots
+    .filter(slot => cleared.has(slot.kind))
+    .map(slot => Handling.new(shop, machine, slot))
   Opening { machine, handlings }
 }
 

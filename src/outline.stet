@@ -51,3 +51,12 @@ pub fn Row.holder(self, shop: Workshop) -> Holder {
     :gap(spot) => :machine(spot.machine)
   }
 }
+
+// Returns the slot that the row is about, if it's inside a machine.
+pub fn Row.spot(self, shop: Workshop) -> Spot? {
+  match self {
+    :heading(_) => none
+    :part(id, stage) => if shop.place(id, stage) is :slot(spot) { some(spot) } else { none }
+    :gap(spot) => spot
+  }
+}

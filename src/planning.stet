@@ -1,6 +1,7 @@
 // What the technician does to the plan.
 import ./app { App }
 import ./dialog { Choice }
+import ./donors
 import ./layout { PartId, Place, Spot }
 import ./workshop { Workshop }
 
@@ -42,6 +43,25 @@ fn effect(shop: Workshop, id: PartId, place: Place) -> Text {
   }
 
   if left.is_empty() { "becomes whole" } else { "still needs {left.join(", ")}" }
+}
+
+pub fn choose_donor(edit state: App, spot: Spot) {
+  choices = donors.candidates(state.shop, spot).map(candidate => {
+    source = state.shop.place(candidate.part, :today)
+    about: Text = match source {
+      :slot(donor) => "needs {state.shop.faults(donor.machine, :planned).join(", ")}"
+      :bin(_) => "{state.shop.part(candidate.part).design}"
+    }
+
+    Choice {
+      label: "{source}",
+      detail: "{"{candidate.extra_minutes}".pad_start(3)} min more  {about}",
+      action: :move(candidate.part, :slot(spot)),
+    }
+  })
+
+  otherwise = "No bin or broken machine has a good {spot.kind} to spare for {spot.machine}."
+  state.offer("Donors for the {spot.kind} of {spot.machine}", choices, otherwise)
 }
 
 pub fn move(edit state: App, id: PartId, place: Place) {

@@ -38,3 +38,15 @@ test "the Bench screen shows the instructions, and finishes or clears the plan" 
   screen = user.press(key)
   expect screen.contains("No moves are planned.") and screen.contains(working)
 }
+
+test "s on a bad part lists its donors" {
+  var user = Typist.new(cart(["a1 screen", "a2", "b1 board"]))
+  screen = user.press("\r{down.repeat(6)}s")
+  expect screen.contains("20 min more  needs board") and screen.count("min more") == 1
+  expect has_line(user.press("\r"), "+ screen B good ← b1")
+}
+
+test "s says so if only a working machine has the part" {
+  var user = Typist.new(cart(["a1 screen", "a2"]))
+  expect user.press("\r{down.repeat(6)}s").contains("No bin or broken machine has a good screen")
+}
