@@ -50,12 +50,13 @@ pub fn Matching.new(problem: Problem) -> Matching {
 }
 
 // Mends the machine if there's any way to while the others stay mended, and else changes nothing.
-// Each part comes from wherever adds the least time, unless `favorite` has one.
+// Each part comes from wherever adds the least time, unless the donor that `pick_favorite`
+// returns for it has one.
 pub fn Matching.try_to_mend(
   edit self,
   problem: Problem,
   machine: MachineId,
-  favorite: MachineId? = none,
+  pick_favorite: fn() -> MachineId? = no_favorite,
 ) {
   if @is_mended[machine] { return }
   start = @journal.size
@@ -71,9 +72,13 @@ pub fn Matching.try_to_mend(
 
   for need in unmet {
     var searched = List<StockId>()
-    if not @supply(problem, need, favorite, edit searched) { return @roll_back_to(problem, start) }
+    if not @supply(problem, need, pick_favorite(), edit searched) {
+      return @roll_back_to(problem, start)
+    }
   }
 }
+
+pub fn no_favorite() -> MachineId? { none }
 
 // Takes the machine out of the matching, and returns those that are no longer mended as a result:
 // itself, or the ones that it gave parts to.
