@@ -58,6 +58,13 @@ fn find(edit state: App) {
 }
 
 fn plan_keys(edit state: App, row: Row) {
+  if ui.is_pressed(:char('S'), help: "suggest for all") { planning.suggest_for_cart(edit state) }
+  if row is :heading(:machine(tag))
+      and not state.shop.is_whole(tag, :planned)
+      and ui.is_pressed(:char('s'), help: "suggest donors") {
+    planning.suggest_for_machine(edit state, tag)
+  }
+
   if row.spot(state.shop) is some(spot)
       and not state.shop.has_good(spot.machine, spot.kind, :planned)
       and ui.is_pressed(:char('s'), help: "suggest donors") {

@@ -4,8 +4,9 @@ import unicode
 import ./catalog { Design }
 import ./layout { Holder, PartId, Place }
 import ./renaming { Subject }
+import ./suggestion { Move }
 
-pub type Dialog = question(Question) | menu(Menu) | changed_elsewhere
+pub type Dialog = question(Question) | menu(Menu) | proposal(Frozen<Proposal>) | changed_elsewhere
 
 // Asks for a line of text.
 pub data Question { title: Text, purpose: Purpose, typed: Text = "", problem: Text = "" }
@@ -30,6 +31,9 @@ pub type Action =
   | move(PartId, Place)
   | toggle_cover(Design, Text)
   | toggle_fit(design: Design, host: Text, listed_for: Design)
+
+// Suggested moves, to add to the plan or turn down. There's a line for each machine that they mend.
+pub data Proposal { title: Text, lines: List<Text>, moves: List<Move> }
 
 // Returns the positions of the choices whose label holds what was typed, in any case.
 pub fn Menu.matches(self) -> List<Size> {

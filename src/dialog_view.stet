@@ -2,7 +2,7 @@
 import unicode
 import extra/term_ui as ui
 import ./app { App }
-import ./dialog { Action, Menu, Purpose, Question }
+import ./dialog { Action, Menu, Proposal, Purpose, Question }
 import ./look { bad, muted, plain }
 import ./modeling
 import ./planning
@@ -15,6 +15,7 @@ pub fn show(edit state: App) {
   match copy state.dialog {
     some(:question(question)) => show_question(edit state, question)
     some(:menu(menu)) => show_menu(edit state, menu)
+    some(:proposal(proposal)) => show_proposal(edit state, proposal)
     some(:changed_elsewhere) => show_changed_elsewhere(edit state)
     none => {}
   }
@@ -100,6 +101,24 @@ fn act(edit state: App, action: Action) {
       modeling.choose_fits(edit state, listed_for)
     }
   }
+}
+
+fn show_proposal(edit state: App, proposal: Proposal) {
+  ui.dialog("proposal", proposal.title, width: :fixed(76), () => {
+    height = ui.Length.at_most(menu_rows)
+    ui.scroll_list(
+      "repairs",
+      proposal.lines.size,
+      height: height,
+      at => ui.text(proposal.lines[at]),
+    )
+    ui.styled_text([muted("Enter adds this to the plan, and Esc turns it down.")])
+    if ui.is_pressed(:escape) { state.dialog = none }
+    if ui.is_pressed(:enter) {
+      state.dialog = none
+      planning.accept(edit state, proposal.moves)
+    }
+  })
 }
 
 // This appears by itself, so it's only closed by a key that the technician isn't likely to be

@@ -1,8 +1,10 @@
 // What the technician does to the plan.
 import ./app { App }
-import ./dialog { Choice }
+import ./dialog { Choice, Proposal }
 import ./donors
 import ./layout { PartId, Place, Spot }
+import ./opening { plan_minutes }
+import ./suggestion { Move }
 import ./workshop { Workshop }
 
 // Offers every place that the part fits: first the machines that lack one, then the bins, and then
@@ -62,6 +64,37 @@ pub fn choose_donor(edit state: App, spot: Spot) {
 
   otherwise = "No bin or broken machine has a good {spot.kind} to spare for {spot.machine}."
   state.offer("Donors for the {spot.kind} of {spot.machine}", choices, otherwise)
+}
+
+pub fn suggest_for_machine(edit state: App, tag: Text) {
+  propose(edit state, [tag], "The bins and the broken machines can't spare all that {tag} needs.")
+}
+
+pub fn suggest_for_cart(edit state: App) {
+  otherwise = "No more machines can be made whole from the parts that are free."
+  propose(edit state, state.shop.machines.keys(), otherwise)
+}
+
+fn propose(edit state: App, wanted: [Text], otherwise: Str) {
+  moves = suggestion.suggest(state.shop, wanted)
+  if moves.is_empty() { return state.refuse(otherwise) }
+
+  var after: Workshop = copy state.shop
+  suggestion.plan_moves(edit after, moves) catch _ { panic("a suggested part fits") }
+  gained = after.count_whole(:planned) - state.totals.whole_planned
+  minutes = plan_minutes(after) - state.totals.minutes
+  title = "{gained.with_noun("more working machine", "more working machines")} for {minutes} min"
+  lines = moves.group_by(one => one.to.machine).map((tag, group) => {
+    sources = group.map(one => "{one.to.kind} from {state.shop.place(one.part, :today)}")
+    "{tag}: {sources.join(", ")}"
+  })
+
+  state.dialog = :proposal(Frozen.of(Proposal { title, lines, moves }))
+}
+
+pub fn accept(edit state: App, moves: [Move]) {
+  done = "Added to the plan. Press 3 for the bench instructions."
+  _ = state.change(done, (edit shop) => suggestion.plan_moves(edit shop, moves))
 }
 
 pub fn move(edit state: App, id: PartId, place: Place) {

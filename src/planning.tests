@@ -1,5 +1,5 @@
 import ./helpers { cart }
-import ./typist { Typist, down, has_line }
+import ./typist { Typist, down, escape, has_line }
 
 // Opens the menu of places for the first machine's screen.
 fn moving_screen(shop: Workshop) -> Typist {
@@ -49,4 +49,20 @@ test "s on a bad part lists its donors" {
 test "s says so if only a working machine has the part" {
   var user = Typist.new(cart(["a1 screen", "a2"]))
   expect user.press("\r{down.repeat(6)}s").contains("No bin or broken machine has a good screen")
+}
+
+test "s on a machine proposes all that it needs, and changes nothing until Enter" {
+  var user = Typist.new(cart(["a1 screen keyboard", "a2 board", "a3"]))
+  screen = user.press("s")
+  expect screen.contains("1 more working machine for 48 min")
+  expect screen.contains("a1: keyboard from a2, screen from a2")
+  _ = user.press(escape)
+  expect user.state.revision == 0
+  expect user.press("s\r").contains("1 of 3 work → 2 after 4 moves, 48 min")
+}
+
+test "S plans the whole cart, and then has nothing to add" {
+  var user = Typist.new(cart(["a1 screen", "a2 keyboard", "a3 board bezel", "c1 screen"]))
+  expect user.press("S\r").contains("0 of 4 work → 2 after")
+  expect user.press("S").contains("No more machines can be made whole")
 }
