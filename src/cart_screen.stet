@@ -29,9 +29,9 @@ pub fn show(edit state: App) {
   fold_keys(edit state, row.holder(state.shop))
   plan_keys(edit state, row)
   record_keys(edit state, row)
-  if ui.is_pressed(:char('a'), help: "add machine") { recording.choose_model(edit state) }
-  if ui.is_pressed(:char('b'), help: "add bin") { state.ask("Name the new bin", :bin_name) }
-  if ui.is_pressed(:char('/'), help: "find") { find(edit state) }
+  if ui.is_pressed(:char('a')) { recording.choose_model(edit state) }
+  if ui.is_pressed(:char('b')) { state.ask("Name the new bin", :bin_name) }
+  if ui.is_pressed(:char('/')) { find(edit state) }
 }
 
 fn fold_keys(edit state: App, holder: Holder) {
@@ -58,7 +58,7 @@ fn find(edit state: App) {
 }
 
 fn plan_keys(edit state: App, row: Row) {
-  if ui.is_pressed(:char('S'), help: "suggest for all") { planning.suggest_for_cart(edit state) }
+  if ui.is_pressed(:char('S')) { planning.suggest_for_cart(edit state) }
   if row is :heading(:machine(tag))
       and not state.shop.is_whole(tag, :planned)
       and ui.is_pressed(:char('s'), help: "suggest donors") {

@@ -30,7 +30,7 @@ pub fn show(edit state: App) {
     row_keys(edit state, rows[state.model_row])
   }
 
-  if ui.is_pressed(:char('a'), help: "add model") { state.ask("Name the new model", :model_name) }
+  if ui.is_pressed(:char('a')) { state.ask("Name the new model", :model_name) }
 }
 
 fn row_keys(edit state: App, row: Row) {

@@ -25,11 +25,12 @@ pub fn show(edit state: App) {
   }
 
   ui.separator()
-  if ui.is_pressed(:char('u'), help: "undo") { state.undo() }
+  if ui.is_pressed(:char('u')) { state.undo() }
   if ui.is_pressed(:char('U')) { state.redo() }
-  if ui.is_pressed(:char('q'), help: "quit") { ui.quit() }
+  if ui.is_pressed(:char('q')) { ui.quit() }
   notice_line(state)
-  ui.key_help()
+  ui.column(height: :fixed(1), () => ui.key_help())
+  standing_help(state)
   dialog_view.show(edit state)
 }
 
@@ -42,6 +43,22 @@ fn header(edit state: App) {
 
     ui.label(summary(state), align: :right, width: :fill)
   })
+}
+
+// The keys that work on any row have a line of their own, which holds still as the selection moves.
+table standing_keys(screen: Screen) -> List<(Str, Str)> {
+  :cart   => [("S", "suggest for all"), ("a", "add machine"), ("b", "add bin"), ("/", "find")]
+  :models => [("a", "add model")]
+  :bench  => []
+}
+
+fn standing_help(state: App) {
+  if state.dialog is not none { return ui.label("") }
+  keys = standing_keys(state.screen) + [("u", "undo"), ("q", "quit")]
+  ui.styled_text(
+    keys.flat_map(((key, help)) => [look.strong(key), look.muted(" {help}  ")]),
+    wraps: false,
+  )
 }
 
 fn notice_line(state: App) {
