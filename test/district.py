@@ -1,0 +1,122 @@
+#!/usr/bin/env python3
+"""Has the built program, $PROGRAM, plan a whole district's cart, and follows its printed sheet."""
+import fcntl
+import json
+import os
+import pty
+import random
+import re
+import select
+import struct
+import subprocess
+import sys
+import termios
+import time
+
+MACHINES = int(sys.argv[1]) if len(sys.argv) > 1 else 1000
+# Each kind has its minutes, its cover and its chance of being bad.
+SLOTS = {
+    "bottom cover": (3, None, 0.05),
+    "battery": (1, "bottom cover", 0.2),
+    "keyboard": (4, "battery", 0.35),
+    "board": (8, "battery", 0.25),
+    "bezel": (2, None, 0.1),
+    "screen": (4, "bezel", 0.4),
+}
+MODELS = ["A", "B", "C"]  # They share screens, and nothing else.
+
+
+def model_record(name):
+    others = [other for other in MODELS if other != name]
+    return {"name": name, "slots": [
+        {"kind": kind, "minutes": minutes, "under": [cover] if cover else [],
+         "also_fits": others if kind == "screen" else []}
+        for kind, (minutes, cover, _) in SLOTS.items()
+    ]}
+
+
+def write_cart():
+    """Returns each machine's model, and whether each of its parts is good."""
+    rng = random.Random(1)
+    models = {f"M{number}": rng.choice(MODELS) for number in range(MACHINES)}
+    parts = {tag: {kind: rng.random() > SLOTS[kind][2] for kind in SLOTS} for tag in models}
+    machines = [
+        {"tag": tag, "model": model, "parts": [
+            {"kind": kind, "model": model, "condition": "good" if is_good else "bad"}
+            for kind, is_good in parts[tag].items()
+        ]}
+        for tag, model in models.items()
+    ]
+    with open("cart.json", "w") as file:
+        json.dump({"models": list(map(model_record, MODELS)), "machines": machines, "bins": []}, file)
+    return models, parts
+
+
+def most_possible(models, parts):
+    """Each working machine holds one good part of each kind, so the scarcest kind sets the limit."""
+    def good(model, kind):
+        return sum(parts[tag][kind] for tag in models if models[tag] == model)
+
+    but_for_screens = sum(min(good(m, kind) for kind in SLOTS if kind != "screen") for m in MODELS)
+    return min(but_for_screens, sum(good(model, "screen") for model in MODELS))
+
+
+def plan_on_terminal():
+    keyboard, terminal = pty.openpty()
+    fcntl.ioctl(terminal, termios.TIOCSWINSZ, struct.pack("4H", 24, 80, 0, 0))
+    program = subprocess.Popen([os.environ["PROGRAM"], "cart.json"], stdin=terminal, stdout=terminal)
+    os.close(terminal)
+    try:
+        for keys, expected in [(b"", b"M0"), (b"S", b"turns it down"), (b"\r", b"Added")]:
+            start, screen = time.monotonic(), b""
+            os.write(keyboard, keys)
+            while expected not in screen:
+                assert select.select([keyboard], [], [], 120)[0], f"no {expected} in {screen}"
+                screen += os.read(keyboard, 65536)
+            print(f"{keys}: {time.monotonic() - start:.2f} s")
+        os.write(keyboard, b"q")
+        assert program.wait(60) == 0
+    finally:
+        program.kill()
+
+
+def follow(sheet, parts):
+    """Does what each line says to `parts`, and returns the minutes that it took."""
+    working = {tag for tag in parts if all(parts[tag].values())}
+    opened, tray, aside, minutes = set(), {}, {}, 0
+    for line in sheet.splitlines()[3:]:
+        if found := re.match(r"Open (\w+)", line):
+            tag = found[1]
+            assert tag not in opened and tag not in working, line
+            opened.add(tag)
+        elif found := re.search(r"Take out the (?:bad )?(.+?) and (.+) \(", line):
+            kind, where = found.groups()
+            assert SLOTS[kind][1] not in parts[tag], line
+            part = parts[tag].pop(kind)
+            if where == "set it aside":
+                aside[kind] = part
+            elif "tray" in where:
+                tray[tag, kind, where.split()[-1]] = part
+            else:
+                assert not part and "Scrap" in where, line
+            minutes += SLOTS[kind][0]
+        elif found := re.search(r"Put the (.+) back|Fit the (.+) from (\w+),", line):
+            kind = found[1] or found[2]
+            assert kind not in parts[tag] and SLOTS[kind][1] not in parts[tag], line
+            parts[tag][kind] = aside.pop(kind) if found[1] else tray.pop((found[3], kind, tag))
+            minutes += SLOTS[kind][0]
+        else:
+            assert not aside and (not line or line.startswith(f"  Close {tag}.")), line
+    assert not tray
+    return minutes
+
+
+models, parts = write_cart()
+possible = most_possible(models, parts)
+plan_on_terminal()
+sheet = subprocess.check_output([os.environ["PROGRAM"], "--print", "cart.json"], text=True)
+minutes = follow(sheet, parts)
+whole = sum(len(held) == len(SLOTS) and all(held.values()) for held in parts.values())
+print(f"{whole} of {MACHINES} work after {minutes} min")
+assert whole == possible, possible
+assert f" {minutes} min of screwdriver time" in sheet and f" {whole} afterward" in sheet
