@@ -28,6 +28,14 @@ pub fn Opening.minutes(self) -> Int { @handlings.sum(handling => handling.minute
 
 // Returns the kinds whose part the plan changes, or that cover one of those.
 pub fn cleared_kinds(shop: Workshop, machine: Str) -> Set<Text> {
+  claim every slot in shop.model_of(machine).slots {
+    result.has(slot.kind)
+      == (shop.occupant(machine, slot.kind, :today) != shop.occupant(machine, slot.kind, :planned)
+        or any inner in shop.model_of(machine).slots {
+          result.has(inner.kind) and inner.under.has(slot.kind)
+        })
+  }
+
   model = shop.model_of(machine)
   changed = model.slots.map(slot => slot.kind).filter(kind => {
     shop.occupant(machine, kind, :today) != shop.occupant(machine, kind, :planned)

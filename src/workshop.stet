@@ -1,7 +1,7 @@
 // The machines, bins and parts: where each part is today, and where the plan puts it.
 part plan, corrections
 
-import ./catalog { Catalog, Design }
+import ./catalog { Catalog, Design, Listing }
 import ./layout { Layout, PartId, Place, Spot }
 import ./model { Model, Slot }
 import ./refusal { Refusal, check_name }
@@ -51,6 +51,14 @@ pub fn Workshop.new() -> Workshop {
 
 // Says whether a part of this design could go there, if there were room.
 pub fn Workshop.takes(self, place: Place, design: Design) -> Bool {
+  // A machine only takes its own model's parts and those that are listed for it, each in the slot
+  // for its kind.
+  claim if result and place is :slot(spot) {
+    spot.kind == design.kind
+      and @machines.get(spot.machine) is some(name)
+      and (name == design.model or @catalog.listings.has(Listing { design, model: name }))
+  }
+
   match place {
     :slot(spot) => spot.kind == design.kind
       and @machines.get(spot.machine) is some(name)
