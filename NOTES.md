@@ -19,3 +19,29 @@
    what the plan showed.
 6. What I've recorded is never lost without my being told, and a file that can't be read is never
    overwritten.
+
+## Other rules
+- A machine works when every slot of its model holds a good part. A bad bezel counts like a bad board.
+- A part's time is in whole minutes, from 0 to 999, and putting one in takes as long as taking it out.
+  The time is that of the machine's model, wherever the part came from.
+- A missing cover costs nothing, but whatever lay over it still has to come out.
+- Fits are listed one way and one pair at a time. If A's screen fits B, that says nothing about B's
+  screen, or about what fits a third model.
+- A new machine starts with every part good. When a model gains a slot, each of its machines gets a
+  good part there. A new model starts with six typical parts.
+- A part that's pushed out of its slot goes to the Spares bin if it's good, and to Scrap if it's bad.
+  Those two bins can't be removed or renamed. A good part in any bin may be suggested, even in Scrap.
+- Canceling a move also cancels the move of any part that was to take the same part's slot, and
+  leaves in place a part that it would have pushed into a bin.
+- The technician may take parts from a working machine himself. The outline and the instructions then
+  warn that it will stop working.
+- Suggestions add to the plan. They never reuse a good part that's already planned to move.
+- A machine can't be removed while the plan moves its parts, nor a bin that isn't empty. A model, a
+  slot or a fit can't be removed while a machine or a spare part depends on it, except that removing
+  a slot also removes the model's own parts that are sitting in it.
+- Two machines, bins or models can't be given names that differ only in case. Kinds of part are put in
+  lower case, and renaming one renames it in every model.
+- Undo goes back 100 changes, and only within one run.
+- If someone else has changed the file, the next save leaves it alone, shows their version and says
+  so. Undo then brings back one's own. If the cart can't be saved on the way out, it's printed to
+  standard output, and the exit code is 1.
