@@ -1,5 +1,6 @@
 import ./catalog { Design }
 import ./helpers { cart, part_in, slot_of }
+import ./model { Model, typical_slots }
 import ./workshop { Part }
 
 test "an empty plan says so" { expect text(cart(["a1"])) == "No moves are planned.\n" }
@@ -64,4 +65,70 @@ test "a part from a bin is named by its condition and model" {
   shop.plan_move(cracked, :bin("Scrap"))
   expect lines(shop).has("  [ ] Fit a good B screen from the Spares bin (4 min)")
   expect lines(shop).has("  [ ] Move a bad B screen from the Spares bin to the Scrap bin")
+}
+
+// Builds a cart of Dell 3100s from lines such as "CB-2 keyboard screen", which name the bad parts.
+fn dells(machines: [Str]) -> Workshop {
+  var shop = Workshop.new()
+  shop.change_catalog((edit models) => models.add_model("Dell 3100", Model.new(typical_slots)))
+  for line in machines {
+    words = line.words().list()
+    shop.add_machine(words[0], "Dell 3100")
+    for kind in words[1..] { shop.set_condition(part_in(shop, words[0], kind), :bad) }
+  }
+
+  shop
+}
+
+fn plan_swap(edit shop: Workshop, kind: Str, one: Str, other: Str) {
+  shop.plan_move(part_in(shop, one, kind), slot_of(other, kind))
+  shop.plan_move(part_in(shop, other, kind), slot_of(one, kind))
+}
+
+test "a machine that swaps with two others has its steps under its own heading" {
+  var shop = dells(["CB-1 board", "CB-2 keyboard screen", "CB-3 board"])
+  plan_swap(edit shop, "screen", "CB-1", "CB-2")
+  plan_swap(edit shop, "keyboard", "CB-3", "CB-2")
+  expect text(shop) == """
+    BENCH INSTRUCTIONS
+    3 machines to open, once each. 56 min of screwdriver time.
+    Working machines: 0 today, 1 afterward.
+    Make room for 2 open machines.
+
+    Open CB-2 (Dell 3100), 28 min in all
+      [ ] Take out the bottom cover and set it aside (3 min)
+      [ ] Take out the battery and set it aside (1 min)
+      [ ] Take out the keyboard and put it on the tray, marked for CB-3 (4 min)
+      [ ] Take out the bezel and set it aside (2 min)
+      [ ] Take out the screen and put it on the tray, marked for CB-1 (4 min)
+      Leave CB-2 open. It's waiting for parts.
+
+    Open CB-3 (Dell 3100), 16 min in all
+      [ ] Take out the bottom cover and set it aside (3 min)
+      [ ] Take out the battery and set it aside (1 min)
+      [ ] Take out the keyboard and put it on the tray, marked for CB-2 (4 min)
+      [ ] Fit the keyboard from CB-2, which is on the tray (4 min)
+      [ ] Put the battery back (1 min)
+      [ ] Put the bottom cover back (3 min)
+      Close CB-3. It still needs: keyboard, board.
+
+    Open CB-1 (Dell 3100), 12 min in all
+      [ ] Take out the bezel and set it aside (2 min)
+      [ ] Take out the screen and put it on the tray, marked for CB-2 (4 min)
+      Leave CB-1 open. It's waiting for parts.
+
+    Go back to CB-2
+      [ ] Fit the screen from CB-1, which is on the tray (4 min)
+      [ ] Put the bezel back (2 min)
+      [ ] Fit the keyboard from CB-3, which is on the tray (4 min)
+      [ ] Put the battery back (1 min)
+      [ ] Put the bottom cover back (3 min)
+      Close CB-2. It should work now.
+
+    Go back to CB-1
+      [ ] Fit the screen from CB-2, which is on the tray (4 min)
+      [ ] Put the bezel back (2 min)
+      Close CB-1. It still needs: board, screen.
+
+    """
 }
