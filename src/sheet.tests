@@ -1,6 +1,8 @@
+import random
 import ./catalog { Design }
-import ./helpers { cart, part_in, slot_of }
+import ./helpers { cart, part_in, random_cart, slot_of }
 import ./model { Model, typical_slots }
+import ./reader { follow }
 import ./workshop { Part }
 
 test "an empty plan says so" { expect text(cart(["a1"])) == "No moves are planned.\n" }
@@ -131,4 +133,58 @@ test "a machine that swaps with two others has its steps under its own heading" 
       Close CB-1. It still needs: board, screen.
 
     """
+}
+
+// Makes moves by hand: to a bin, to another machine, or most often a swap, since those make
+// circles.
+fn random_plan(seed: Size, machines: Size) -> Workshop {
+  var shop = random_cart(seed, machines), rng = random.new(u64(seed) + 1)
+  ids = shop.parts.keys()
+  for _ in 0..rng.below(3 * machines) {
+    id = ids[rng.below(ids.size)]
+    design = copy shop.part(id).design
+    source = copy shop.place(id, :planned)
+    target = slot_of("m{rng.below(machines)}", design.kind)
+    if not shop.takes(target, design) {
+      shop.plan_move(id, :bin(["Spares", "Scrap"][rng.below(2)]))
+      continue
+    }
+
+    pushed = shop.planned.occupant(target)
+    shop.plan_move(id, target)
+    if rng.below(4) > 0 and pushed is some(other) and shop.takes(source, shop.part(other).design) {
+      shop.plan_move(other, source)
+    }
+  }
+
+  shop
+}
+
+type CartSize = Int where 2 <= it <= 30
+
+test "the sheet of any plan can be followed as it's printed" (seed: Size, machines: CartSize) {
+  shop = random_plan(seed, machines)
+  _ = follow(text(shop), shop)
+}
+
+// Returns every order of the items.
+fn orders(items: [Text]) -> List<List<Text>> {
+  if items.is_empty() { return [[]] }
+  items.flat_map(first => orders(items.filter(item => item != first)).map(rest => [first] + rest))
+}
+
+test "the sheet can be followed, however four machines trade their screens and keyboards" {
+  unplanned = cart(["a1 board", "a2 keyboard screen", "a3 screen", "a4"])
+  tags = unplanned.machines.keys()
+  for screens in orders(tags) {
+    for keyboards in orders(tags) {
+      var shop = copy unplanned
+      for at, tag in tags {
+        shop.plan_move(part_in(shop, screens[at], "screen"), slot_of(tag, "screen"))
+        shop.plan_move(part_in(shop, keyboards[at], "keyboard"), slot_of(tag, "keyboard"))
+      }
+
+      _ = follow(text(shop), shop)
+    }
+  }
 }
