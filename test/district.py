@@ -1,5 +1,8 @@
 #!/usr/bin/env python3
-"""Has the built program, $PROGRAM, plan a whole district's cart, and follows its printed sheet."""
+"""Has the built program, $PROGRAM, plan a whole district's cart, and follows its printed sheet.
+
+Then it does the same with a plan that was made by hand, and trades parts in circles.
+"""
 import fcntl
 import json
 import os
@@ -35,21 +38,36 @@ def model_record(name):
     ]}
 
 
-def write_cart():
+def random_cart():
     """Returns each machine's model, and whether each of its parts is good."""
     rng = random.Random(1)
     models = {f"M{number}": rng.choice(MODELS) for number in range(MACHINES)}
     parts = {tag: {kind: rng.random() > SLOTS[kind][2] for kind in SLOTS} for tag in models}
+    return models, parts
+
+
+def random_trades(models, parts):
+    """Deals out each model's parts again among its broken machines, and returns where each goes."""
+    rng, moves = random.Random(2), {}
+    for model in MODELS:
+        broken = [tag for tag in models if models[tag] == model and not all(parts[tag].values())]
+        for kind in SLOTS:
+            for tag, target in zip(broken, rng.sample(broken, len(broken))):
+                moves[tag, kind] = target
+    return moves
+
+
+def write_cart(models, parts, moves):
     machines = [
         {"tag": tag, "model": model, "parts": [
-            {"kind": kind, "model": model, "condition": "good" if is_good else "bad"}
+            {"kind": kind, "model": model, "condition": "good" if is_good else "bad",
+             "move_to": {"machine": moves[tag, kind]} if (tag, kind) in moves else None}
             for kind, is_good in parts[tag].items()
         ]}
         for tag, model in models.items()
     ]
     with open("cart.json", "w") as file:
         json.dump({"models": list(map(model_record, MODELS)), "machines": machines, "bins": []}, file)
-    return models, parts
 
 
 def most_possible(models, parts):
@@ -80,43 +98,83 @@ def plan_on_terminal():
         program.kill()
 
 
+def print_sheet():
+    return subprocess.check_output([os.environ["PROGRAM"], "--print", "cart.json"], text=True)
+
+
 def follow(sheet, parts):
     """Does what each line says to `parts`, and returns the minutes that it took."""
     working = {tag for tag in parts if all(parts[tag].values())}
-    opened, tray, aside, minutes = set(), {}, {}, 0
-    for line in sheet.splitlines()[3:]:
-        if found := re.match(r"Open (\w+)", line):
+    opened, tray, minutes, most_open = set(), {}, 0, 0
+    aside = {}  # has an entry for each machine that lies open
+    summary, *sections = sheet.split("\n\n")
+    for section in sections:
+        heading, *steps, last = section.splitlines()
+        if found := re.match(r"Open (\w+)", heading):
             tag = found[1]
-            assert tag not in opened and tag not in working, line
+            assert tag not in opened and tag not in working, heading
             opened.add(tag)
-        elif found := re.search(r"Take out the (?:bad )?(.+?) and (.+) \(", line):
-            kind, where = found.groups()
-            assert SLOTS[kind][1] not in parts[tag], line
-            part = parts[tag].pop(kind)
-            if where == "set it aside":
-                aside[kind] = part
-            elif "tray" in where:
-                tray[tag, kind, where.split()[-1]] = part
-            else:
-                assert not part and "Scrap" in where, line
-            minutes += SLOTS[kind][0]
-        elif found := re.search(r"Put the (.+) back|Fit the (.+) from (\w+),", line):
-            kind = found[1] or found[2]
-            assert kind not in parts[tag] and SLOTS[kind][1] not in parts[tag], line
-            parts[tag][kind] = aside.pop(kind) if found[1] else tray.pop((found[3], kind, tag))
-            minutes += SLOTS[kind][0]
+            aside[tag] = {}
+            most_open = max(most_open, len(aside))
         else:
-            assert not aside and (not line or line.startswith(f"  Close {tag}.")), line
-    assert not tray
+            tag = re.fullmatch(r"Go back to (\w+)", heading)[1]
+            assert tag in aside, heading
+        for line in steps:
+            minutes += do_step(line, tag, parts[tag], aside[tag], tray)
+        if last != f"  Leave {tag} open. It's waiting for parts.":
+            assert not aside.pop(tag) and last.startswith(f"  Close {tag}."), last
+    assert not tray and not aside
+    room = re.findall(r"Make room for (\d+) open machines", summary)
+    assert room == ([str(most_open)] if most_open > 1 else []), (room, most_open)
     return minutes
 
 
-models, parts = write_cart()
-possible = most_possible(models, parts)
-plan_on_terminal()
-sheet = subprocess.check_output([os.environ["PROGRAM"], "--print", "cart.json"], text=True)
-minutes = follow(sheet, parts)
-whole = sum(len(held) == len(SLOTS) and all(held.values()) for held in parts.values())
-print(f"{whole} of {MACHINES} work after {minutes} min")
-assert whole == possible, possible
-assert f" {minutes} min of screwdriver time" in sheet and f" {whole} afterward" in sheet
+def do_step(line, tag, held, aside, tray):
+    """Does one step on the machine `tag`, and returns its minutes."""
+    if found := re.search(r"Take out the (?:bad )?(.+?) and (.+) \(", line):
+        kind, where = found.groups()
+        assert SLOTS[kind][1] not in held, line
+        part = held.pop(kind)
+        if where == "set it aside":
+            aside[kind] = part
+        elif "tray" in where:
+            tray[tag, kind, where.split()[-1]] = part
+        else:
+            assert not part and "Scrap" in where, line
+    else:
+        found = re.search(r"Put the (.+) back|Fit the (.+) from (\w+),", line)
+        kind = found[1] or found[2]
+        assert kind not in held and SLOTS[kind][1] not in held, line
+        held[kind] = aside.pop(kind) if found[1] else tray.pop((found[3], kind, tag))
+    return SLOTS[kind][0]
+
+
+def check_suggested_plan():
+    models, parts = random_cart()
+    write_cart(models, parts, {})
+    possible = most_possible(models, parts)
+    plan_on_terminal()
+    sheet = print_sheet()
+    minutes = follow(sheet, parts)
+    whole = sum(len(held) == len(SLOTS) and all(held.values()) for held in parts.values())
+    print(f"{whole} of {MACHINES} work after {minutes} min")
+    assert whole == possible, possible
+    assert f" {minutes} min of screwdriver time" in sheet and f" {whole} afterward" in sheet
+    assert "Make room" not in sheet and "Leave" not in sheet
+
+
+def check_traded_plan():
+    models, parts = random_cart()
+    moves = random_trades(models, parts)
+    write_cart(models, parts, moves)
+    planned = {tag: dict(held) for tag, held in parts.items()}
+    for (tag, kind), target in moves.items():
+        planned[target][kind] = parts[tag][kind]
+    sheet = print_sheet()
+    minutes = follow(sheet, parts)
+    print(f"{sheet.count('Go back to')} returns to a machine in {minutes} min of trades")
+    assert parts == planned and f" {minutes} min of screwdriver time" in sheet
+
+
+check_suggested_plan()
+check_traded_plan()
