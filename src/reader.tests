@@ -8,10 +8,10 @@ pub data Reader {
   shop: Workshop,  // for its models and the look of its parts
   slots: Map<Spot, PartId> = Map(),
   bins: List<(Text, PartId)> = [],
-  aside: Map<Spot, PartId> = Map(),        // by where each came from
+  aside: Map<Spot, PartId> = Map(),         // by where each came from
   tray: Map<Spot, (Text, PartId)> = Map(),  // by where each is marked for, with where it came from
-  minutes: Map<Text, Int> = Map(),         // spent on each machine, in the order they were opened
-  open: Map<Text, Int> = Map(),            // with the minutes that each one's heading promised
+  minutes: Map<Text, Int> = Map(),          // spent on each machine, in the order they were opened
+  open: Map<Text, Int> = Map(),             // with the minutes that each one's heading promised
   most_open: Int = 0,
 }
 
@@ -64,8 +64,12 @@ fn Reader.work_through(edit self, section: [Str]) {
   last = section[section.size - 1]
   if last == "  Leave {machine} open. It's waiting for parts." { return }
   faults = @faults(machine)
-  outcome: Text =
-    if faults.is_empty() { "It should work now." } else { "It still needs: {faults.join(", ")}." }
+  outcome: Text = if faults.is_empty() {
+    "It should work now."
+  } else {
+    "It still needs: {faults.join(", ")}."
+  }
+
   expect last == "  Close {machine}. {outcome}"
   expect @open.swap_remove(machine) == @minutes.get(machine)
 }

@@ -1,10 +1,16 @@
 // The order of the work. Each machine is stripped once and rebuilt once, and parts wait on a tray
 // in between. A machine is rebuilt right after it's stripped, unless the plan trades parts in a
-// circle. Then one machine of the circle lies open until the others have given up their parts.
+// circle. Then a machine lies open while others are stripped or rebuilt.
 import ./opening { Opening, openings }
 import ./workshop { Workshop }
 
 pub type Step = strip(Opening) | rebuild(Opening)
+
+pub fn Step.machine(self) -> Str {
+  match self {
+    :strip(work) | :rebuild(work) => work.machine
+  }
+}
 
 type Progress = waiting_for_donors | stripped
 

@@ -22,16 +22,18 @@ pub fn lines(shop: Workshop) -> List<Text> {
 
   for at, step in steps {
     match step {
-      :strip(work) => sheet.extend(strip_lines(shop, work))
+      :strip(work) => {
+        sheet.extend(strip_lines(shop, work))
+        is_left_open = steps[at + 1].machine() != work.machine
+        if is_left_open {
+          sheet.push("  Leave {work.machine} open. It's waiting for parts.")
+        }
+      }
       :rebuild(work) => {
-        was_left_open = steps[at - 1] is :rebuild(_)
+        was_left_open = steps[at - 1].machine() != work.machine
         if was_left_open { sheet.extend(["", "Go back to {work.machine}"]) }
         sheet.extend(rebuild_lines(shop, work))
       }
-    }
-
-    if step is :strip(work) and steps[at + 1] is :strip(_) {
-      sheet.push("  Leave {work.machine} open. It's waiting for parts.")
     }
   }
 
