@@ -135,6 +135,56 @@ test "a machine that swaps with two others has its steps under its own heading" 
     """
 }
 
+test "two swaps take the same time and mend the same machine, in whatever order they were added" {
+  every_order = orders(["CB-1 board", "CB-2 keyboard screen", "CB-3 board"])
+  var shop = dells(every_order[each(0..6)].map(line => line[..]))
+  plan_swap(edit shop, "screen", "CB-1", "CB-2")
+  plan_swap(edit shop, "keyboard", "CB-3", "CB-2")
+  expect lines(shop)[1] == "3 machines to open, once each. 56 min of screwdriver time."
+  expect lines(shop)[2] == "Working machines: 0 today, 1 afterward."
+  expect follow(text(shop), shop).minutes
+    == Map.of_pairs([("CB-1", 12), ("CB-2", 28), ("CB-3", 16)])
+}
+
+test "one dead machine takes the bad parts of two others" {
+  var shop = dells(["CB-1 screen", "CB-2 board", "CB-3 keyboard"])
+  plan_swap(edit shop, "screen", "CB-1", "CB-2")
+  plan_swap(edit shop, "keyboard", "CB-3", "CB-2")
+  done = follow(text(shop), shop)
+  expect done.minutes.values().sum() == 56
+  expect done.faults("CB-1").is_empty() and done.faults("CB-3").is_empty()
+  expect lines(shop).has("  Close CB-2. It still needs: keyboard, board, screen.")
+}
+
+test "a machine swaps with three others" {
+  var shop = dells(["CB-1 board", "CB-2 battery keyboard screen", "CB-3 board", "CB-4 board"])
+  for (kind, other) in [("screen", "CB-1"), ("keyboard", "CB-3"), ("battery", "CB-4")] {
+    plan_swap(edit shop, kind, "CB-2", other)
+  }
+
+  done = follow(text(shop), shop)
+  expect lines(shop)[1] == "4 machines to open, once each. 64 min of screwdriver time."
+  expect done.minutes == Map.of_pairs([("CB-1", 12), ("CB-2", 28), ("CB-3", 16), ("CB-4", 8)])
+  expect shop.machines.keys().filter(tag => done.faults(tag).is_empty()) == ["CB-2"]
+}
+
+test "a single swap needs room for two machines, and one return" {
+  var shop = dells(["CB-1 board", "CB-2 screen"])
+  plan_swap(edit shop, "screen", "CB-1", "CB-2")
+  expect follow(text(shop), shop).minutes.values().sum() == 24
+  expect lines(shop).has("Make room for 2 open machines.")
+  expect text(shop).count("  Leave ") == 1 and text(shop).count("Go back to ") == 1
+}
+
+test "with the bad parts going to Scrap, no machine is left open" {
+  var shop = dells(["CB-1 board", "CB-2 keyboard screen", "CB-3 board"])
+  shop.plan_move(part_in(shop, "CB-1", "screen"), slot_of("CB-2", "screen"))
+  shop.plan_move(part_in(shop, "CB-3", "keyboard"), slot_of("CB-2", "keyboard"))
+  done = follow(text(shop), shop)
+  expect done.minutes.keys() == ["CB-3", "CB-1", "CB-2"] and done.minutes.values().sum() == 48
+  expect not text(shop).contains(each("Make room", "Leave", "Go back to"))
+}
+
 // Makes moves by hand: to a bin, to another machine, or most often a swap, since those make
 // circles.
 fn random_plan(seed: Size, machines: Size) -> Workshop {
