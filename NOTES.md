@@ -1,13 +1,7 @@
 # Notes
 
 ## Open questions
-- **How many machines can lie open at once?** SPEC.md gives no limit, so the instructions open each
-  machine exactly once. Parts wait on a tray, and a machine is only left open while others are worked
-  on if the plan trades parts in a circle. A bench with room for just one would need second openings.
-- **Which comes first, more machines or less time?** More working machines, and then the least time
-  for that many.
-- **Is a donor put back together?** Yes, and that's charged, since its other parts have to be
-  somewhere.
+None.
 
 ## Rules that must always hold
 1. Every part is in exactly one machine or bin, today and in the plan. Moving parts never loses or
@@ -15,9 +9,10 @@
 2. A part only goes into a model that's listed for it.
 3. A covering part is charged once per opening, however many parts lie under it.
 4. A working machine is never suggested as a donor.
-5. I can follow the bench instructions from top to bottom, open each machine once, and end up with
-   what the plan showed.
-6. What I've recorded is never lost without my being told, and a file that can't be read is never
+5. Reading only the sheet, top to bottom, I can do every step on the machine in the heading above it,
+   open each machine once, and end up with what the plan showed.
+6. "Make room for N open machines" gives the most that lie open at once as I do so.
+7. What I've recorded is never lost without my being told, and a file that can't be read is never
    overwritten.
 
 ## Other rules
@@ -35,6 +30,13 @@
   leaves in place a part that it would have pushed into a bin.
 - The technician may take parts from a working machine himself. The outline and the instructions then
   warn that it will stop working.
+- Bench room is unlimited. Parts wait on a tray, and a machine is only left open while others are
+  worked on if the plan trades parts in a circle. Otherwise the sheet doesn't ask for room.
+- Each step, and each "Close" line, stands under a heading for its own machine: "Open" the first time,
+  and "Go back to" on a return. Whenever the work leaves a machine unfinished, its last line there is
+  "Leave CB-1 open. It's waiting for parts.", with its own tag.
+- A donor is put back together, and that's charged.
+- Suggestions go for more working machines first, and then for the least time for that many.
 - Suggestions add to the plan. They never reuse a good part that's already planned to move.
 - A machine can't be removed while the plan moves its parts, nor a bin that isn't empty. A model, a
   slot or a fit can't be removed while a machine or a spare part depends on it, except that removing

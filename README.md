@@ -50,8 +50,10 @@ A move only changes the *plan*. The record of where parts are today changes when
 - How good the suggestions are. They come from a search, which isn't sure to find the best plan. It
   matches trying every plan on about 150 small carts, and mends as many machines as the parts allow
   on one of 1,000, in about a second.
-- That the instructions can be followed in order, open each machine once, end as the plan showed, and
-  add up to the time that's shown.
+- That the printed instructions can be followed in order, with each step under its own machine's
+  heading, and that they open each machine once, end as the plan showed, and give the right time and
+  bench room. The tests follow the sheet's text for random plans on up to 30 machines, for every way
+  that four can trade screens and keyboards, and for two plans on 1,000.
 - Saving and loading, including a full disk and two people on one file. Renaming, undo, the screens
   and their keys.
 
