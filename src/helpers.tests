@@ -71,3 +71,23 @@ pub fn random_cart(seed: Int, machines: Size) -> Workshop {
 
   shop
 }
+
+// Compares the workshops themselves, and not their records, which might both leave something out.
+// Only the parts' ids may differ.
+pub fn expect_same(found: Workshop, wanted: Workshop) {
+  expect found.catalog.models.entry_list() == wanted.catalog.models.entry_list()
+  expect found.catalog.listings == wanted.catalog.listings
+  expect found.machines.entry_list() == wanted.machines.entry_list()
+  expect found.bins.keys() == wanted.bins.keys()
+  expect inventory(found) == inventory(wanted)
+}
+
+// Counts the parts by what they are, where they are today and where the plan puts them.
+pub fn inventory(shop: Workshop) -> Map<(Part, Place, Place), Int> {
+  var counts = Map<(Part, Place, Place), Int>()
+  for id, part in shop.parts {
+    counts.increment((part, shop.place(id, :today), shop.place(id, :planned)))
+  }
+
+  counts
+}

@@ -1,4 +1,5 @@
-import ./helpers { cart, part_in, slot_of }
+import ./helpers { cart, expect_same, part_in, slot_of }
+import ./history { used_cart }
 
 const small_file = """
   \{
@@ -44,15 +45,10 @@ test "a workshop reads back as it was saved" {
   shop.plan_move(part_in(shop, "c1", "bezel"), :bin("Shelf"))
   if each(true, false) { shop.finish_plan() }
 
-  again = decode(encode(shop))
-  expect again.catalog == shop.catalog
-    and again.machines == shop.machines
-    and again.bins == shop.bins
-  expect inventory(again) == inventory(shop)
+  expect_same(decode(encode(shop)), shop)
 }
 
-fn inventory(shop: Workshop) -> List<Text> {
-  shop.parts
-    .map((id, part) => "{part} {shop.place(id, :today)} {shop.place(id, :planned)}")
-    .sorted()
+test "any workshop reads back with every model, part and planned move" (seed: Size) {
+  shop = used_cart(seed, 5)
+  expect_same(decode(encode(shop)), shop)
 }

@@ -1,4 +1,4 @@
-import ./helpers { cart, random_cart }
+import ./helpers { cart, expect_same, random_cart }
 import ./record
 import ./typist { Typist, down, escape, has_line, up }
 
@@ -23,7 +23,9 @@ test "whatever is typed, the cart can be drawn, saved and read back" (seed: u8, 
   for choice in choices.first_items(60) {
     _ = user.press(any_keys(choice))
     saved = record.encode(user.state.shop)
-    expect record.encode(record.decode(saved)) == saved
+    again = record.decode(saved)
+    expect record.encode(again) == saved
+    expect_same(again, user.state.shop)
   }
 }
 
