@@ -1,4 +1,7 @@
+import ./catalog { Design }
 import ./helpers { cart, part_in, slot_of }
+import ./history { used_cart }
+import ./layout { Place }
 import ./typist { Typist, down, has_line }
 
 fn planned_cart() -> Workshop {
@@ -14,6 +17,61 @@ test "a name changes everywhere, and nothing else does" {
   shop = planned_cart()
   renamed = Renaming { subject, from, to: "new" }.apply(shop)
   expect record.encode(renamed) == record.encode(shop).replace("\"{from}\"", "\"new\"")
+}
+
+// Lists all that a workshop holds, without going through its record. Each name is shown by `named`.
+fn facts(shop: Workshop, named: fn(Subject, Str) -> Text) -> List<Text> {
+  var facts = shop.bins.keys().map(name => "bin {named(:bin, name)}")
+  for tag, name in shop.machines {
+    facts.push("{named(:machine, tag)} is a {named(:model, name)}")
+  }
+
+  for name, model in shop.catalog.models {
+    slots = model.slots.map(slot => {
+      (named(:kind, slot.kind), slot.minutes, slot.under.map(cover => named(:kind, cover)))
+    })
+
+    facts.push("{named(:model, name)} has {slots}")
+  }
+
+  for listing in shop.catalog.listings {
+    facts.push("{design_named(listing.design, named)} fits {named(:model, listing.model)}")
+  }
+
+  for id, part in shop.parts {
+    route = [shop.place(id, :today), shop.place(id, :planned)].map(at => place_named(at, named))
+    facts.push("{part.condition} {design_named(part.design, named)} goes {route}")
+  }
+
+  facts.sorted()
+}
+
+fn design_named(design: Design, named: fn(Subject, Str) -> Text) -> Text {
+  "{named(:model, design.model)}/{named(:kind, design.kind)}"
+}
+
+fn place_named(place: Place, named: fn(Subject, Str) -> Text) -> Text {
+  match place {
+    :slot(spot) => "{named(:machine, spot.machine)}/{named(:kind, spot.kind)}"
+    :bin(name) => "bin {named(:bin, name)}"
+  }
+}
+
+// A machine, a bin and a model may share a name in these carts, and only one of them may change.
+test "renaming anything keeps every part and planned move" (seed: Size, subject: Subject) {
+  shop = used_cart(seed, 3)
+  names = match subject {
+    :machine => shop.machines.keys()
+    :bin => shop.bins.keys().filter(name => name != spares and name != scrap)
+    :model => shop.catalog.models.keys()
+    :kind => Set.of(shop.catalog.designs().map(design => design.kind)).keys()
+  }
+
+  for from in names {
+    renamed = Renaming { subject, from, to: "new" }.apply(shop)
+    expect facts(renamed, (_, name) => name)
+      == facts(shop, (what, name) => if what == subject and name == from { "new" } else { name })
+  }
 }
 
 test "a name that's taken, blank or built in is refused" {
