@@ -2,6 +2,7 @@ import random
 import ./catalog { Design }
 import ./helpers { cart, part_in, random_cart, slot_of }
 import ./model { Model, typical_slots }
+import ./history { used_cart }
 import ./reader { follow }
 import ./workshop { Part }
 
@@ -214,6 +215,11 @@ type CartSize = Int where 2 <= it <= 30
 
 test "the sheet of any plan can be followed as it's printed" (seed: Size, machines: CartSize) {
   shop = random_plan(seed, machines)
+  _ = follow(text(shop), shop)
+}
+
+test "the sheet can be followed whatever the models' slots, times and covers" (seed: Size) {
+  shop = used_cart(seed, 5)
   _ = follow(text(shop), shop)
 }
 

@@ -1,4 +1,5 @@
 import ./helpers { cart, random_cart }
+import ./history { used_cart }
 import ./model { typical_slots }
 import ./opening { plan_minutes }
 
@@ -49,6 +50,31 @@ test "a suggestion leaves working machines alone, and finishes each machine that
   expect shop.machines.all(
     (tag, _) => planned.is_whole(tag, :planned) or not shop.is_whole(tag, :planned)
   )
+}
+
+test "on top of a long plan, a suggestion uses each free part once, and mends none of its donors" (
+  seed: Size,
+) {
+  shop = used_cart(seed, 6)
+  wanted = shop.machines.keys().first_items(each(2, 100)).map(tag => tag)
+  moves = suggest(shop, wanted)
+  var planned = copy shop
+  plan_moves(edit planned, moves)
+  for move in moves {
+    expect not shop.is_moving(move.part) and planned.place(move.part, :planned) == :slot(move.to)
+    expect wanted.has(move.to.machine) and planned.is_whole(move.to.machine, :planned)
+    if shop.place(move.part, :today) is :slot(source) {
+      expect not shop.is_whole(source.machine, :today)
+      expect not shop.is_whole(source.machine, :planned)
+      expect not moves.any(other => other.to.machine == source.machine)
+    }
+  }
+
+  for id, part in shop.parts {
+    if part.condition is :good and not moves.any(move => move.part == id) {
+      expect planned.place(id, :planned) == shop.place(id, :planned)
+    }
+  }
 }
 
 // What follows tries every way to mend the wanted machines. It reads the workshop's records, and
