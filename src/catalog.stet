@@ -1,5 +1,6 @@
 // The models, and which of them share parts.
 import ./model { Model }
+import ./names { Names, are_alike }
 import ./refusal { Refusal, check_name }
 
 // A sort of part, such as the screen that's made for a Dell 3100.
@@ -12,9 +13,20 @@ pub Design is Shown {
 // Lists another model for a design. That says nothing about the other way round, or a third model.
 pub data Listing { design: Design, model: Text }
 
-pub type Catalog { pub readonly models: Map<Text, Model>, pub readonly listings: Set<Listing> }
+pub type Catalog {
+  pub readonly models: Map<Text, Model>,
+  pub readonly listings: Set<Listing>,
+  names: Names,
+}
+  // No two models have names that differ only in case.
+  claim every one, _ in @models {
+    every other, _ in @models { one == other or not are_alike(one, other) }
+  }
+  claim every name: Text { @names.has(name) == @models.has(name) }
 
-pub fn Catalog.new() -> Catalog { Catalog { models: Map(), listings: Set() } }
+pub fn Catalog.new() -> Catalog {
+  Catalog { models: Map(), listings: Set(), names: Names.new() }
+}
 
 pub fn Catalog.has(self, design: Design) -> Bool { @has_slot(design.model, design.kind) }
 
@@ -47,7 +59,7 @@ pub fn Catalog.also_fits(self, design: Design) -> List<Text> {
 
 pub fn Catalog.add_model(edit self, name: Str, take added: Model) {
   check_name(name)
-  if @models.has(name) { fail Refusal.taken(name) }
+  @names.add(name)
   @models[name] = added
 }
 
@@ -59,6 +71,7 @@ pub fn Catalog.change_model(edit self, name: Str, change: fn(Model) -> Model fai
 
 pub fn Catalog.remove_model(edit self, name: Str) {
   @models.retain((other, _) => other != name)
+  @names.remove(name)
   @drop_stale_listings()
 }
 

@@ -23,6 +23,7 @@ pub fn Workshop.remove_machine(edit self, tag: Str) {
   }
 
   @machines.retain((other, _) => other != tag)
+  @tags.remove(tag)
 }
 
 fn Workshop.is_in(self, id: PartId, machine: Str, stage: Stage) -> Bool {
@@ -35,6 +36,7 @@ pub fn Workshop.remove_bin(edit self, name: Str) {
   if @parts.any((id, _) => @place(id, :today) == bin) { fail Refusal.not_empty("{bin}") }
   if @parts.any((id, _) => @place(id, :planned) == bin) { fail Refusal.in_plan("{bin}") }
   @bins.retain(other => other != name)
+  @bin_names.remove(name)
 }
 
 pub fn Workshop.change_catalog(edit self, change: fn(edit Catalog) fails Refusal) {

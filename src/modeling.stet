@@ -4,7 +4,6 @@ import ./app { App }
 import ./catalog { Design }
 import ./dialog { Choice }
 import ./model { Minutes, Model, Slot, typical_slots }
-import ./recording { check_unused }
 import ./workshop { Workshop }
 
 // The Models screen's outline, which is always unfolded.
@@ -33,7 +32,6 @@ fn select(edit state: App, row: Row) {
 pub fn add_model(edit state: App, name: Str) {
   done = "Added {name} with typical parts and times. Correct them to match the real machine."
   _ = state.change(done, (edit shop) => {
-    check_unused(name, shop.catalog.models.keys())
     shop.change_catalog((edit models) => models.add_model(name, Model.new(typical_slots)))
   })
 

@@ -37,6 +37,20 @@ test "a file that breaks a rule is refused" {
   expect decode(small_file.replace("also_fits", "fits")) fails json.Error { .. }
 }
 
+test "a file with two names that differ only in case is refused" {
+  expect decode(small_file.replace(`"b1"`, `"A1"`)) fails Refusal.taken("a1")
+  expect decode(small_file.replace(`"B"`, `"a"`)) fails Refusal.taken("A")
+  expect decode(with_bins(["Shelf", "SHELF"])) fails Refusal.taken("Shelf")
+  expect decode(with_bins(["Étagère", "étagère"])) fails Refusal.taken("Étagère")
+  expect decode(with_bins(["spares"])) fails Refusal.taken("Spares")
+  expect decode(with_bins(["Étagère", "Etagere", "A1"])).bins.size == 5
+}
+
+fn with_bins(names: [Str]) -> Text {
+  bins = names.map(name => `{"name": "` + name + `", "parts": []}`)
+  small_file.replace(`"bins": []`, `"bins": [` + bins.join(", ") + "]")
+}
+
 test "a workshop reads back as it was saved" {
   var shop = cart(["a1 screen", "b1 board", "c1"])
   shop.add_bin("Shelf")

@@ -1,20 +1,10 @@
 // What the technician does to record the cart as it is today.
-import unicode
 import ./app { App }
 import ./catalog { Design }
 import ./dialog { Choice }
 import ./layout { PartId, Place }
 import ./outline { Row }
-import ./refusal { Refusal }
 import ./workshop { Condition, Part }
-
-// A name that differs from another only in case is most likely the same thing entered twice.
-pub fn check_unused(name: Str, others: [Text]) {
-  key = unicode.name_key(name)
-  if others.first_where(other => unicode.name_key(other) == key) is some(other) {
-    fail Refusal.taken(other)
-  }
-}
 
 pub fn choose_model(edit state: App) {
   choices = state.shop.catalog.models.keys()
@@ -29,20 +19,12 @@ pub fn ask_for_tag(edit state: App, model: Str) {
 
 pub fn add_machine(edit state: App, tag: Str, model: Str) {
   done = "Added {tag} with every part good. Go down to each bad one and press Space."
-  is_added = state.change(done, (edit shop) => {
-    check_unused(tag, shop.machines.keys())
-    shop.add_machine(tag, model)
-  })
-
+  is_added = state.change(done, (edit shop) => shop.add_machine(tag, model))
   if is_added { state.go_to(:machine(tag), true) }
 }
 
 pub fn add_bin(edit state: App, name: Str) {
-  is_added = state.change("Added the {name} bin.", (edit shop) => {
-    check_unused(name, shop.bins.keys())
-    shop.add_bin(name)
-  })
-
+  is_added = state.change("Added the {name} bin.", (edit shop) => shop.add_bin(name))
   if is_added { state.go_to(:bin(name), true) }
 }
 

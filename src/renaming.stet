@@ -2,8 +2,8 @@
 // reading that back.
 import ./app { App }
 import ./modeling { kind_named }
+import ./names { Names }
 import ./record { PartRecord, Record }
-import ./recording { check_unused }
 import ./refusal { Refusal }
 import ./workshop { Workshop, scrap, spares }
 
@@ -34,7 +34,10 @@ fn Renaming.apply(self, shop: Workshop) -> Workshop {
     :kind => List<Text>()
   }
 
-  check_unused(@to, names.filter(name => name != @from))
+  // The new name is tried last, so that a refusal names the one that was there first.
+  var taken = Names.new()
+  for name in names.filter(name => name != @from) + [@to] { taken.add(name) }
+
   var saved = Record.of(shop)
   @rewrite(edit saved)
   saved.to_workshop()

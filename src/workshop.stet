@@ -4,6 +4,7 @@ part plan, corrections
 import ./catalog { Catalog, Design, Listing }
 import ./layout { Layout, PartId, Place, Spot }
 import ./model { Model, Slot }
+import ./names { Names, are_alike }
 import ./refusal { Refusal, check_name }
 
 pub type Condition = good | bad
@@ -22,6 +23,8 @@ pub type Workshop {
   pub readonly parts: Map<PartId, Part>,
   pub readonly today: Layout,
   pub readonly planned: Layout,
+  tags: Names,
+  bin_names: Names,
   next_id: Int,
 }
   // Every part is in a bin, or in a machine that it fits, both today and in the plan.
@@ -36,8 +39,25 @@ pub type Workshop {
   claim every id, _ in @planned.places { @parts.has(id) }
   claim every id, _ in @parts { Int(id) < @next_id }
   claim @bins.has(spares) and @bins.has(scrap)
+  // No two machines, and no two bins, have names that differ only in case.
+  claim every one, _ in @machines {
+    every other, _ in @machines { one == other or not are_alike(one, other) }
+  }
+  claim every one in @bins {
+    every other in @bins { one == other or not are_alike(one, other) }
+  }
+  claim every tag: Text { @tags.has(tag) == @machines.has(tag) }
+  claim every name: Text { @bin_names.has(name) == @bins.has(name) }
 
 pub fn Workshop.new() -> Workshop {
+  var bin_names = Names.new()
+  {
+    bin_names.add(spares)
+    bin_names.add(scrap)
+  } catch _ {
+    panic("the two bins have different names")
+  }
+
   Workshop {
     catalog: Catalog.new(),
     machines: Map(),
@@ -45,6 +65,8 @@ pub fn Workshop.new() -> Workshop {
     parts: Map(),
     today: Layout.new(),
     planned: Layout.new(),
+    tags: Names.new(),
+    bin_names,
     next_id: 0,
   }
 }
@@ -145,8 +167,8 @@ fn suits(changed: Catalog, machines: Map<Text, Text>, place: Place, design: Desi
 
 pub fn Workshop.add_empty_machine(edit self, tag: Str, model_name: Str) {
   check_name(tag)
-  if @machines.has(tag) { fail Refusal.taken(tag) }
   if not @catalog.models.has(model_name) { fail Refusal.unknown(model_name) }
+  @tags.add(tag)
   @machines[tag] = model_name
 }
 
@@ -163,7 +185,7 @@ fn Workshop.add_own_part(edit self, machine: Str, kind: Str) {
 
 pub fn Workshop.add_bin(edit self, name: Str) {
   check_name(name)
-  if @bins.has(name) { fail Refusal.taken(name) }
+  @bin_names.add(name)
   _ = @bins.add(name)
 }
 

@@ -19,6 +19,22 @@ test "a machine needs a tag of its own and a known model" {
   expect shop.add_bin(spares) fails :taken(_)
 }
 
+test "a name is taken in any case, until it's removed" {
+  var shop = cart(["a1"])
+  shop.add_bin("Shelf")
+  expect shop.add_machine("A1", "A") fails :taken("a1")
+  expect shop.add_bin("shelf") fails :taken("Shelf")
+  expect shop.change_catalog((edit all) => all.add_model("b", Model.new([]))) fails :taken("B")
+
+  shop.remove_machine("a1")
+  shop.remove_bin("Shelf")
+  shop.change_catalog((edit models) => models.remove_model("B"))
+  shop.change_catalog((edit models) => models.add_model("b", Model.new([])))
+  shop.add_machine("A1", "b")
+  shop.add_bin("shelf")
+  expect shop.machines.keys() == ["A1"] and shop.bins.has("shelf")
+}
+
 test "a part is recorded only in a bin, or in an empty slot that it fits" {
   var shop = cart([])
   shop.add_empty_machine("a1", "A")
