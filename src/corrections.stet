@@ -2,6 +2,12 @@
 part of workshop
 
 pub fn Workshop.remove_part(edit self, id: PartId) {
+  claim every other: PartId {
+    if other == id { not @parts.has(id) } else { @keeps(old self, other) }
+  }
+
+  claim identical(self, Workshop { ..old self, parts: @parts, today: @today, planned: @planned })
+
   @parts.retain((other, _) => other != id)
   @today.remove(id)
   @planned.remove(id)
@@ -9,28 +15,76 @@ pub fn Workshop.remove_part(edit self, id: PartId) {
 
 // Removes the machine and the parts that are in it.
 pub fn Workshop.remove_machine(edit self, tag: Str) {
-  if @moving_parts().any(id => @is_in(id, tag, :today) or @is_in(id, tag, :planned)) {
+  // It's refused just when the plan moves a part into or out of the machine.
+  claim fails == any id, _ in old @parts {
+    lies_in(old @today, id, tag) != lies_in(old @planned, id, tag)
+  }
+
+  claim if fails { identical(self, old self) }
+
+  // The machine and its parts are gone, and every other machine and part is as it was.
+  claim if succeeds {
+    every other: Text {
+      @machines.get(other) == if other == tag { none } else { (old @machines).get(other) }
+    }
+  }
+
+  claim if succeeds {
+    every id: PartId {
+      if lies_in(old @today, id, tag) { not @parts.has(id) } else { @keeps(old self, id) }
+    }
+  }
+
+  claim identical(@catalog, old @catalog) and identical(@bins, old @bins)
+
+  if @parts.any((id, _) => @is_in(id, tag, :today) != @is_in(id, tag, :planned)) {
     fail Refusal.in_plan(tag)
   }
 
   ids = @parts.keys()
   for at, id in ids {
-    invariant every other, _ in @parts {
-      if @is_in(other, tag, :today) or @is_in(other, tag, :planned) { ids[at..].has(other) }
+    invariant identical(self, Workshop {
+      ..old self,
+      parts: @parts,
+      today: @today,
+      planned: @planned,
+    })
+
+    invariant every other: PartId {
+      if lies_in(old @today, other, tag) and ids[..at].has(other) {
+        not @parts.has(other)
+      } else {
+        @keeps(old self, other)
+      }
     }
 
-    if @is_in(id, tag, :today) or @is_in(id, tag, :planned) { @remove_part(id) }
+    if @is_in(id, tag, :today) { @remove_part(id) }
   }
 
   @machines.retain((other, _) => other != tag)
   @tags.remove(tag)
 }
 
+spec fn lies_in(parts: Layout, id: PartId, machine: Str) -> Bool {
+  parts.places.get(id) is some(:slot(spot)) and spot.machine == machine
+}
+
 fn Workshop.is_in(self, id: PartId, machine: Str, stage: Stage) -> Bool {
-  @place(id, stage) is :slot(spot) and spot.machine == machine
+  @layout(stage).places.get(id) is some(:slot(spot)) and spot.machine == machine
 }
 
 pub fn Workshop.remove_bin(edit self, name: Str) {
+  claim if fails {
+    identical(self, old self)
+  } else {
+    every other: Text {
+      @bins.has(other) == (other != name and (old @bins).has(other))
+    }
+  }
+
+  claim every id: PartId { @keeps(old self, id) }
+  claim identical(@catalog, old @catalog) and identical(@machines, old @machines)
+
   if name == spares or name == scrap { fail Refusal.built_in(name) }
   bin = Place.bin(name)
   if @parts.any((id, _) => @place(id, :today) == bin) { fail Refusal.not_empty("{bin}") }
@@ -60,8 +114,28 @@ pub fn Workshop.add_slot(edit self, model_name: Str, slot: Slot) {
 // Removes the slot from the design's model, and from that model's machines along with the parts in
 // it. That's refused while a part of the design is anywhere else, or another's is in the slot.
 pub fn Workshop.remove_slot(edit self, design: Design) {
+  claim if fails { identical(self, old self) }
+
+  // Only the design's parts that stay in the model's own machines go with it.
+  claim if succeeds {
+    every id: PartId {
+      if (old self).sits_at_home(id, design) { not @parts.has(id) } else { @keeps(old self, id) }
+    }
+  }
+
+  claim identical(@machines, old @machines) and identical(@bins, old @bins)
+
   var changed = self
   for id, part in @parts {
+    invariant identical(changed.machines, @machines) and identical(changed.bins, @bins)
+    invariant every other: PartId {
+      if @sits_at_home(other, design) and not _rest.has(other) {
+        not changed.parts.has(other)
+      } else {
+        changed.keeps(self, other)
+      }
+    }
+
     if part.design == design
         and not @is_moving(id)
         and @place(id, :today) is :slot(spot)
@@ -75,4 +149,12 @@ pub fn Workshop.remove_slot(edit self, design: Design) {
   })
 
   self = changed
+}
+
+spec fn Workshop.sits_at_home(self, id: PartId, design: Design) -> Bool {
+  @parts.get(id) is some(part)
+    and part.design == design
+    and @today.places.get(id) is some(:slot(spot))
+    and @planned.places.get(id) == Place.slot(spot)
+    and @machines.get(spot.machine) == design.model
 }

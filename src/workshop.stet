@@ -71,6 +71,14 @@ pub fn Workshop.new() -> Workshop {
   }
 }
 
+// The part is just as it was in `before`, and in the same places, today and in the plan. Or else
+// it's in neither workshop.
+spec fn Workshop.keeps(self, before: Workshop, id: PartId) -> Bool {
+  @parts.get(id) == before.parts.get(id)
+    and @today.places.get(id) == before.today.places.get(id)
+    and @planned.places.get(id) == before.planned.places.get(id)
+}
+
 // Says whether a part of this design could go there, if there were room.
 pub fn Workshop.takes(self, place: Place, design: Design) -> Bool {
   // A machine only takes its own model's parts and those that are listed for it, each in the slot
@@ -142,6 +150,11 @@ pub fn Workshop.count_whole(self, stage: Stage) -> Size {
 
 // Refuses a catalog that lacks a model or a design that's in use, or that a part no longer fits.
 pub fn Workshop.set_catalog(edit self, take changed: Catalog) {
+  claim identical(self, Workshop {
+    ..old self,
+    catalog: if fails { old @catalog } else { old changed },
+  })
+
   for tag, name in @machines {
     if not changed.models.has(name) { fail Refusal.in_use(name, tag) }
   }
