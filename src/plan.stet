@@ -13,11 +13,18 @@ pub fn Workshop.plan_move(edit self, id: PartId, place: Place) {
   claim if fails { identical(self, old self) } else { @planned.places.get(id) == place }
 
   // No part is lost, copied or changed, and the record of today stays as it was.
-  claim identical(@parts, old @parts) and identical(@today, old @today)
+  claim identical(self, Workshop { ..old self, planned: @planned })
 
   // No other part moves, unless it was in the way.
   claim every other, was in old @planned.places {
     if other != id and (old @planned).occupant(place) != other { @planned.places.get(other) == was }
+  }
+
+  // That one goes to Spares if it's good, and to Scrap if it's bad.
+  claim if succeeds and (old @planned).occupant(place) is some(pushed) and pushed != id {
+    @parts.get(pushed) is some(part)
+      and @planned.places.get(pushed) is some(:bin(name))
+      and name == if part.condition is :good { spares } else { scrap }
   }
 
   design = @part(id).design
@@ -32,12 +39,50 @@ pub fn Workshop.plan_move(edit self, id: PartId, place: Place) {
 // Leaves a part where it is today, along with any that was to take its slot. If the part was to
 // push another into a bin, that one stays too.
 pub fn Workshop.cancel_move(edit self, id: PartId) {
+  // Only the plan changes.
+  claim identical(self, Workshop { ..old self, planned: @planned })
+
+  // The part stays where it is, and so does one that was to leave its new slot for a bin.
+  claim @stays(id)
+  claim every other: PartId {
+    if (old self).makes_way(other, id) { @stays(other) }
+  }
+
+  // Any other part keeps its planned place, unless that's the slot of one that now stays. Then it
+  // stays too, and isn't sent anywhere new.
+  claim every other: PartId {
+    @planned.places.get(other) == (old @planned).places.get(other)
+      or (@stays(other) and ((old self).makes_way(other, id) or (old self).depends_on(other, id)))
+  }
+
   target = copy @place(id, :planned)
   var next: PartId? = id
+  spec var links = 0
   while next is some(staying) and @is_moving(staying) {
+    invariant identical(self, Workshop { ..old self, planned: @planned })
+    invariant links >= 0
+    invariant if next is some(other) { (old self).successor(id, links) == other }
+    invariant next == id or @stays(id)
+    invariant every other: PartId {
+      next == other
+        or @planned.places.get(other) == (old @planned).places.get(other)
+        or (@stays(other) and (old self).depends_on(other, id))
+    }
+
+    invariant if next is some(other) {
+      @planned.places.get(other) == (old @planned).places.get(other)
+        or @planned.places.get(other) is some(:bin(_))
+    }
+
+    prove (old self).successor(id, Links { count: links }.count) == staying
     home = @place(staying, :today)
     next = @planned.occupant(home)
+    prove every other: PartId { (next == other) == @takes_over(other, staying) }
+    prove next != staying
+    prove if next is some(other) { not @stays(other) and (old self).takes_over(other, staying) }
+    prove (old self).depends_on(staying, id)
     @move_back(staying)
+    spec links += 1
   }
 
   if @planned.occupant(target) is none
@@ -47,15 +92,59 @@ pub fn Workshop.cancel_move(edit self, id: PartId) {
   }
 }
 
+spec fn Workshop.stays(self, id: PartId) -> Bool {
+  @planned.places.get(id) == @today.places.get(id)
+}
+
+// The part is to go to a bin, from the slot that the plan gives to `incoming`.
+spec fn Workshop.makes_way(self, id: PartId, incoming: PartId) -> Bool {
+  @today.places.get(id) is some(:slot(spot))
+    and @planned.places.get(incoming) == Place.slot(spot)
+    and @planned.places.get(id) is some(:bin(_))
+}
+
+// The part is to go where `leaving` is today.
+spec fn Workshop.takes_over(self, id: PartId, leaving: PartId) -> Bool {
+  @today.places.get(leaving) is some(:slot(spot)) and @planned.places.get(id) == Place.slot(spot)
+}
+
+spec data Links { count: Int }
+
+// The part is `first`, or is to take the slot of `first`, or of the part that takes that, and so
+// on.
+spec fn Workshop.depends_on(self, id: PartId, first: PartId) -> Bool {
+  any links: Links { @successor(first, links.count) == id }
+}
+
+spec fn Workshop.successor(self, first: PartId, links: Int) -> PartId? {
+  if links <= 0 { return first }
+  some(:slot(spot)) = @today.places.get(try @successor(first, links - 1)) else return none
+  @planned.occupants.get(spot)
+}
+
 fn Workshop.move_back(edit self, id: PartId) {
+  claim identical(self, Workshop { ..old self, planned: @planned }) and @stays(id)
+  claim every other: PartId {
+    other == id
+      or if (old self).takes_over(other, id) {
+        @planned.places.get(other) is some(:bin(_))
+      } else {
+        @planned.places.get(other) == (old @planned).places.get(other)
+      }
+  }
+
   @plan_move(id, @place(id, :today)) catch _ { panic("a part fits where it is") }
 }
 
-pub fn Workshop.clear_plan(edit self) { @planned = @today }
+pub fn Workshop.clear_plan(edit self) {
+  claim identical(self, Workshop { ..old self, planned: old @today })
+
+  @planned = @today
+}
 
 // Records that the whole plan has been carried out.
 pub fn Workshop.finish_plan(edit self) {
-  claim identical(@today, old @planned) and identical(@parts, old @parts)
+  claim identical(self, Workshop { ..old self, today: old @planned })
 
   @today = @planned
 }

@@ -100,6 +100,17 @@ test "canceling one move of a circle cancels the circle" {
   expect shop.moving_parts().is_empty()
 }
 
+test "canceling a move in a chain cancels those behind it, and no others" {
+  var shop = cart(["a1", "a2", "a3", "a4"])
+  for (from, to) in [("a2", "a1"), ("a3", "a2"), ("a4", "a3")] {
+    shop.plan_move(part_in(shop, from, "screen"), slot_of(to, "screen"))
+  }
+
+  shop.cancel_move(part_in(shop, "a3", "screen"))
+  expect shop.moving_parts() == [part_in(shop, "a1", "screen"), part_in(shop, "a2", "screen")]
+  expect shop.faults("a2", :planned) == ["screen"]
+}
+
 test "a plan is finished or cleared as a whole" {
   var shop = cart(["a1 screen", "a2 board"])
   shop.plan_move(part_in(shop, "a2", "screen"), slot_of("a1", "screen"))
