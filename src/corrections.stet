@@ -9,6 +9,10 @@ pub fn Workshop.remove_part(edit self, id: PartId) {
   claim identical(self, Workshop { ..old self, parts: @parts, today: @today, planned: @planned })
 
   @parts.retain((other, _) => other != id)
+
+  // This spares the prover a long search.
+  prove every other, part in @parts { other != id and (old @parts).get(other) == part }
+
   @today.remove(id)
   @planned.remove(id)
 }

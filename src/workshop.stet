@@ -37,6 +37,9 @@ pub type Workshop {
   // Nothing else is in a machine or a bin.
   claim every id, _ in @today.places { @parts.has(id) }
   claim every id, _ in @planned.places { @parts.has(id) }
+  // Every machine's model and every part's design is in the catalog. A file is refused otherwise.
+  claim every _, name in @machines { @catalog.models.has(name) }
+  claim every _, part in @parts { @catalog.has(part.design) }
   claim every id, _ in @parts { Int(id) < @next_id }
   claim @bins.has(spares) and @bins.has(scrap)
   // No two machines, and no two bins, have names that differ only in case.
@@ -129,22 +132,56 @@ pub fn Workshop.model_of(self, machine: Str) -> read Model {
 }
 
 pub fn Workshop.has_good(self, machine: Str, kind: Str, stage: Stage) -> Bool {
+  claim result == @holds_good(machine, kind, @at(stage))
+
   @occupant(machine, kind, stage) is some(id) and @part(id).condition is :good
 }
 
-// A machine works when every slot of its model holds a good part.
+// A machine works when every slot of its model holds a good part. These two are worded from the
+// record alone, so that they don't share a slip with the code.
+pub spec fn Workshop.works(self, machine: Str, parts: Layout) -> Bool {
+  @machines.get(machine) is some(name)
+    and @catalog.models.get(name) is some(model)
+    and every slot in model.slots { @holds_good(machine, slot.kind, parts) }
+}
+
+pub spec fn Workshop.holds_good(self, machine: Str, kind: Str, parts: Layout) -> Bool {
+  parts.occupants.get(Spot { machine, kind }) is some(held)
+    and @parts.get(held) is some(part)
+    and part.condition is :good
+}
+
+pub spec fn Workshop.at(self, stage: Stage) -> Layout {
+  if stage is :today { @today } else { @planned }
+}
+
 pub fn Workshop.is_whole(self, machine: Str, stage: Stage) -> Bool {
+  claim result == @works(machine, @at(stage))
+
   @model_of(machine).slots.all(slot => @has_good(machine, slot.kind, stage))
 }
 
 // Returns the kinds of part that are bad or missing.
 pub fn Workshop.faults(self, machine: Str, stage: Stage) -> List<Text> {
+  claim result.is_empty() == @works(machine, @at(stage))
+  claim every kind: Text {
+    result.has(kind) == (@has_slot(machine, kind) and not @holds_good(machine, kind, @at(stage)))
+  }
+
   @model_of(machine).slots
     .map(slot => slot.kind)
     .filter(kind => not @has_good(machine, kind, stage))
 }
 
+pub spec fn Workshop.has_slot(self, machine: Str, kind: Str) -> Bool {
+  @machines.get(machine) is some(name)
+    and @catalog.models.get(name) is some(model)
+    and any slot in model.slots { slot.kind == kind }
+}
+
 pub fn Workshop.count_whole(self, stage: Stage) -> Size {
+  claim result == @machines.keys().count(tag => @works(tag, @at(stage)))
+
   @machines.count((tag, _) => @is_whole(tag, stage))
 }
 
