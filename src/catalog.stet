@@ -39,6 +39,13 @@ pub fn Catalog.fits(self, design: Design, model: Str) -> Bool {
     model == design.model or @listings.has(Listing { design, model })
   }
 
+  // Any such model takes the part, if it has a slot for it.
+  claim if model == design.model or @listings.has(Listing { design, model }) {
+    result
+      == (@models.get(model) is some(found)
+        and any slot in found.slots { slot.kind == design.kind })
+  }
+
   @has_slot(model, design.kind)
     and (model == design.model or @listings.has(Listing { design, model }))
 }
@@ -83,6 +90,18 @@ fn Catalog.drop_stale_listings(edit self) {
 }
 
 pub fn Catalog.set_fit(edit self, design: Design, model: Str, fits: Bool) {
+  // This lists or unlists one pair, one way.
+  claim if fails {
+    identical(self, old self)
+  } else {
+    every other: Listing {
+      @listings.has(other)
+        == if other == Listing { design, model } { fits } else { (old @listings).has(other) }
+    }
+  }
+
+  claim identical(@models, old @models)
+
   for needed in [design, Design { model, kind: design.kind }] {
     if not @has(needed) { fail Refusal.unknown("{needed}") }
   }

@@ -106,6 +106,8 @@ pub fn Workshop.change_catalog(edit self, change: fn(edit Catalog) fails Refusal
 // The model's machines get a good part in the new slot. Otherwise each one that works would look
 // broken, and could be suggested as a donor.
 pub fn Workshop.add_slot(edit self, model_name: Str, slot: Slot) {
+  claim every id, _ in old @parts { @keeps(old self, id) }
+
   @change_catalog((edit changed) => {
     changed.change_model(model_name, found => Model.new(found.slots + [slot]))
   })

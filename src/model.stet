@@ -24,6 +24,8 @@ pub type Model { pub readonly slots: List<Slot> }
 
 // Keeps the slots in the order given, except that each one's covers are moved ahead of it.
 pub fn Model.new(slots: [Slot]) -> Model {
+  claim if succeeds { is_permutation(result.slots, slots) }
+
   for slot in slots {
     check_name(slot.kind)
     for cover in slot.under {
@@ -33,6 +35,8 @@ pub fn Model.new(slots: [Slot]) -> Model {
 
   var waiting = copy slots, ordered = List<Slot>()
   while not waiting.is_empty() {
+    invariant is_permutation(ordered + waiting, slots)
+
     next = waiting.find_where(slot => slot.under.all(cover => has_kind(ordered, cover)))
     slot = waiting.remove(next else fail Refusal.covers_itself)
     if has_kind(ordered, slot.kind) { fail Refusal.taken(slot.kind) }

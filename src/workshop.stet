@@ -92,6 +92,17 @@ pub fn Workshop.takes(self, place: Place, design: Design) -> Bool {
       and (name == design.model or @catalog.listings.has(Listing { design, model: name }))
   }
 
+  // It takes all of those that it has a slot for, and a bin takes anything.
+  claim if place is :slot(spot)
+      and spot.kind == design.kind
+      and @has_slot(spot.machine, spot.kind)
+      and @machines.get(spot.machine) is some(name)
+      and (name == design.model or @catalog.listings.has(Listing { design, model: name })) {
+    result
+  }
+
+  claim if place is :bin(name) { result == @bins.has(name) }
+
   match place {
     :slot(spot) => spot.kind == design.kind
       and @machines.get(spot.machine) is some(name)
@@ -216,6 +227,16 @@ fn suits(changed: Catalog, machines: Map<Text, Text>, place: Place, design: Desi
 }
 
 pub fn Workshop.add_empty_machine(edit self, tag: Str, model_name: Str) {
+  claim identical(self, Workshop { ..old self, machines: @machines, tags: @tags })
+  claim if fails {
+    identical(self, old self)
+  } else {
+    not (old @machines).has(tag) and every other: Text {
+      @machines.get(other)
+        == if other == tag { some(model_name) } else { (old @machines).get(other) }
+    }
+  }
+
   check_name(tag)
   if not @catalog.models.has(model_name) { fail Refusal.unknown(model_name) }
   @tags.add(tag)
@@ -224,11 +245,29 @@ pub fn Workshop.add_empty_machine(edit self, tag: Str, model_name: Str) {
 
 // The machine starts with a good part in every slot.
 pub fn Workshop.add_machine(edit self, tag: Str, model_name: Str) {
+  claim every id, _ in old @parts { @keeps(old self, id) }
+  claim if succeeds { @works(tag, @today) and @works(tag, @planned) }
+
   @add_empty_machine(tag, model_name)
-  for slot in copy @model_of(tag).slots { @add_own_part(tag, slot.kind) }
+  slots = copy @model_of(tag).slots
+  for at, slot in slots {
+    invariant every id, _ in old @parts { @keeps(old self, id) }
+    invariant @machines.get(tag) == model_name and identical(@catalog, old @catalog)
+    invariant every done in slots[..at] {
+      @holds_good(tag, done.kind, @today) and @holds_good(tag, done.kind, @planned)
+    }
+
+    @add_own_part(tag, slot.kind)
+  }
 }
 
 fn Workshop.add_own_part(edit self, machine: Str, kind: Str) {
+  claim if succeeds {
+    @holds_good(machine, kind, @today) and @holds_good(machine, kind, @planned)
+  }
+
+  claim every id, _ in old @parts { @keeps(old self, id) }
+
   part = Part { design: Design { model: @model_name(machine), kind }, condition: :good }
   _ = @add_part(part, :slot(Spot { machine, kind }))
 }
@@ -240,6 +279,20 @@ pub fn Workshop.add_bin(edit self, name: Str) {
 }
 
 pub fn Workshop.add_part(edit self, part: Part, place: Place) -> PartId {
+  claim if fails {
+    identical(self, old self)
+  } else {
+    not (old @parts).has(result)
+      and @parts.get(result) == part
+      and @today.places.get(result) == place
+      and @planned.places.get(result) == place
+      and every other: PartId { other == result or @keeps(old self, other) }
+  }
+
+  claim identical(@catalog, old @catalog)
+    and identical(@machines, old @machines)
+    and identical(@bins, old @bins)
+
   if not @catalog.has(part.design) { fail Refusal.unknown("{part.design}") }
   if not @takes(place, part.design) { fail Refusal.misfit("{part.design}", "{place}") }
   if @today.occupant(place) is not none { fail Refusal.occupied(part.design.kind, "{place}") }
@@ -254,5 +307,10 @@ pub fn Workshop.add_part(edit self, part: Part, place: Place) -> PartId {
 }
 
 pub fn Workshop.set_condition(edit self, id: PartId, condition: Condition) {
+  claim identical(self, Workshop { ..old self, parts: @parts })
+  claim every other, part in old @parts {
+    @parts.get(other) == if other == id { Part { ..part, condition } } else { part }
+  }
+
   @parts[id] = Part { ..@part(id), condition }
 }
