@@ -69,7 +69,7 @@ pub fn Workshop.remove_machine(edit self, tag: Str) {
   @tags.remove(tag)
 }
 
-spec fn lies_in(parts: Layout, id: PartId, machine: Str) -> Bool {
+pub spec fn lies_in(parts: Layout, id: PartId, machine: Str) -> Bool {
   parts.places.get(id) is some(:slot(spot)) and spot.machine == machine
 }
 

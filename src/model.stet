@@ -61,6 +61,8 @@ pub fn Model.to_clear(self, wanted: Set<Text>) -> Set<Text> {
         or any inner in @slots { result.has(inner.kind) and inner.under.has(slot.kind) })
   }
 
+  claim if wanted.is_empty() { result.is_empty() }
+
   var cleared = wanted
   for slot in reverse @slots {
     if cleared.has(slot.kind) { cleared.extend(slot.under) }
