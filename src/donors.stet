@@ -6,7 +6,7 @@ import ./workshop { Workshop }
 // A part may be suggested if it's good, the plan has no other use for it, and it's in a bin or in a
 // machine that's broken today and stays broken under the plan.
 pub fn is_available(shop: Workshop, id: PartId) -> Bool {
-  claim if result { spares_working_machines(shop, id) }
+  claim result == is_free(shop, id)
 
   shop.part(id).condition is :good and not shop.is_moving(id) and match shop.place(id, :today) {
     :slot(spot) =>
@@ -15,31 +15,27 @@ pub fn is_available(shop: Workshop, id: PartId) -> Bool {
   }
 }
 
-// Taking this part robs no machine that works today, or that the plan gets working. This is worded
-// from the record alone, so that it doesn't share a slip with `is_whole`.
+pub spec fn is_free(shop: Workshop, id: PartId) -> Bool {
+  shop.parts.get(id) is some(part)
+    and part.condition is :good
+    and shop.stays(id)
+    and spares_working_machines(shop, id)
+}
+
+// Taking this part robs no machine that works today, or that the plan gets working.
 pub spec fn spares_working_machines(shop: Workshop, id: PartId) -> Bool {
   is_in_no_working_machine(shop, shop.today, id)
     and is_in_no_working_machine(shop, shop.planned, id)
 }
 
 spec fn is_in_no_working_machine(shop: Workshop, parts: Layout, id: PartId) -> Bool {
-  if parts.places.get(id) is some(:slot(spot)) {
-    shop.machines.get(spot.machine) is some(name)
-      and shop.catalog.models.get(name) is some(model)
-      and any slot in model.slots {
-        not (parts.occupants.get(Spot { machine: spot.machine, kind: slot.kind }) is some(held)
-          and shop.parts.get(held) is some(part)
-          and part.condition is :good)
-      }
-  } else {
-    true
-  }
+  not (parts.places.get(id) is some(:slot(spot)) and shop.works(spot.machine, parts))
 }
 
 // Parts in bins come first, and then those of the most broken machines, which are the least likely
 // to be worth mending themselves.
 pub fn available_parts(shop: Workshop) -> List<PartId> {
-  claim every id in result { spares_working_machines(shop, id) }
+  claim every id: PartId { result.has(id) == is_free(shop, id) }
 
   shop.parts.keys()
     .filter(id => is_available(shop, id))
@@ -92,14 +88,31 @@ pub data Candidate { part: PartId, extra_minutes: Int }
 // Returns the parts that could go in a slot, with the quickest first.
 pub fn candidates(shop: Workshop, spot: Spot) -> List<Candidate> {
   claim every candidate in result {
-    spares_working_machines(shop, candidate.part)
+    is_free(shop, candidate.part)
       and shop.parts.get(candidate.part) is some(part)
       and shop.takes(:slot(spot), part.design)
   }
 
+  // No donor is overlooked.
+  claim every id, part in shop.parts {
+    if is_free(shop, id) and shop.takes(:slot(spot), part.design) {
+      any candidate in result { candidate.part == id }
+    }
+  }
+
+  claim every i in 1..result.size { result[i - 1].extra_minutes <= result[i].extra_minutes }
+
   fitting = access_to_fill(shop, spot).minutes()
   var found = List<Candidate>()
-  for part in available_parts(shop) {
+  free = available_parts(shop)
+  for at, part in free {
+    invariant every candidate in found { is_free(shop, candidate.part) }
+    invariant every id in free[..at] {
+      if shop.parts.get(id) is some(seen) and shop.takes(:slot(spot), seen.design) {
+        any candidate in found { candidate.part == id }
+      }
+    }
+
     if shop.takes(:slot(spot), shop.part(part).design) {
       found.push(Candidate { part, extra_minutes: fitting + access_to_take(shop, part).minutes() })
     }

@@ -92,7 +92,7 @@ pub fn Workshop.cancel_move(edit self, id: PartId) {
   }
 }
 
-spec fn Workshop.stays(self, id: PartId) -> Bool {
+pub spec fn Workshop.stays(self, id: PartId) -> Bool {
   @planned.places.get(id) == @today.places.get(id)
 }
 
