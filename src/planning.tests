@@ -61,6 +61,13 @@ test "s on a machine proposes all that it needs, and changes nothing until Enter
   expect user.press("s\r").contains("1 of 3 work → 2 after 4 moves, 48 min")
 }
 
+test "the cart can't change under a proposal, even if the keys come all at once" {
+  var user = Typist.new(cart(["a1 screen", "a2 board", "a3"]))
+  _ = user.press("{down}{down}x")
+  screen = user.press("S{each("u", "U", "x", "3x")}\r")
+  expect screen.contains("0 of 2 work → 1 after") and user.state.revision == 2
+}
+
 test "S plans the whole cart, and then has nothing to add" {
   var user = Typist.new(cart(["a1 screen", "a2 keyboard", "a3 board bezel", "c1 screen"]))
   expect user.press("S\r").contains("0 of 4 work → 2 after")

@@ -1,18 +1,24 @@
 // Suggests moves that make machines whole, on top of those that are planned already.
+part vetting
+
 import ./catalog { Design }
-import ./donors { Access, access_to_fill, access_to_take, available_parts, spares_working_machines }
-import ./layout { PartId, Spot }
+import ./donors {
+  Access, access_to_fill, access_to_take, available_parts, is_available, is_free,
+  spares_working_machines,
+}
+import ./layout { PartId, Place, Spot }
 import ./matching {
   Cost, CoverId, Machine, MachineId, Need, NeedId, Offer, OfferId, Problem, StockId,
 }
 import ./search
-import ./workshop { Workshop }
+import ./workshop { Workshop, lies_in }
 
 pub data Move { part: PartId, to: Spot }
 
 // Mends as many of the `wanted` machines as the search can, in as little time as it can.
 pub fn suggest(shop: Workshop, wanted: [Text]) -> List<Move> {
   claim every move in result { spares_working_machines(shop, move.part) }
+  claim are_repairs(shop, result)
 
   parts = available_parts(shop)
   var moves = List<Move>()
@@ -20,11 +26,57 @@ pub fn suggest(shop: Workshop, wanted: [Text]) -> List<Move> {
     moves.push(Move { part: parts[offer], to: spot })
   }
 
+  if not passes_check(shop, moves) { panic("the search only proposes fair repairs") }
   moves
 }
 
+// The moves are checked again, so that they can't be added to a plan that has changed since.
 pub fn plan_moves(edit shop: Workshop, moves: [Move]) {
-  for move in moves { shop.plan_move(move.part, :slot(move.to)) }
+  require passes_check(shop, moves)
+  claim succeeds and identical(shop.parts, old shop.parts) and identical(shop.today, old shop.today)
+
+  // Each part ends up in its slot, and each machine that gets one will work.
+  claim every move in moves {
+    shop.planned.places.get(move.part) == Place.slot(move.to)
+      and shop.works(move.to.machine, shop.planned)
+  }
+
+  // No machine that gives a part works today, or under the new plan.
+  claim every move in moves {
+    if shop.today.places.get(move.part) is some(:slot(source)) {
+      not shop.works(source.machine, shop.today) and not shop.works(source.machine, shop.planned)
+    }
+  }
+
+  // Each machine that was going to work still will, and no other good part's plan changes.
+  claim every tag: Text {
+    if (old shop).works(tag, old shop.planned) { shop.works(tag, shop.planned) }
+  }
+
+  claim every id, part in shop.parts {
+    if part.condition is :good and every move in moves { move.part != id } {
+      shop.planned.places.get(id) == (old shop).planned.places.get(id)
+    }
+  }
+
+  for at, move in moves {
+    invariant has_made(old shop, shop, moves, at)
+
+    shop.plan_move(move.part, :slot(move.to))
+  }
+
+  proof good_parts_stay(old shop, shop, moves)
+  prove every move in moves { shop.works(move.to.machine, shop.planned) } by {
+    receiver_works(old shop, shop, moves, move)
+  }
+
+  prove every move in moves {
+    if shop.today.places.get(move.part) is some(:slot(source)) {
+      not shop.works(source.machine, shop.planned)
+    }
+  } by {
+    donor_stays_broken(old shop, shop, moves, move)
+  }
 }
 
 // Returns positions in `parts`, each with the slot that it should go to.

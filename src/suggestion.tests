@@ -1,4 +1,4 @@
-import ./helpers { cart, random_cart }
+import ./helpers { cart, part_in, random_cart, slot_of }
 import ./history { used_cart }
 import ./model { typical_slots }
 import ./opening { plan_minutes }
@@ -75,6 +75,32 @@ test "on top of a long plan, a suggestion uses each free part once, and mends no
       expect planned.place(id, :planned) == shop.place(id, :planned)
     }
   }
+}
+
+fn move_of(shop: Workshop, kind: Str, from: Str, to: Str) -> Move {
+  Move { part: part_in(shop, from, kind), to: Spot { machine: to, kind } }
+}
+
+test "the check passes fair repairs, and refuses each sort of unfair one" {
+  var shop =
+    cart(["a1 screen", "a2 screen", "a3 board", "a4 board", "a5", "a6 screen keyboard", "c1 board"])
+  fair = move_of(shop, "screen", "a3", "a1")
+  expect passes_check(shop, [fair, move_of(shop, "screen", "a4", "a2")])
+  for (why, kind, from, to) in [
+    ("a part twice", "screen", "a3", "a2"),
+    ("a slot twice", "screen", "a4", "a1"),
+    ("a working donor", "screen", "a5", "a2"),
+    ("a bad part", "screen", "a6", "a2"),
+    ("a misfit", "screen", "c1", "a2"),
+    ("a slot that's fine", "bezel", "a4", "a1"),
+    ("a donor that's mended", "board", "a2", "a3"),
+    ("half a repair", "screen", "a4", "a6"),
+  ] {
+    expect (why, passes_check(shop, [fair, move_of(shop, kind, from, to)])) == (why, false)
+  }
+
+  shop.plan_move(fair.part, slot_of("a2", "screen"))
+  expect not passes_check(shop, [fair])
 }
 
 // What follows tries every way to mend the wanted machines. It reads the workshop's records, and
