@@ -41,8 +41,9 @@ None.
 - A machine can't be removed while the plan moves its parts, nor a bin that isn't empty. A model, a
   slot or a fit can't be removed while a machine or a spare part depends on it, except that removing
   a slot also removes the model's own parts that are sitting in it.
-- Two machines, bins or models can't be given names that differ only in case. Kinds of part are put in
-  lower case, and renaming one renames it in every model.
+- Two machines, bins or models can't have names that differ only in case, and a file in which they do
+  is refused. Kinds of part are put in lower case, whether they're typed or read from a file, and
+  renaming one renames it in every model.
 - Undo goes back 100 changes, and only within one run.
 - If someone else has changed the file, the next save leaves it alone, shows their version and says
   so. Undo then brings back one's own. If the cart can't be saved on the way out, it's printed to

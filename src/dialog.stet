@@ -3,7 +3,7 @@
 import unicode
 import ./catalog { Design }
 import ./layout { Holder, PartId, Place }
-import ./renaming { Subject }
+import ./record { Subject }
 import ./suggestion { Move }
 
 pub type Dialog = question(Question) | menu(Menu) | proposal(Frozen<Proposal>) | changed_elsewhere

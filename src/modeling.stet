@@ -1,9 +1,9 @@
 // What the technician does to describe models: their parts, what covers what, and what fits where.
-import unicode
 import ./app { App }
 import ./catalog { Design }
 import ./dialog { Choice }
 import ./model { Minutes, Model, Slot, typical_slots }
+import ./names { kind_named }
 import ./workshop { Workshop }
 
 // The Models screen's outline, which is always unfolded.
@@ -37,9 +37,6 @@ pub fn add_model(edit state: App, name: Str) {
 
   select(edit state, :model(name))
 }
-
-// Models share parts of the same kind, so "Screen" and "screen" mustn't be two kinds.
-pub fn kind_named(typed: Str) -> Text { unicode.lower(typed) }
 
 pub fn add_slot(edit state: App, model_name: Str, typed: Str) {
   kind = kind_named(typed)

@@ -32,3 +32,6 @@ pub fn Names.remove(edit self, name: Text) {
 
   @by_key.retain((_, other) => other != name)
 }
+
+// Models share parts of the same kind, so "Screen" and "screen" mustn't be two kinds.
+pub fn kind_named(typed: Str) -> Text { unicode.lower(typed) }

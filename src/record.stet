@@ -5,6 +5,7 @@ import json { Json }
 import ./catalog { Design }
 import ./layout { Holder, PartId, Place }
 import ./model { Minutes, Model, Slot }
+import ./names { kind_named }
 import ./refusal { Refusal }
 import ./workshop { Condition, Part, Workshop, scrap, spares }
 
@@ -26,7 +27,14 @@ pub Record is Json { is_saved = true }
 
 pub fn encode(shop: Workshop) -> Text { json.pretty(json.encode(Record.of(shop))) + "\n" }
 
-pub fn decode(contents: [u8]) -> Workshop { json.decode_saved<Record>(contents).to_workshop() }
+pub fn decode(contents: [u8]) -> Workshop {
+  var saved = json.decode_saved<Record>(contents)
+  saved.edit_names((subject, edit name) => {
+    if subject is :kind { name = kind_named(name) }
+  })
+
+  saved.to_workshop()
+}
 
 pub fn Record.of(shop: Workshop) -> Record {
   Record {
@@ -114,4 +122,40 @@ fn add_parts(edit shop: Workshop, holder: Holder, parts: [PartRecord]) -> List<(
   }
 
   targets
+}
+
+// What a name is the name of.
+pub type Subject = machine | bin | model | kind
+
+// Passes every name in the record to `change`, once for each time that it appears.
+pub fn Record.edit_names(edit self, change: fn(Subject, edit Text)) {
+  for edit listed in @models {
+    change(:model, edit listed.name)
+    for edit slot in listed.slots {
+      change(:kind, edit slot.kind)
+      for edit cover in slot.under { change(:kind, edit cover) }
+      for edit host in slot.also_fits { change(:model, edit host) }
+    }
+  }
+
+  for edit machine in @machines {
+    change(:machine, edit machine.tag)
+    change(:model, edit machine.model)
+    for edit part in machine.parts { part.edit_names(change) }
+  }
+
+  for edit bin in @bins {
+    change(:bin, edit bin.name)
+    for edit part in bin.parts { part.edit_names(change) }
+  }
+}
+
+fn PartRecord.edit_names(edit self, change: fn(Subject, edit Text)) {
+  change(:kind, edit @kind)
+  change(:model, edit @model)
+  match edit @move_to {
+    some(:machine(tag)) => change(:machine, edit tag)
+    some(:bin(name)) => change(:bin, edit name)
+    none => {}
+  }
 }

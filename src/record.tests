@@ -46,6 +46,17 @@ test "a file with two names that differ only in case is refused" {
   expect decode(with_bins(["Étagère", "Etagere", "A1"])).bins.size == 5
 }
 
+test "a file's kinds of part are put in lower case, as typed ones are" {
+  expect_same(
+    decode(small_file.replace(`"screen", "model"`, `"Screen", "model"`)),
+    decode(small_file),
+  )
+  expect_same(decode(small_file.replace("screen", "SCREEN")), decode(small_file))
+
+  twice = small_file.replace(`"minutes": 5}`, `"minutes": 5}, {"kind": "Screen", "minutes": 5}`)
+  expect decode(twice) fails Refusal.taken("screen")
+}
+
 fn with_bins(names: [Str]) -> Text {
   bins = names.map(name => `{"name": "` + name + `", "parts": []}`)
   small_file.replace(`"bins": []`, `"bins": [` + bins.join(", ") + "]")
