@@ -68,34 +68,96 @@ fn part_record(shop: Workshop, id: PartId) -> PartRecord {
   }
 }
 
+// All that there is to know about a part, apart from its id, which isn't saved.
+pub data Entry { part: Part, today: Place, planned: Place }
+
+fn PartRecord.entry(self, holder: Holder) -> Entry {
+  Entry {
+    part: Part { design: Design { model: @model, kind: @kind }, condition: @condition },
+    today: holder.place_for(@kind),
+    planned: (@move_to else holder).place_for(@kind),
+  }
+}
+
+// These count the parts that match an entry. A bin may hold several that are alike.
+pub spec fn count_in(shop: Workshop, entry: Entry) -> Int {
+  shop.parts.keys().count(id => entry.describes(shop, id))
+}
+
+pub spec fn Record.count(self, entry: Entry) -> Int {
+  @machines.sum(machine => count_listed(machine.parts, :machine(machine.tag), entry))
+    + @bins.sum(bin => count_listed(bin.parts, :bin(bin.name), entry))
+}
+
+spec fn count_listed(parts: [PartRecord], holder: Holder, entry: Entry) -> Int {
+  parts.count(listed => listed.entry(holder) == entry)
+}
+
+spec fn Entry.describes(self, shop: Workshop, id: PartId) -> Bool {
+  shop.parts.get(id) == @part
+    and shop.today.places.get(id) == @today
+    and shop.planned.places.get(id) == @planned
+}
+
 pub fn Record.to_workshop(self) -> Workshop {
-  var shop = Workshop.new(), targets = List<(PartId, Place)>()
+  // The workshop has just the parts that are listed, each where it's listed and with its move.
+  claim if succeeds {
+    every entry: Entry { count_in(result, entry) == @count(entry) }
+  }
+
+  var shop = Workshop.new()
   @add_models(edit shop)
   for machine in @machines {
+    invariant shop.parts.is_empty()
+
     shop.add_empty_machine(machine.tag, machine.model)
-    targets.extend(add_parts(edit shop, :machine(machine.tag), machine.parts))
   }
 
   for bin in @bins {
+    invariant shop.parts.is_empty()
+
     if bin.name != spares and bin.name != scrap { shop.add_bin(bin.name) }
-    targets.extend(add_parts(edit shop, :bin(bin.name), bin.parts))
   }
 
-  for (id, target) in targets {
-    if shop.place(id, :planned) != target { shop.plan_move(id, target) }
-  }
-
-  // If two parts were meant for one slot, the later one has pushed the earlier out.
-  for (id, target) in targets {
-    if shop.place(id, :planned) != target {
-      fail Refusal.occupied(shop.part(id).design.kind, "{target}")
-    }
-  }
-
+  add_parts(edit shop, @entries())
   shop
 }
 
+fn Record.entries(self) -> List<Entry> {
+  claim every entry: Entry { result.count_of(entry) == @count(entry) }
+
+  var entries = List<Entry>()
+  for at, machine in @machines {
+    invariant every entry: Entry {
+      entries.count_of(entry)
+        == @machines[..at].sum(done => count_listed(done.parts, :machine(done.tag), entry))
+    }
+
+    entries.append(entries_of(machine.parts, :machine(machine.tag)))
+  }
+
+  for at, bin in @bins {
+    invariant every entry: Entry {
+      entries.count_of(entry)
+        == @machines.sum(done => count_listed(done.parts, :machine(done.tag), entry))
+          + @bins[..at].sum(done => count_listed(done.parts, :bin(done.name), entry))
+    }
+
+    entries.append(entries_of(bin.parts, :bin(bin.name)))
+  }
+
+  entries
+}
+
+fn entries_of(parts: [PartRecord], holder: Holder) -> List<Entry> {
+  claim every entry: Entry { result.count_of(entry) == count_listed(parts, holder, entry) }
+
+  parts.map(listed => listed.entry(holder))
+}
+
 fn Record.add_models(self, edit shop: Workshop) {
+  claim identical(shop.parts, old shop.parts)
+
   shop.change_catalog((edit models) => {
     for listed in @models {
       slots =
@@ -112,16 +174,50 @@ fn Record.add_models(self, edit shop: Workshop) {
   })
 }
 
-// Returns each new part, with where the plan puts it.
-fn add_parts(edit shop: Workshop, holder: Holder, parts: [PartRecord]) -> List<(PartId, Place)> {
-  var targets = List<(PartId, Place)>()
-  for listed in parts {
-    design = Design { model: listed.model, kind: listed.kind }
-    id = shop.add_part(Part { design, condition: listed.condition }, holder.place_for(listed.kind))
-    targets.push((id, (listed.move_to else holder).place_for(listed.kind)))
+fn add_parts(edit shop: Workshop, entries: [Entry]) {
+  proved require shop.parts.is_empty()
+  claim if succeeds {
+    every entry: Entry { count_in(shop, entry) == entries.count_of(entry) }
   }
 
-  targets
+  var ids = List<PartId>()
+  for at, entry in entries {
+    invariant ids.size == at and shop.parts.keys() == ids
+    invariant every i, id in ids {
+      shop.parts.get(id) == entries[i].part and shop.today.places.get(id) == entries[i].today
+    }
+
+    ids.push(shop.add_part(entry.part, entry.today))
+  }
+
+  spec recorded = shop
+  for at, id in ids {
+    invariant identical(shop.parts, recorded.parts) and identical(shop.today, recorded.today)
+
+    if shop.place(id, :planned) != entries[at].planned { shop.plan_move(id, entries[at].planned) }
+  }
+
+  // If two parts were meant for one slot, the later one has pushed the earlier out.
+  for at, entry in entries {
+    invariant every i in 0..at { entries[i].describes(shop, ids[i]) }
+
+    if shop.place(ids[at], :planned) != entry.planned {
+      fail Refusal.occupied(entry.part.design.kind, "{entry.planned}")
+    }
+  }
+
+  prove every entry: Entry { count_in(shop, entry) == entries.count_of(entry) } by {
+    counts_match(shop, ids, entries, entry)
+  }
+}
+
+proof fn counts_match(shop: Workshop, ids: [PartId], entries: [Entry], entry: Entry) {
+  require ids.size == entries.size, every i, id in ids { entries[i].describes(shop, id) }
+  claim ids.count(id => entry.describes(shop, id)) == entries.count_of(entry)
+
+  if ids.size > 0 {
+    counts_match(shop, ids[..ids.size - 1], entries[..ids.size - 1], entry)
+  }
 }
 
 // What a name is the name of.

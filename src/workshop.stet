@@ -283,6 +283,7 @@ pub fn Workshop.add_part(edit self, part: Part, place: Place) -> PartId {
     identical(self, old self)
   } else {
     not (old @parts).has(result)
+      and @parts.keys() == (old @parts).keys() + [result]
       and @parts.get(result) == part
       and @today.places.get(result) == place
       and @planned.places.get(result) == place
