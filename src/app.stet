@@ -14,6 +14,10 @@ const max_undo_steps = 100
 pub data Totals { whole_today: Size, whole_planned: Size, moves: Size, minutes: Int }
 
 pub fn Totals.of(shop: Workshop) -> Totals {
+  claim result.whole_today == shop.machines.keys().count(tag => shop.works(tag, shop.today))
+  claim result.whole_planned == shop.machines.keys().count(tag => shop.works(tag, shop.planned))
+  claim result.minutes == plan_minutes(shop)
+
   Totals {
     whole_today: shop.count_whole(:today),
     whole_planned: shop.count_whole(:planned),
@@ -47,6 +51,13 @@ pub type App {
   pub cart_row: Size = 0,
   pub model_row: Size = 0,
 }
+  // The totals and the instructions on the screen are never out of date.
+  claim @totals == Totals.of(@shop)
+  claim @sheet == sheet.lines(@shop)
+  // Saving goes by the revision, so no change may leave that as it was.
+  claim every method {
+    @revision > old @revision or (@revision == old @revision and identical(@shop, old @shop))
+  }
 
 pub fn App.new(take shop: Workshop) -> App {
   totals = Totals.of(shop)
@@ -57,6 +68,8 @@ pub fn App.new(take shop: Workshop) -> App {
 
 // Makes the whole change as one step that can be undone, or else none of it, and says which.
 pub fn App.change(edit self, done: Str, change: fn(edit Workshop) fails Refusal) -> Bool {
+  claim result or identical(@shop, old @shop)
+
   var changed: Workshop = @shop
   change(edit changed) catch refusal {
     @notice = :refused("{refusal}")
