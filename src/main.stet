@@ -26,6 +26,9 @@ Options is cli.Cli { file as "FILE", sheet as "--sheet OUT" }
 const time_to_stop = 5s
 const save_interval = 250ms
 
+// Only these two write to a file, so no later feature can get past the checks that they make.
+claim never uses files except [files.read, Storage.save, print_sheet]
+
 type State { app: App, file: Storage, sheet_path: Path, saved_revision: Int = 0 }
 
 fn State.is_unsaved(self) -> Bool { @app.revision != @saved_revision }
@@ -44,6 +47,11 @@ fn autosave(edit state: State) {
 }
 
 fn print_sheet(edit state: State) {
+  claim never uses files except [files.read, io.save]
+
+  // The instructions never overwrite the cart.
+  claim before io.save(target, _) { io.is_same_file(target, old state.file.path) returned false }
+
   state.app.wants_printing = false
   {
     if io.is_same_file(state.sheet_path, state.file.path) {

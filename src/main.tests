@@ -91,6 +91,19 @@ test "when two people change the file at once, one is told and can get their ver
   })
 }
 
+test "a change that meets someone else's on the way out is printed, and theirs is kept"
+    with scenarios {
+  scenarios.run(main, autostart: false, () => {
+    write_cart()
+    program = start()
+    theirs = each(record.encode(cart(["b1"])), "half an edit")
+    write_file("cart.json", theirs)
+    program.type_text("xq")
+    expect program.wait_for_exit(5s) == 1 and read_file("cart.json") == theirs
+    expect program.terminal_output().contains(`"tag": "a2"`)
+  })
+}
+
 test "on a full disk the screen warns, the file stays, and the cart is printed at the end"
     with scenarios {
   scenarios.run(main, autostart: false, () => {
@@ -110,6 +123,16 @@ test "a file that isn't a cart is reported and left alone" with scenarios {
     result = run_command("cart.json")
     expect result.exit_code == 1 and result.stderr.contains("can't read the cart")
     expect read_file("cart.json") == "shopping list"
+  })
+}
+
+test "a file with both CB-101 and cb-101 is reported and left alone" with scenarios {
+  scenarios.run(main, autostart: false, () => {
+    edited = record.encode(cart(["a1", "a2"])).replace("a1", "CB-101").replace("a2", "cb-101")
+    write_file("cart.json", edited)
+    result = run_command("cart.json")
+    expect result.exit_code == 1 and result.stderr.contains("There's already one called CB-101.")
+    expect read_file("cart.json") == edited
   })
 }
 
