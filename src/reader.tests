@@ -25,6 +25,7 @@ pub fn follow(sheet: Str, shop: Workshop) -> Reader {
     }
   }
 
+  worked = reader.working()
   sections = sheet.split_text("\n\n").map(section => section.lines())
   for section in sections[1..] {
     if section[0] == "Sort the bins" {
@@ -36,7 +37,7 @@ pub fn follow(sheet: Str, shop: Workshop) -> Reader {
 
   expect reader.open.is_empty() and reader.aside.is_empty() and reader.tray.is_empty()
   reader.check_outcome()
-  if sheet != "No moves are planned.\n" { reader.check_summary(sections[0]) }
+  if sheet != "No moves are planned.\n" { reader.check_summary(sections[0], worked) }
   reader
 }
 
@@ -179,6 +180,10 @@ pub fn Reader.faults(self, machine: Str) -> List<Text> {
   })
 }
 
+fn Reader.working(self) -> List<Text> {
+  @shop.machines.keys().filter(tag => @faults(tag).is_empty())
+}
+
 // Two parts can stand in for each other only if they look alike and started in the same bin.
 fn Reader.check_outcome(self) {
   found = @slots.map((spot, id) => @whereabouts(id, spot.machine))
@@ -191,13 +196,18 @@ fn Reader.whereabouts(self, id: PartId, holder: Str) -> Text {
   "{holder} has the {@look(id)} from {@shop.place(id, :today)}"
 }
 
-fn Reader.check_summary(self, summary: [Str]) {
+fn Reader.check_summary(self, summary: [Str], worked: [Text]) {
   count = @minutes.size.with_noun("machine", "machines")
   total = @minutes.values().sum()
   expect summary[1] == "{count} to open, once each. {total} min of screwdriver time."
 
-  working = @shop.machines.count((tag, _) => @faults(tag).is_empty())
-  expect summary[2].ends_with(" today, {working} afterward.")
+  working = @working()
+  expect summary[2] == "Working machines: {worked.size} today, {working.size} afterward."
+
+  warnings = worked
+    .filter(tag => not working.has(tag))
+    .map(tag => "Warning: {tag} works today, and won't afterward.")
+  expect summary.filter(line => line.starts_with("Warning")).map(line => "{line}") == warnings
 
   room: List<Text> = if @most_open > 1 { ["Make room for {@most_open} open machines."] } else { [] }
   expect summary.filter(line => line.starts_with("Make room")).map(line => "{line}") == room

@@ -1,6 +1,6 @@
 import ./helpers { cart, part_in, random_cart, slot_of }
 import ./history { used_cart }
-import ./model { typical_slots }
+import ./model { Slot }
 import ./opening { plan_minutes }
 
 fn after_suggestion(shop: Workshop, wanted: [Text]) -> Workshop {
@@ -107,22 +107,28 @@ test "the check passes fair repairs, and refuses each sort of unfair one" {
 // uses none of its rules.
 type Shelves = Map<Spot, PartId>
 
+fn plain_slots(shop: Workshop, machine: Text) -> [Slot] {
+  name = shop.machines.get(machine) else panic("an unknown machine")
+  (shop.catalog.models.get(name) else panic("an unknown model")).slots
+}
+
 fn plain_faults(shop: Workshop, shelves: Shelves, machine: Text) -> List<Spot> {
-  typical_slots.map(slot => Spot { machine, kind: slot.kind }).filter(spot => {
+  plain_slots(shop, machine).map(slot => Spot { machine, kind: slot.kind }).filter(spot => {
     not (shelves.get(spot) is some(id) and shop.parts.get(id)?.condition is some(:good))
   })
 }
 
 fn is_emptied(shop: Workshop, after: Shelves, spot: Spot) -> Bool {
-  shop.today.occupants.get(spot) != after.get(spot) or typical_slots.any(inner => {
-    inner.under.has(spot.kind) and is_emptied(shop, after, Spot { ..spot, kind: inner.kind })
-  })
+  shop.today.occupants.get(spot) != after.get(spot)
+    or plain_slots(shop, spot.machine).any(inner => {
+      inner.under.has(spot.kind) and is_emptied(shop, after, Spot { ..spot, kind: inner.kind })
+    })
 }
 
 fn plain_minutes(shop: Workshop, after: Shelves) -> Int {
   var minutes = 0
   for machine, _ in shop.machines {
-    for slot in typical_slots {
+    for slot in plain_slots(shop, machine) {
       spot = Spot { machine, kind: slot.kind }
       if not is_emptied(shop, after, spot) { continue }
       if shop.today.occupants.has(spot) { minutes += slot.minutes }
@@ -190,5 +196,14 @@ test "on small carts, the search does as well as trying everything" {
     for wanted in [shop.machines.keys(), ["m0"]] {
       expect (seed, score(after_suggestion(shop, wanted))) == (seed, plain_best(shop, wanted))
     }
+  }
+}
+
+test "it also does as well on top of long plans, and with odd models" {
+  set_time_limit(120s)
+  for seed in 0..100 {
+    shop = used_cart(seed, 3 + seed % 3)
+    wanted = shop.machines.keys()
+    expect (seed, score(after_suggestion(shop, wanted))) == (seed, plain_best(shop, wanted))
   }
 }

@@ -1,4 +1,5 @@
-import ./helpers { cart, part_in, slot_of }
+import ./helpers { cart, expect_same, part_in, slot_of }
+import ./history { used_cart }
 
 fn good(name: Str, kind: Str) -> Part {
   Part { design: Design { model: name, kind }, condition: :good }
@@ -155,6 +156,20 @@ test "a machine that works still works when its model gains or loses a slot" {
   expect shop.add_slot("A", Slot { kind: "fan", minutes: 2 }) fails :taken("fan")
   shop.remove_slot(Design { model: "A", kind: "battery" })
   expect shop.count_whole(:today) == 2 and shop.parts.size == 12
+}
+
+test "a new slot changes no machine's faults, and removing it again undoes it" (seed: Size) {
+  shop = used_cart(seed, 4)
+  for name, _ in shop.catalog.models {
+    var changed = copy shop
+    changed.add_slot(name, Slot { kind: "antenna", minutes: 2 })
+    for tag, _ in shop.machines {
+      for stage in Stage.all { expect changed.faults(tag, stage) == shop.faults(tag, stage) }
+    }
+
+    changed.remove_slot(Design { model: name, kind: "antenna" })
+    expect_same(changed, shop)
+  }
 }
 
 test "removing a slot doesn't take a spare or another model's part with it" {
