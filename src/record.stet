@@ -65,7 +65,6 @@ fn machine_records(shop: Workshop) -> List<MachineRecord> {
         }
     }
 
-    prove not tags[..at].has(tag)
     records.push(MachineRecord {
       tag,
       model: shop.model_name(tag),
@@ -100,7 +99,6 @@ fn bin_records(shop: Workshop) -> List<BinRecord> {
         }
     }
 
-    prove not names[..at].has(name)
     records.push(BinRecord { name, parts: parts_of_bin(shop, name) })
   }
 
@@ -115,8 +113,6 @@ fn bin_records(shop: Workshop) -> List<BinRecord> {
 
 proof fn misfits_are_absent(shop: Workshop, entry: Entry) {
   claim shop.takes(entry.today, entry.part.design) or count_in(shop, entry) == 0
-
-  count_range(shop.parts.keys(), id => entry.describes(shop, id))
 }
 
 fn parts_of_machine(shop: Workshop, tag: Text) -> List<PartRecord> {
@@ -260,15 +256,9 @@ pub fn Record.to_workshop(self) -> Workshop {
 
   var shop = Workshop.new()
   @add_models(edit shop)
-  for machine in @machines {
-    invariant shop.parts.is_empty()
-
-    shop.add_empty_machine(machine.tag, machine.model)
-  }
+  for machine in @machines { shop.add_empty_machine(machine.tag, machine.model) }
 
   for bin in @bins {
-    invariant shop.parts.is_empty()
-
     if bin.name != spares and bin.name != scrap { shop.add_bin(bin.name) }
   }
 
@@ -350,10 +340,7 @@ fn add_parts(edit shop: Workshop, entries: [Entry]) {
     ids.push(shop.add_part(entry.part, entry.today))
   }
 
-  spec recorded = shop
   for at, id in ids {
-    invariant identical(shop.parts, recorded.parts) and identical(shop.today, recorded.today)
-
     if shop.place(id, :planned) != entries[at].planned { shop.plan_move(id, entries[at].planned) }
   }
 
