@@ -1,7 +1,9 @@
 # Notes
 
 ## Open questions
-None.
+- Say that the technician moves a1's screen to a shelf himself, plans another screen for a1, and then
+  cancels that one. Should the first still go to the shelf? Today it stays in a1, since the plan
+  doesn't record whether a part was pushed out or moved by hand.
 
 ## Rules that must always hold
 1. Every part is in exactly one machine or bin, today and in the plan. Moving parts never loses or
@@ -27,7 +29,7 @@ None.
 - A part that's pushed out of its slot goes to the Spares bin if it's good, and to Scrap if it's bad.
   Those two bins can't be removed or renamed. A good part in any bin may be suggested, even in Scrap.
 - Canceling a move also cancels the move of any part that was to take the same part's slot, and
-  leaves in place a part that it would have pushed into a bin.
+  leaves in place a part that was to go from its new slot to any bin.
 - The technician may take parts from a working machine himself. The outline and the instructions then
   warn that it will stop working.
 - Bench room is unlimited. Parts wait on a tray, and a machine is only left open while others are
@@ -37,7 +39,8 @@ None.
   "Leave CB-1 open. It's waiting for parts.", with its own tag.
 - A donor is put back together, and that's charged.
 - Suggestions go for more working machines first, and then for the least time for that many.
-- Suggestions add to the plan. They never reuse a good part that's already planned to move.
+- Suggestions add to the plan. They never reuse a good part that's already planned to move, finish
+  each machine that they start, and never mend a machine that they take from.
 - A machine can't be removed while the plan moves its parts, nor a bin that isn't empty. A model, a
   slot or a fit can't be removed while a machine or a spare part depends on it, except that removing
   a slot also removes the model's own parts that are sitting in it.

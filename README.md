@@ -37,33 +37,68 @@ the screen lists the keys for the selected row.
 A move only changes the *plan*. The record of where parts are today changes when you press `d`.
 
 ## What's proved
+These proofs are about the cart and the changes to it, for calls that don't panic. That a key makes
+the right change, and that the screen and the sheet show the result, is only tested.
+
 - Every part is in exactly one machine or bin, today and in the plan, and no slot holds two. Moving a
   part never loses, copies or changes one.
-- A part is never in a machine unless that's of its own model, or of one that's listed for it. This
-  and the rule above also hold for a file that was edited by hand.
+- A part is never in a machine unless that's of its own model, or of one that's listed for it. It can
+  be moved to any bin, and to any such machine that has a slot for it.
+- No two machines, bins or models have names that differ only in case. This and the rules above also
+  hold for a file that was edited by hand.
+- Canceling a move leaves that part where it is today, along with any that was to take its slot (and
+  so on down the chain), and one that was to leave its new slot for a bin. No other move changes.
+- Recording, marking or removing a part leaves every other part as it was, today and in the plan. So
+  does adding a machine or a slot, or removing a bin or a model. Removing a machine takes only the
+  parts in it, and removing a slot takes only the model's own parts that sit in it.
+- A machine counts as working just when every slot of its model holds a good part, and its faults are
+  just the slots that don't.
 - A machine's time counts each part that changes, and each that covers one of those, once for coming
-  out and once for going in. It counts nothing else.
-- No suggestion takes a part from a machine that works today, or that the plan makes whole.
+  out and once for going in. It counts nothing else. The plan's total is the sum of those times.
+- The work has one opening for each machine that a part enters or leaves, and none for any other.
+  Putting those in order and printing them is only tested.
+- The totals and the instructions that the screens draw from are never out of date.
+- No suggestion takes a part from a machine that works today, or that the plan already makes whole.
+  The donors for a slot are all the other good parts that fit it and aren't planned to move.
+- The record that's saved lists each part once, with its place and its move. If that record is
+  accepted on reading, it gives back just those parts, places and moves. The rest of saving is only
+  tested, as below.
+- Only the code that saves the cart and the code that prints the sheet can write a file. The sheet is
+  only written after checking that its file isn't the cart's.
+
+## What's checked on every call
+The search for repairs isn't proved. Its answer is checked before it's shown, and again before it's
+added to the plan. An answer that failed would be dropped with a panic, which no test has seen.
+
+It's proved that moves which pass the check fit, and use each part and each slot once. After them,
+each machine that gets a part will work, and no donor will. Each machine that was going to work still
+will, and no other good part's plan changes.
 
 ## What's only tested
-- That a part which fits is accepted, and that donors are found when there are some.
-- How good the suggestions are. They come from a search, which isn't sure to find the best plan. It
-  matches trying every plan on about 150 small carts, and mends as many machines as the parts allow
-  on one of 1,000, in about a second.
+Many of these tests draw carts from a random history of changes, with long plans and odd models.
+
+- That a suggestion is found when there is one, and how good it is. The search isn't sure to find the
+  best plan. It matches trying every plan on about 250 small carts, and mends as many machines as the
+  parts allow on one of 1,000, in about a second.
+- That the extra time quoted for a donor is what the plan then grows by.
 - That the printed instructions can be followed in order, with each step under its own machine's
-  heading, and that they open each machine once, end as the plan showed, and give the right time and
-  bench room. The tests follow the sheet's text for random plans on up to 30 machines, for every way
-  that four can trade screens and keyboards, and for two plans on 1,000.
-- Saving and loading, including a full disk and two people on one file. Renaming, undo, the screens
-  and their keys.
+  heading, and that they open each machine once, end as the plan showed, and give the right time,
+  warnings and bench room. The tests follow the sheet's text for random plans on up to 30 machines,
+  for every way that four can trade screens and keyboards, and for two plans on 1,000.
+- That a saved file is always accepted, and that the JSON gives back the same models, fits, machines,
+  bins and parts. That renaming changes one name and nothing else.
+- That a save never overwrites a file that can't be read, or a version that you haven't seen, and
+  leaves a whole file after a disk fault or a power cut.
+- Editing a model's slots, times and covers. Undo, the screens and their keys.
 
 ## The code
 | In src/ | What it has |
 |-|-|
 | model, catalog | How a model comes apart, and which models share parts |
+| names, refusal | Which names are allowed, and why a change was refused |
 | layout, workshop, plan, corrections | Where every part is, and the changes that are allowed |
 | opening, schedule, sheet | The work on each machine, its order, and the printed instructions |
-| donors, suggestion, search, matching | Which parts are free, and the search for repairs |
-| record, storage | The saved file |
+| donors, suggestion, search, matching, vetting | Which parts are free, the search for repairs, and the check of its answer |
+| record, to_record, from_record, storage | The saved file |
 | app, dialog, outline, recording, modeling, planning, renaming | The interface's state and actions |
 | view, cart_screen, model_screen, bench_screen, dialog_view, look | The screens and keys |
