@@ -98,6 +98,8 @@ pub fn Workshop.remove_bin(edit self, name: Str) {
 }
 
 pub fn Workshop.change_catalog(edit self, change: fn(edit Catalog) fails Refusal) {
+  claim identical(self, Workshop { ..old self, catalog: @catalog })
+
   var changed = @catalog
   change(edit changed)
   @set_catalog(changed)
