@@ -104,6 +104,34 @@ test "a change that meets someone else's on the way out is printed, and theirs i
   })
 }
 
+test "an Esc that was meant for a checklist doesn't hide that a change gave way" with scenarios {
+  scenarios.run(main, autostart: false, () => {
+    write_cart()
+    program = start()
+    press(program, "2{down}f", "Which models share")
+    write_file("cart.json", record.encode(cart(["b1"])))
+    press(program, "\r", "Someone else changed the file")
+    press(program, escape, "u brings back yours")
+    program.type_text("q")
+    expect program.wait_for_exit(5s) == 1 and saved_tags() == ["b1"]
+    expect program.terminal_output().contains(`"tag": "a2"`)
+  })
+}
+
+test "work that gave way while nobody was looking is printed at the end" with scenarios {
+  scenarios.run(main, autostart: false, () => {
+    write_cart()
+    program = start()
+    write_file("cart.json", "half an edit")
+    press(program, "x", "Not saved")
+    write_file("cart.json", record.encode(cart(["b1"])))
+    press(program, "", "Someone else changed the file")
+    program.type_text("\x03")
+    expect program.wait_for_exit(5s) == 1 and saved_tags() == ["b1"]
+    expect program.terminal_output().contains(`"tag": "a2"`)
+  })
+}
+
 test "on a full disk the screen warns, the file stays, and the cart is printed at the end"
     with scenarios {
   scenarios.run(main, autostart: false, () => {
