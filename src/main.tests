@@ -132,6 +132,45 @@ test "work that gave way while nobody was looking is printed at the end" with sc
   })
 }
 
+type Event = their_save | damage | escape_key | pause
+
+fn has_my_change() -> Bool { read_file("cart.json") == record.encode(cart(["a2", "a3"])) }
+
+// Returns whether the technician's change has been in the file.
+fn undergo(program: HostProcess, events: [Event]) -> Bool {
+  var was_saved = false
+  for event in events {
+    match event {
+      :their_save => write_file("cart.json", record.encode(cart(["b1"])))
+      :damage => write_file("cart.json", "half an edit")
+      :escape_key => program.type_text(escape)
+      :pause => {}
+    }
+
+    _ = tasks.sleep(if event is :pause { 1s } else { 100ms })
+    was_saved = was_saved or has_my_change()
+    if event is :pause { expect was_saved or screen(program).contains("Not saved") }
+  }
+
+  was_saved
+}
+
+test "a change is saved, or else the screen says so and it's printed, whatever happens next"
+    with scenarios {
+  set_time_limit(120s)
+  scenarios.run(main, autostart: false, () => {
+    write_cart()
+    program = start()
+    program.type_text("x")
+    was_saved = undergo(program, [each(Event.all), each(Event.all), each(Event.all)])
+    if each(true, false) { program.signal(:term) } else { program.type_text("\x03") }
+    expect program.wait_for_exit(5s) != 0
+
+    is_printed = program.terminal_output().contains(`"tag": "a2"`)
+    expect is_printed == not (was_saved or has_my_change())
+  })
+}
+
 test "on a full disk the screen warns, the file stays, and the cart is printed at the end"
     with scenarios {
   scenarios.run(main, autostart: false, () => {
