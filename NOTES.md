@@ -49,5 +49,6 @@
   renaming one renames it in every model.
 - Undo goes back 100 changes, and only within one run.
 - If someone else has changed the file, the next save leaves it alone, shows their version and says
-  so. Undo then brings back one's own. If the cart can't be saved on the way out, it's printed to
-  standard output, and the exit code is 1.
+  so until the save after that. Undo brings back one's own. Leaving without an undo or another change
+  prints one's own to standard output, as it does any cart that can't be saved on the way out. The
+  exit code is then 1, unless a signal ended the program.

@@ -85,6 +85,8 @@ pub fn App.change(edit self, done: Str, change: fn(edit Workshop) fails Refusal)
 pub fn App.give_way_to(edit self, take theirs: Workshop) {
   @adopt(theirs)
   @dialog = :changed_elsewhere
+  @notice = none
+  @save_warning = "Not saved: this is someone else's version. u brings back yours."
 }
 
 fn App.adopt(edit self, take shop: Workshop) {

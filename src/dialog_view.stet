@@ -121,8 +121,8 @@ fn show_proposal(edit state: App, proposal: Proposal) {
   })
 }
 
-// This appears by itself, so it's only closed by a key that the technician isn't likely to be
-// typing.
+// This appears by itself, and stops the keys that were meant for the cart as it was. A stray Esc
+// can close it unread, so the warning below the screen says the same.
 fn show_changed_elsewhere(edit state: App) {
   ui.dialog("changed elsewhere", "Someone else changed the file", () => {
     ui.text("The cart now shows their version. To replace it with yours, press Esc and then u.")

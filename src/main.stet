@@ -10,8 +10,9 @@ import extra/term_ui as ui
 import ./app { App }
 import ./record
 import ./sheet
-import ./storage { Failure, Storage }
+import ./storage { Storage }
 import ./view
+import ./workshop { Workshop }
 
 // Plans which broken laptops give parts to which. The cart is saved in FILE as it changes.
 data Options {
@@ -29,7 +30,14 @@ const save_interval = 250ms
 // Only these two write to a file, so no later feature can get past the checks that they make.
 claim never uses files except [files.read, Storage.save, print_sheet]
 
-type State { app: App, file: Storage, sheet_path: Path, saved_revision: Int = 0 }
+type State {
+  app: App,
+  file: Storage,
+  sheet_path: Path,
+  saved_revision: Int = 0,
+  // The technician's version, from when it gives way to someone else's until the next save.
+  displaced: Frozen<Workshop>? = none,
+}
 
 fn State.is_unsaved(self) -> Bool { @app.revision != @saved_revision }
 
@@ -41,8 +49,17 @@ fn autosave(edit state: State) {
     return
   }
 
-  state.app.save_warning = none
-  if take outcome is :changed_elsewhere(theirs) { state.app.give_way_to(theirs) }
+  match take outcome {
+    :saved => {
+      state.displaced = none
+      state.app.save_warning = none
+    }
+    :changed_elsewhere(theirs) => {
+      state.displaced = state.app.shop
+      state.app.give_way_to(theirs)
+    }
+  }
+
   state.saved_revision = state.app.revision
 }
 
@@ -68,10 +85,16 @@ fn print_sheet(edit state: State) {
   state.app.notice = :done("The instructions are in {state.sheet_path.display()}, ready to print.")
 }
 
-fn save_at_exit(edit state: State) {
-  if state.is_unsaved() and state.file.save(state.app.shop) is :changed_elsewhere(_) {
-    fail Failure { reason: "someone else has changed the file" }
+// Returns the technician's work if it isn't in the file, with the reason.
+fn save_at_exit(edit state: State) -> (Frozen<Workshop>, Text)? {
+  conflict = "someone else has changed the file"
+  if not state.is_unsaved() { return (try state.displaced, conflict) }
+
+  outcome = state.file.save(state.app.shop) catch failure {
+    return (state.app.shop, failure.reason)
   }
+
+  if outcome is :saved { none } else { (state.app.shop, conflict) }
 }
 
 // Takes over the terminal, runs the view until it ends, and returns the exit code.
@@ -109,9 +132,9 @@ fn main() -> u8 {
   sheet_path: Path = options.sheet?.path() else "bench-sheet.txt"
   var state = State { app: App.new(shop), file, sheet_path }
   exit_code = run_on_screen(edit state) catch e { report("can't use the terminal: {e}") }
-  save_at_exit(edit state) catch failure {
-    Console.print(record.encode(state.app.shop))
-    return report("can't save the cart, so it's printed above: {failure.reason}")
+  if save_at_exit(edit state) is some((unsaved, reason)) {
+    Console.print(record.encode(unsaved))
+    return report("can't save the cart, so it's printed above: {reason}")
   }
 
   exit_code

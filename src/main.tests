@@ -111,10 +111,29 @@ test "an Esc that was meant for a checklist doesn't hide that a change gave way"
     press(program, "2{down}f", "Which models share")
     write_file("cart.json", record.encode(cart(["b1"])))
     press(program, "\r", "Someone else changed the file")
-    press(program, escape, "u brings back yours")
+    program.type_text(escape)
+    _ = tasks.sleep(1s)
+    expect screen(program).contains("u brings back yours")
     program.type_text("q")
     expect program.wait_for_exit(5s) == 1 and saved_tags() == ["b1"]
     expect program.terminal_output().contains(`"tag": "a2"`)
+  })
+}
+
+test "carrying on with someone else's version ends the warning" with scenarios {
+  scenarios.run(main, autostart: false, () => {
+    write_cart()
+    program = start()
+    write_file("cart.json", record.encode(cart(["b1", "b2"])))
+    press(program, "x", "Someone else changed the file")
+    for keys in [escape, "x"] {
+      program.type_text(keys)
+      _ = tasks.sleep(1s)
+    }
+
+    expect not screen(program).contains("Not saved")
+    program.type_text("q")
+    expect program.wait_for_exit(5s) == 0 and saved_tags() == ["b2"]
   })
 }
 
