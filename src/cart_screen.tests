@@ -28,3 +28,18 @@ test "a planned move shows at both ends, with the machine that becomes whole" {
   expect has_line(screen, "screen B good → a1")
   expect screen.contains("0 of 2 work → 1 after 2 moves, 20 min")
 }
+
+test "the selection stays on a part that's moved to a machine above it" {
+  var user = Typist.new(cart(["a1 screen", "a2 board"]))
+  _ = user.press("\r{down.repeat(7)}\r{down.repeat(6)}m\r")
+  _ = user.press(" ")
+  expect user.state.shop.faults("a2", :today) == ["board", "screen"]
+}
+
+test "the selection stays at a slot whose new part is canceled" {
+  var shop = cart(["a1 screen", "a2 board"])
+  shop.plan_move(part_in(shop, "a2", "screen"), slot_of("a1", "screen"))
+  var user = Typist.new(shop)
+  _ = user.press("\r{down.repeat(7)}c")
+  expect has_line(user.press("x"), "screen missing") and user.state.shop.machines.size == 2
+}
