@@ -1,4 +1,6 @@
 import ./helpers { cart }
+import ./history { used_cart }
+import ./modeling
 
 fn add_bins(edit state: App, count: Size) {
   for number in 0..count {
@@ -30,4 +32,51 @@ test "a change that's refused halfway leaves nothing behind, and a new change en
   _ = state.change("", (edit shop) => shop.add_bin("Shelf"))
   state.redo()
   expect state.shop.bins.keys()[2..] == ["b0", "Shelf"]
+}
+
+type PlanChange = scrap_a_part | cancel | clear | finish
+
+fn change_plan(edit shop: Workshop, change: PlanChange, seed: Size) {
+  id = shop.parts.keys().get(seed % max(shop.parts.size, 1)) else return
+  match change {
+    :scrap_a_part => shop.plan_move(id, :bin("Scrap"))
+    :cancel => shop.cancel_move(shop.moving_parts().first() else id)
+    :clear => shop.clear_plan()
+    :finish => shop.finish_plan()
+  }
+}
+
+// The selection keeps to its machine or bin and its slot, and to its part if that's still there.
+fn expect_kept_selection(before: App, after: App) {
+  (was, now) = (before.cart_rows()[before.cart_row], after.cart_rows()[after.cart_row])
+  holder = was.holder(before.shop)
+  expect now.holder(after.shop) == holder and now.spot(after.shop) == was.spot(before.shop)
+  if after.cart_rows().has(was) and was.holder(after.shop) == holder { expect now == was }
+}
+
+test "whichever row is selected, a change of plan or its undoing leaves the selection there" (
+  seed: Size,
+  change: PlanChange,
+) {
+  var start = App.new(used_cart(seed, 2))
+  start.unfolded = Set.of(outline.holders(start.shop))
+  for at in 0..start.cart_rows().size {
+    start.cart_row = at
+    var changed = copy start
+    expect changed.change("", (edit shop) => change_plan(edit shop, change, seed))
+    expect_kept_selection(start, changed)
+
+    var undone = copy changed
+    undone.undo()
+    expect_kept_selection(changed, undone)
+  }
+}
+
+test "on the Models screen too, the selection keeps to its row as others come and go" {
+  var state = App.new(cart([]))
+  expect state.change("", (edit shop) => shop.change_catalog((edit all) => all.remove_model("A")))
+  state.model_row = each(0..modeling.rows(state.shop).size)
+  selected = modeling.rows(state.shop)[state.model_row]
+  state.undo()
+  expect modeling.rows(state.shop)[state.model_row] == selected
 }
