@@ -47,6 +47,8 @@
 - Two machines, bins or models can't have names that differ only in case, and a file in which they do
   is refused. Kinds of part are put in lower case, whether they're typed or read from a file, and
   renaming one renames it in every model.
+- The selection stays on its row when rows come and go above it. If its part goes, it stays at that
+  slot, or in that bin.
 - Undo goes back 100 changes, and only within one run.
 - If someone else has changed the file, the next save leaves it alone, shows their version and says
   so until the save after that. Undo brings back one's own. Leaving without an undo or another change

@@ -1,6 +1,7 @@
 // The state of the interface. There are no ports here.
 import ./dialog { Choice, Dialog, Menu, Purpose, Question }
 import ./layout { Holder }
+import ./modeling
 import ./opening { plan_minutes }
 import ./outline { Row }
 import ./refusal { Refusal }
@@ -113,10 +114,20 @@ pub fn App.redo(edit self) {
 pub fn App.refuse(edit self, reason: Str) { @notice = :refused(reason) }
 
 fn App.set_shop(edit self, take shop: Frozen<Workshop>) {
+  @keep_selection(shop)
   @totals = Totals.of(shop)
   @sheet = Frozen.of(sheet.lines(shop))
   @shop = shop
   @revision += 1
+}
+
+// Rows come and go above the selection, and the next key mustn't act on a different one.
+fn App.keep_selection(edit self, next: Workshop) {
+  @cart_row = outline.follow_row(@cart_row, @shop, next, @unfolded)
+  if modeling.rows(@shop).get(@model_row) is some(row)
+      and modeling.rows(next).find(row) is some(at) {
+    @model_row = at
+  }
 }
 
 pub fn App.ask(edit self, title: Str, purpose: Purpose) {

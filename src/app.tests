@@ -1,6 +1,5 @@
 import ./helpers { cart }
 import ./history { used_cart }
-import ./modeling
 
 fn add_bins(edit state: App, count: Size) {
   for number in 0..count {

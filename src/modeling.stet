@@ -59,9 +59,6 @@ fn change_slot(edit state: App, design: Design, done: Str, slot: Slot) {
   _ = state.change(done, (edit shop) => shop.change_catalog((edit models) => {
     models.change_model(design.model, found => found.with_slot(slot))
   }))
-
-  // A change of covers can reorder the slots.
-  select(edit state, :slot(design))
 }
 
 pub fn set_minutes(edit state: App, design: Design, typed: Str) {

@@ -11,9 +11,26 @@ pub fn holders(shop: Workshop) -> List<Holder> {
 }
 
 pub fn rows(shop: Workshop, unfolded: Set<Holder>) -> List<Row> {
-  holders(shop).flat_map(holder => {
-    [Row.heading(holder)] + if unfolded.has(holder) { contents(shop, holder) } else { List<Row>() }
-  })
+  holders(shop).flat_map(holder => section(shop, unfolded, holder))
+}
+
+fn section(shop: Workshop, unfolded: Set<Holder>, holder: Holder) -> List<Row> {
+  [Row.heading(holder)] + if unfolded.has(holder) { contents(shop, holder) } else { List<Row>() }
+}
+
+// Returns the position after a change of the row that was at `at`. If that row is gone, its slot
+// stands in for it, or else the nearest row of its machine or bin.
+pub fn follow_row(at: Size, before: Workshop, after: Workshop, unfolded: Set<Holder>) -> Size {
+  earlier = rows(before, unfolded)
+  row = earlier.get(at) else return at
+  (holder, spot) = (row.holder(before), row.spot(before))
+  start = rows(after, unfolded).find(:heading(holder)) else return at
+  old_start = earlier.find(:heading(holder)) else panic("every holder has a heading")
+
+  nearby = section(after, unfolded, holder)
+  same_row = nearby.find_where(other => other == row and other.spot(after) == spot)
+  same_slot = nearby.find_where(other => spot is not none and other.spot(after) == spot)
+  start + (same_row else same_slot else min(at - old_start, nearby.size - 1))
 }
 
 fn contents(shop: Workshop, holder: Holder) -> List<Row> {
