@@ -90,6 +90,16 @@ test "canceling a move leaves the part that it pushed out in place" {
   expect shop.moving_parts().is_empty()
 }
 
+test "canceling a move doesn't take back the technician's own move to a shelf" {
+  var shop = cart(["a1 screen", "a2 board"])
+  shop.add_bin("Shelf")
+  (cracked, donated) = (part_in(shop, "a1", "screen"), part_in(shop, "a2", "screen"))
+  shop.plan_move(cracked, :bin("Shelf"))
+  shop.plan_move(donated, slot_of("a1", "screen"))
+  shop.cancel_move(donated)
+  expect shop.moving_parts() == [cracked] and shop.place(cracked, :planned) == :bin("Shelf")
+}
+
 test "canceling one move of a circle cancels the circle" {
   var shop = cart(["a1", "a2", "a3"])
   for (from, to) in [("a1", "a2"), ("a2", "a3"), ("a3", "a1")] {
