@@ -55,6 +55,13 @@ pub fn Workshop.cancel_move(edit self, id: PartId) {
       or (@stays(other) and ((old self).makes_way(other, id) or (old self).depends_on(other, id)))
   }
 
+  // Only the technician sends a part to a bin of his own, and canceling another never undoes that.
+  claim every other, was in old @planned.places {
+    if other != id and was is :bin(name) and name != spares and name != scrap {
+      @planned.places.get(other) == was
+    }
+  }
+
   target = copy @place(id, :planned)
   var next: PartId? = id
   spec var links = 0
