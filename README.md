@@ -47,7 +47,8 @@ the right change, and that the screen and the sheet show the result, is only tes
 - No two machines, bins or models have names that differ only in case. This and the rules above also
   hold for a file that was edited by hand.
 - Canceling a move leaves that part where it is today, along with any that was to take its slot (and
-  so on down the chain), and one that was to leave its new slot for a bin. No other move changes.
+  so on down the chain), and one that was to leave its new slot for Spares or Scrap. No other move
+  changes.
 - Recording, marking or removing a part leaves every other part as it was, today and in the plan. So
   does adding a machine or a slot, or removing a bin or a model. Removing a machine takes only the
   parts in it, and removing a slot takes only the model's own parts that sit in it.

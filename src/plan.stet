@@ -37,12 +37,12 @@ pub fn Workshop.plan_move(edit self, id: PartId, place: Place) {
 }
 
 // Leaves a part where it is today, along with any that was to take its slot. If the part was to
-// push another into a bin, that one stays too.
+// push another into Spares or Scrap, that one stays too.
 pub fn Workshop.cancel_move(edit self, id: PartId) {
   // Only the plan changes.
   claim identical(self, Workshop { ..old self, planned: @planned })
 
-  // The part stays where it is, and so does one that was to leave its new slot for a bin.
+  // The part stays where it is, and so does one that it was to push out.
   claim @stays(id)
   claim every other: PartId {
     if (old self).makes_way(other, id) { @stays(other) }
@@ -92,9 +92,24 @@ pub fn Workshop.cancel_move(edit self, id: PartId) {
     spec links += 1
   }
 
-  if @planned.occupant(target) is none
-      and @today.occupant(target) is some(pushed)
-      and @place(pushed, :planned) is :bin(_) {
+  @take_back_push(target)
+}
+
+// If nothing is to go in this slot after all, the part that was pushed out of it stays.
+fn Workshop.take_back_push(edit self, place: Place) {
+  claim identical(self, Workshop { ..old self, planned: @planned })
+  claim every id: PartId {
+    if (old @planned).occupant(place) is none and (old self).is_pushed_from(id, place) {
+      @stays(id)
+    } else {
+      @planned.places.get(id) == (old @planned).places.get(id)
+    }
+  }
+
+  if @planned.occupant(place) is none
+      and @today.occupant(place) is some(pushed)
+      and @place(pushed, :planned) is :bin(name)
+      and (name == spares or name == scrap) {
     @move_back(pushed)
   }
 }
@@ -103,11 +118,17 @@ pub spec fn Workshop.stays(self, id: PartId) -> Bool {
   @planned.places.get(id) == @today.places.get(id)
 }
 
-// The part is to go to a bin, from the slot that the plan gives to `incoming`.
+// The part is to go from this slot to Spares or Scrap. The plan doesn't say who sent it there.
+spec fn Workshop.is_pushed_from(self, id: PartId, place: Place) -> Bool {
+  place is :slot(_)
+    and @today.places.get(id) == place
+    and @planned.places.get(id) is some(:bin(name))
+    and (name == spares or name == scrap)
+}
+
+// The part is pushed from the slot that the plan gives to `incoming`.
 spec fn Workshop.makes_way(self, id: PartId, incoming: PartId) -> Bool {
-  @today.places.get(id) is some(:slot(spot))
-    and @planned.places.get(incoming) == Place.slot(spot)
-    and @planned.places.get(id) is some(:bin(_))
+  @planned.places.get(incoming) is some(place) and @is_pushed_from(id, place)
 }
 
 // The part is to go where `leaving` is today.
