@@ -31,6 +31,17 @@ test "the technician may take a part from a working machine, and sees what that 
   expect has_line(user.press("\r"), "▾ a1 A works stops working, 8 min")
 }
 
+test "a part that's sent to the wrong machine and then to the right one doesn't break the first" {
+  var user = moving_screen(cart(["a1 board", "a2", "a3 screen"]))
+  screen = user.press("a2\rma3\r")
+  expect has_line(screen, "▸ a2 A works") and screen.contains("→ 2 after 2 moves, 20 min")
+}
+
+test "if a part that was to move turns out to be missing, no machine is opened to take it" {
+  var user = moving_screen(cart(["a1 board", "a2"]))
+  expect has_line(user.press("a2\rx"), "▸ a2 A works") and user.state.totals.moves == 0
+}
+
 test "the Bench screen shows the instructions, and finishes or clears the plan" {
   var user = moving_screen(cart(["a1 board", "b1 screen"]))
   expect user.press("\r3").contains("Fit the screen from a1")
