@@ -1,4 +1,6 @@
-import ./helpers { cart }
+import random
+import ./helpers { cart, part_in, slot_of }
+import ./recording
 import ./typist { Typist, down, escape, has_line }
 
 // Opens the menu of places for the first machine's screen.
@@ -83,4 +85,33 @@ test "S plans the whole cart, and then has nothing to add" {
   var user = Typist.new(cart(["a1 screen", "a2 keyboard", "a3 board bezel", "c1 screen"]))
   expect user.press("S\r").contains("0 of 4 work → 2 after")
   expect user.press("S").contains("No more machines can be made whole")
+}
+
+test "the plan only moves a part that I moved, or whose slot another is to take" (seed: Size) {
+  shop = cart(["a1 screen", "a2", "a3 board", "a4 screen board"])
+  tags = shop.machines.keys()
+  places = tags.map(tag => slot_of(tag, "screen")) + [Place.bin("Spares"), :bin("Scrap")]
+  var state = App.new(shop), rng = random.new(u64(seed))
+  var screens = tags.map(tag => part_in(shop, tag, "screen")), moved_by_hand = Set<PartId>()
+  for _ in 0..12 {
+    id = rng.choice(screens) else break
+    match rng.below(8) {
+      0 => {
+        recording.remove(edit state, :part(id, :today))
+        screens.retain(other => other != id)
+      }
+      1 | 2 => cancel_move(edit state, id)
+      else => {
+        move(edit state, id, places[rng.below(places.size)])
+        _ = moved_by_hand.add(id)
+      }
+    }
+
+    moving = state.shop.moving_parts()
+    moved_by_hand.retain(part => moving.has(part))
+    for part in moving {
+      is_replaced = state.shop.planned.occupant(state.shop.place(part, :today)) is not none
+      expect moved_by_hand.has(part) or is_replaced
+    }
+  }
 }
