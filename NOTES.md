@@ -2,9 +2,9 @@
 
 ## Open questions
 - Say that the technician moves a1's screen to Scrap or Spares himself, plans another screen for a1,
-  and then cancels that one. Should the first still go to the bin? Today it stays in a1, since the
-  plan doesn't record whether a part was pushed there or moved by hand. Telling them apart would take
-  a new field in the file.
+  and then cancels that one or sends it elsewhere. Should the first still go to the bin? Today it
+  stays in a1, since the plan doesn't record whether a part was pushed there or moved by hand. Telling
+  them apart would take a new field in the file.
 
 ## Rules that must always hold
 1. Every part is in exactly one machine or bin, today and in the plan. Moving parts never loses or
@@ -32,6 +32,8 @@
 - Canceling a move also cancels the move of any part that was to take the same part's slot, and
   leaves in place a part that was to go from its new slot to Spares or Scrap. A move to any other bin
   is the technician's own, and stays in the plan.
+- A part that was pushed out also stays put if the one that pushed it is sent elsewhere, or is removed
+  from the record.
 - The technician may take parts from a working machine himself. The outline and the instructions then
   warn that it will stop working.
 - Bench room is unlimited. Parts wait on a tray, and a machine is only left open while others are

@@ -49,9 +49,11 @@ the right change, and that the screen and the sheet show the result, is only tes
 - Canceling a move leaves that part where it is today, along with any that was to take its slot (and
   so on down the chain), and one that was to leave its new slot for Spares or Scrap. No other move
   changes.
-- Recording, marking or removing a part leaves every other part as it was, today and in the plan. So
-  does adding a machine or a slot, or removing a bin or a model. Removing a machine takes only the
-  parts in it, and removing a slot takes only the model's own parts that sit in it.
+- If a part is sent somewhere else or removed, one that it was to push out to Spares or Scrap stays
+  where it is. No other part's plan changes, unless it's in the way at the new place.
+- Recording or marking a part leaves every other part as it was, today and in the plan. So does adding
+  a machine or a slot, or removing a bin or a model. Removing a part takes only that part, removing a
+  machine only the parts in it, and removing a slot only the model's own parts that sit in it.
 - A machine counts as working just when every slot of its model holds a good part, and its faults are
   just the slots that don't.
 - A machine's time counts each part that changes, and each that covers one of those, once for coming

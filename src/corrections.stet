@@ -17,6 +17,26 @@ pub fn Workshop.remove_part(edit self, id: PartId) {
   @planned.remove(id)
 }
 
+// Removes a part that has gone missing. If it was to push another out of a slot, that one stays.
+pub fn Workshop.write_off(edit self, id: PartId) {
+  claim not @parts.has(id)
+  claim every other: PartId {
+    if (old self).makes_way(other, id) {
+      @stays(other)
+        and @parts.get(other) == (old @parts).get(other)
+        and @today.places.get(other) == (old @today).places.get(other)
+    } else {
+      other == id or @keeps(old self, other)
+    }
+  }
+
+  claim identical(self, Workshop { ..old self, parts: @parts, today: @today, planned: @planned })
+
+  abandoned = copy @place(id, :planned)
+  @remove_part(id)
+  @take_back_push(abandoned)
+}
+
 // Removes the machine and the parts that are in it.
 pub fn Workshop.remove_machine(edit self, tag: Str) {
   // It's refused just when the plan moves a part into or out of the machine.

@@ -36,6 +36,33 @@ pub fn Workshop.plan_move(edit self, id: PartId, place: Place) {
   @planned.put(id, place)
 }
 
+// Like `plan_move`, but if the part was to push another out of some other slot, that one stays.
+pub fn Workshop.change_move(edit self, id: PartId, place: Place) {
+  claim fails == not (old self).takes(place, (old self).part(id).design)
+  claim if fails { identical(self, old self) } else { @planned.places.get(id) == place }
+  claim identical(self, Workshop { ..old self, planned: @planned })
+
+  // No part is still pushed out for a move that's no longer planned.
+  claim every other: PartId {
+    if succeeds and (old @planned).places.get(id) != place and (old self).makes_way(other, id) {
+      @stays(other)
+    }
+  }
+
+  // No other part's plan changes, unless it was in the way.
+  claim every other, was in old @planned.places {
+    other == id
+      or (old @planned).occupant(place) == other
+      or (old self).makes_way(other, id)
+      or @planned.places.get(other) == was
+  }
+
+  was_moving = @is_moving(id)
+  abandoned = copy @place(id, :planned)
+  @plan_move(id, place)
+  if was_moving { @take_back_push(abandoned) }
+}
+
 // Leaves a part where it is today, along with any that was to take its slot. If the part was to
 // push another into Spares or Scrap, that one stays too.
 pub fn Workshop.cancel_move(edit self, id: PartId) {

@@ -99,7 +99,7 @@ pub fn accept(edit state: App, moves: [Move]) {
 
 pub fn move(edit state: App, id: PartId, place: Place) {
   done = "The {state.shop.part(id).design.kind} goes to {place}."
-  _ = state.change(done, (edit shop) => shop.plan_move(id, place))
+  _ = state.change(done, (edit shop) => shop.change_move(id, place))
 }
 
 pub fn cancel_move(edit state: App, id: PartId) {
