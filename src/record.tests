@@ -25,6 +25,15 @@ test "a file is read with its plan" {
   expect shop.is_whole("b1", :planned) and not shop.is_whole("b1", :today)
 }
 
+const sample: [u8] = embed "../sample/cart.json"
+
+test "the sample cart is read, and reads back the same once it's saved" {
+  shop = decode(sample)
+  expect shop.catalog.models.keys() == ["Dell 3100", "HP 11 G8", "Lenovo 100e"]
+  expect shop.is_whole("CB-101", :today) and shop.faults("CB-102", :today) == ["screen"]
+  expect_same(decode(encode(shop)), shop)
+}
+
 test "a file that breaks a rule is refused" {
   expect decode(small_file.replace(`["B"]`, "[]")) fails Refusal.misfit("A screen", "b1")
   expect decode(small_file.replace(`"Scrap"`, `"Attic"`)) fails Refusal.misfit(_, _)
