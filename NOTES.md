@@ -5,6 +5,12 @@
   and then cancels that one or sends it elsewhere. Should the first still go to the bin? Today it
   stays in a1, since the plan doesn't record whether a part was pushed there or moved by hand. Telling
   them apart would take a new field in the file.
+- Should a suggestion take a good part from a machine that it also mends? Say that a1 needs a spare
+  battery and b1 needs a screen, and the only spare screen fits a1 but not b1, while a1's fits b1. Both
+  could work. Today only a1 is mended, and the technician has to plan the relay himself.
+- Should the search stop early on a hard cart? Today it does all its rounds, and the screen waits. 140
+  machines take about 2 s with 5 models of 12 parts, but 27 s with 20 models of 25 parts that are
+  mostly shared. Stopping early could cost screwdriver time, or a working machine.
 
 ## Rules that must always hold
 1. Every part is in exactly one machine or bin, today and in the plan. Moving parts never loses or

@@ -67,7 +67,8 @@ the right change, and that the screen and the sheet show the result, is only tes
   accepted on reading, it gives back just those parts, places and moves. The rest of saving is only
   tested, as below.
 - Only the code that saves the cart and the code that prints the sheet can write a file. The sheet is
-  only written after checking that its file isn't the cart's.
+  only written after checking that its file isn't the cart's. If the cart's file has been moved or
+  deleted, that check passes even for the cart's own name.
 
 ## What's checked on every call
 The search for repairs isn't proved. Its answer is checked before it's shown, and again before it's
@@ -82,7 +83,8 @@ Many of these tests draw carts from a random history of changes, with long plans
 
 - That a suggestion is found when there is one, and how good it is. The search isn't sure to find the
   best plan. It matches trying every plan on about 250 small carts, and mends as many machines as the
-  parts allow on one of 1,000, in about a second.
+  parts allow on one of 1,000, in about a second. Those models have six parts. With many parts that
+  many models share, it can take much longer.
 - That the extra time quoted for a donor is what the plan then grows by.
 - That the printed instructions can be followed in order, with each step under its own machine's
   heading, and that they open each machine once, end as the plan showed, and give the right time,
@@ -92,7 +94,9 @@ Many of these tests draw carts from a random history of changes, with long plans
   bins and parts. That renaming changes one name and nothing else.
 - That a save never overwrites a file that can't be read, or a version that you haven't seen, and
   leaves a whole file after a disk fault or a power cut.
-- Editing a model's slots, times and covers. Undo, the screens and their keys.
+- That a change is either saved, or else warned of on the screen and printed at the end.
+- That the plan only moves a part that you moved, or whose slot another is to take.
+- Editing a model's slots, times and covers. Undo, the selection, the screens and their keys.
 
 ## The code
 | In src/ | What it has |

@@ -4,8 +4,8 @@
 import random
 import ./matching { MachineId, Matching, OfferId, Problem }
 
-// A round's time grows with the cart, so a large cart gets fewer, to keep the wait to about a
-// second.
+// A round's time grows with the cart, so a large cart gets fewer. That keeps the wait to about a
+// second for models of six parts. More parts, faults and shared designs make it longer.
 const rounds_per_machine = 1000
 const max_rounds_times_machines = 20_000_000
 
