@@ -87,6 +87,62 @@ test "S plans the whole cart, and then has nothing to add" {
   expect user.press("S").contains("No more machines can be made whole")
 }
 
+// a1's battery is bad, and the others each have one to give.
+fn four_laptops() -> Workshop { cart(["a1 battery", "a2 board", "a3 board", "a4 board"]) }
+
+// Selects the machine's own battery, and presses the keys.
+fn at_battery(edit user: Typist, tag: Str, keys: Str) {
+  for pressed in ["/{tag}\r", down.repeat(2), keys] { _ = user.press(pressed) }
+}
+
+fn send_battery(edit user: Typist, from: Str, to: Str) { at_battery(edit user, from, "m{to}\r") }
+
+fn moves_and_minutes(user: Typist) -> (Int, Int) {
+  (user.state.totals.moves, user.state.totals.minutes)
+}
+
+test "changing the donor leaves the first one closed" {
+  var user = Typist.new(four_laptops())
+  send_battery(edit user, "a2", "a1")
+  send_battery(edit user, "a3", "a1")
+  expect moves_and_minutes(user) == (2, 15) and has_line(user.press(""), "▾ a2 A needs board")
+  at_battery(edit user, "a3", "c")
+  expect moves_and_minutes(user) == (0, 0)
+}
+
+test "a part from a shelf stays there if another takes its place in the plan" {
+  var shop = four_laptops()
+  shop.add_bin("Shelf")
+  spare = shop.add_part(shop.part(part_in(shop, "a2", "battery")), :bin("Shelf"))
+  shop.plan_move(spare, slot_of("a1", "battery"))
+  var user = Typist.new(shop)
+  send_battery(edit user, "a3", "a1")
+  expect moves_and_minutes(user) == (2, 15)
+    and user.state.shop.place(spare, :planned) == :bin("Shelf")
+}
+
+test "a first donor whose own slot is taken is pushed out, until that push is taken back" {
+  var user = Typist.new(four_laptops())
+  for (from, to) in [("a2", "a1"), ("a4", "a2"), ("a3", "a1")] { send_battery(edit user, from, to) }
+  first = part_in(user.state.shop, "a2", "battery")
+  expect moves_and_minutes(user) == (4, 30)
+    and user.state.shop.place(first, :planned) == :bin("Spares")
+  at_battery(edit user, "a4", "c")
+  expect moves_and_minutes(user) == (2, 15) and not user.state.shop.is_moving(first)
+}
+
+test "a bad part that a suggestion replaces stays where it is, and the time that's quoted says so" {
+  var user = Typist.new(cart(["a1 battery", "a2 battery board", "a3 board screen"]))
+  send_battery(edit user, "a2", "a1")
+  expect moves_and_minutes(user) == (2, 15)
+  (keys, quote) = each(("", "1 more working machine for 0 min"), (down.repeat(2), " 0 min more"))
+  for pressed in ["/a1\r", keys] { _ = user.press(pressed) }
+  expect user.press("s").contains(quote)
+  _ = user.press("\r")
+  expect moves_and_minutes(user) == (2, 15)
+  expect not user.state.shop.is_moving(part_in(user.state.shop, "a2", "battery"))
+}
+
 test "the plan only moves a part that I moved, or whose slot another is to take" (seed: Size) {
   shop = cart(["a1 screen", "a2", "a3 board", "a4 screen board"])
   tags = shop.machines.keys()
