@@ -143,31 +143,38 @@ test "a bad part that a suggestion replaces stays where it is, and the time that
   expect not user.state.shop.is_moving(part_in(user.state.shop, "a2", "battery"))
 }
 
-test "the plan only moves a part that I moved, or whose slot another is to take" (seed: Size) {
-  shop = cart(["a1 screen", "a2", "a3 board", "a4 screen board"])
+test "a part only goes where it was sent, or to Spares or Scrap to make way" (seed: Size) {
+  shop = cart(["a1 screen", "a2", "a3 board", "a4 screen board", "a5 board"])
   tags = shop.machines.keys()
   places = tags.map(tag => slot_of(tag, "screen")) + [Place.bin("Spares"), :bin("Scrap")]
   var state = App.new(shop), rng = random.new(u64(seed))
-  var screens = tags.map(tag => part_in(shop, tag, "screen")), moved_by_hand = Set<PartId>()
+  var screens = tags.map(tag => part_in(shop, tag, "screen")), sent = Map<PartId, Place>()
   for _ in 0..12 {
     id = rng.choice(screens) else break
-    match rng.below(8) {
+    match rng.below(9) {
       0 => {
         recording.remove(edit state, :part(id, :today))
         screens.retain(other => other != id)
       }
       1 | 2 => cancel_move(edit state, id)
+      3 => {
+        moves = suggestion.suggest(state.shop, ["a1"])
+        accept(edit state, moves)
+        for one in moves { sent[one.part] = :slot(one.to) }
+      }
       else => {
-        move(edit state, id, places[rng.below(places.size)])
-        _ = moved_by_hand.add(id)
+        place = places[rng.below(places.size)]
+        move(edit state, id, place)
+        sent[id] = place
       }
     }
 
     moving = state.shop.moving_parts()
-    moved_by_hand.retain(part => moving.has(part))
+    sent.retain((part, _) => moving.has(part))
     for part in moving {
+      target = state.shop.place(part, :planned)
       is_replaced = state.shop.planned.occupant(state.shop.place(part, :today)) is not none
-      expect moved_by_hand.has(part) or is_replaced
+      expect sent.get(part) == target or (is_replaced and target is :bin("Spares" | "Scrap"))
     }
   }
 }

@@ -1,3 +1,4 @@
+import random
 import ./helpers { cart, part_in, random_cart, slot_of }
 import ./history { used_cart }
 import ./model { Slot }
@@ -139,9 +140,23 @@ fn plain_minutes(shop: Workshop, after: Shelves) -> Int {
   minutes
 }
 
+// A part that has lost the slot it was planned for stays in its machine, if there's room.
+fn plain_settled(shop: Workshop, after: Shelves) -> Shelves {
+  var settled = after
+  for _, id in shop.planned.occupants {
+    if not after.values().has(id)
+        and shop.today.places.get(id) is some(:slot(home))
+        and not after.has(home) {
+      settled[home] = id
+    }
+  }
+
+  settled
+}
+
 // Returns the least time in which `needs` can be met from `free`, or none if they can't.
 fn plain_least(shop: Workshop, after: Shelves, needs: [Spot], free: [PartId]) -> Int? {
-  need = needs.first() else return plain_minutes(shop, after)
+  need = needs.first() else return plain_minutes(shop, plain_settled(shop, after))
   free
     .filter_map(id => {
       design = (try shop.parts.get(id)).design
@@ -205,5 +220,26 @@ test "it also does as well on top of long plans, and with odd models" {
     shop = used_cart(seed, 3 + seed % 3)
     wanted = shop.machines.keys()
     expect (seed, score(after_suggestion(shop, wanted))) == (seed, plain_best(shop, wanted))
+  }
+}
+
+// Sends bad parts to other machines, so that a repair there lets them stay where they are.
+fn with_bad_parts_moved(seed: Size) -> Workshop {
+  var shop = random_cart(seed, 5), rng = random.new(u64(seed) + 3)
+  for id, part in copy shop.parts {
+    target = slot_of("m{rng.below(5)}", part.design.kind)
+    if part.condition is :bad and shop.takes(target, part.design) { shop.plan_move(id, target) }
+  }
+
+  shop
+}
+
+test "it counts the time that's saved when a bad part no longer has to move" {
+  set_time_limit(120s)
+  for seed in 0..200 {
+    shop = with_bad_parts_moved(seed)
+    for wanted in [shop.machines.keys(), ["m0"]] {
+      expect (seed, score(after_suggestion(shop, wanted))) == (seed, plain_best(shop, wanted))
+    }
   }
 }
