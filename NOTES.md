@@ -23,6 +23,8 @@
 6. "Make room for N open machines" gives the most that lie open at once as I do so.
 7. What I've recorded is never lost without my being told, and a file that can't be read is never
    overwritten.
+8. The plan moves a part only to where I sent it or a suggestion that I accepted did, or to Spares or
+   Scrap because another part is to take the slot that it's in today.
 
 ## Other rules
 - A machine works when every slot of its model holds a good part. A bad bezel counts like a bad board.
@@ -35,6 +37,10 @@
   good part there. A new model starts with six typical parts.
 - A part that's pushed out of its slot goes to the Spares bin if it's good, and to Scrap if it's bad.
   Those two bins can't be removed or renamed. A good part in any bin may be suggested, even in Scrap.
+- A part that loses a slot it was only planned for, to my move or to a suggestion's, stays where it is
+  today. If another part is to take its present slot, it's pushed out of that one as usual.
+- A quoted time is what the whole plan changes by. It's below zero if the part that's replaced would
+  have taken longer to fetch.
 - Canceling a move also cancels the move of any part that was to take the same part's slot, and
   leaves in place a part that was to go from its new slot to Spares or Scrap. A move to any other bin
   is the technician's own, and stays in the plan.

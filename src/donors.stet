@@ -66,6 +66,22 @@ pub fn access_to_fill(shop: Workshop, spot: Spot) -> Access {
   }
 }
 
+// Returns the part that the plan brings to this slot from a machine, if it would stay in that
+// machine were another to come instead.
+pub fn stand_in(shop: Workshop, spot: Spot) -> PartId? {
+  id = try shop.planned.occupants.get(spot)
+  :slot(home) = shop.place(id, :today) else return none
+  if shop.planned.occupants.has(home) { none } else { id }
+}
+
+// Returns the time that's saved by not taking out this slot's stand-in.
+fn minutes_saved(shop: Workshop, spot: Spot) -> Int {
+  id = stand_in(shop, spot) else return 0
+  var without = copy shop
+  without.cancel_move(id)
+  access_to_take(without, id).minutes()
+}
+
 fn slot_minutes(shop: Workshop, spot: Spot) -> Int {
   (shop.model_of(spot.machine).slot(spot.kind)
     else panic("a spot is one of its model's slots")).minutes
@@ -102,7 +118,7 @@ pub fn candidates(shop: Workshop, spot: Spot) -> List<Candidate> {
 
   claim every i in 1..result.size { result[i - 1].extra_minutes <= result[i].extra_minutes }
 
-  fitting = access_to_fill(shop, spot).minutes()
+  fitting = access_to_fill(shop, spot).minutes() - minutes_saved(shop, spot)
   var found = List<Candidate>()
   free = available_parts(shop)
   for at, part in free {

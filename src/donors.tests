@@ -1,5 +1,5 @@
 import ./catalog { Design }
-import ./helpers { cart, part_in, slot_of }
+import ./helpers { cart, part_in, random_cart, slot_of, with_bad_parts_moved }
 import ./history { used_cart }
 import ./opening { plan_minutes }
 import ./workshop { Part }
@@ -38,7 +38,7 @@ test "a bin comes first, then a donor that's being opened anyway, and then the m
 }
 
 test "the extra time that's quoted is what the plan then grows by" (seed: u16) {
-  shop = if each(true, false) { helpers.random_cart(seed, 5) } else { used_cart(seed, 5) }
+  shop = each(random_cart(seed, 5), used_cart(seed, 5), with_bad_parts_moved(seed))
   for tag, _ in shop.machines {
     for kind in shop.faults(tag, :planned) {
       for candidate in candidates(shop, Spot { machine: tag, kind }) {

@@ -72,6 +72,17 @@ pub fn random_cart(seed: Int, machines: Size) -> Workshop {
   shop
 }
 
+// Sends bad parts to other machines, so that a repair there lets them stay where they are.
+pub fn with_bad_parts_moved(seed: Size) -> Workshop {
+  var shop = random_cart(seed, 5), rng = random.new(u64(seed) + 3)
+  for id, part in copy shop.parts {
+    target = slot_of("m{rng.below(5)}", part.design.kind)
+    if part.condition is :bad and shop.takes(target, part.design) { shop.plan_move(id, target) }
+  }
+
+  shop
+}
+
 // Compares the workshops themselves, and not their records, which might both leave something out.
 // Only the parts' ids may differ.
 pub fn expect_same(found: Workshop, wanted: Workshop) {

@@ -9,10 +9,11 @@ pub type StockId = index of Problem.stocks
 pub type CoverId = index of Problem.cover_minutes
 
 // Each cover is charged once, however many moves need it off.
-pub data Cost { covers: List<CoverId>, own_minutes: Int }
+pub data Cost { covers: List<CoverId> = [], own_minutes: Int = 0 }
 
-// A slot that lacks a good part, and the stocks that fit it.
-pub data Need { machine: MachineId, stocks: List<StockId>, cost: Cost }
+// A slot that lacks a good part, and the stocks that fit it. `unmet_cost` is for planned work that
+// meeting the need does away with.
+pub data Need { machine: MachineId, stocks: List<StockId>, cost: Cost, unmet_cost: Cost = Cost {} }
 
 // A good part. One in a bin has no donor.
 pub data Offer { donor: MachineId?, cost: Cost }
@@ -41,12 +42,15 @@ pub type Matching {
 }
 
 pub fn Matching.new(problem: Problem) -> Matching {
-  Matching {
+  var matching = Matching {
     supplier: SideTable<NeedId, OfferId?>.filled(problem.needs, none),
     taker: SideTable<OfferId, NeedId?>.filled(problem.offers, none),
     is_mended: SideTable<MachineId, Bool>.filled(problem.machines, false),
     cover_users: SideTable<CoverId, Int>.filled(problem.cover_minutes, 0),
   }
+
+  for need in problem.needs { matching.charge(problem, need.unmet_cost) }
+  matching
 }
 
 // Mends the machine if there's any way to while the others stay mended, and else changes nothing.
@@ -163,6 +167,7 @@ fn Matching.cheapest_free(
 fn Matching.link(edit self, problem: Problem, need: NeedId, offer: OfferId) {
   @supplier[need] = offer
   @taker[offer] = need
+  @refund(problem, problem.needs[need].unmet_cost)
   @charge(problem, problem.needs[need].cost)
   @charge(problem, problem.offers[offer].cost)
   @journal.push(:linked(need))
@@ -171,6 +176,7 @@ fn Matching.link(edit self, problem: Problem, need: NeedId, offer: OfferId) {
 fn Matching.unlink(edit self, problem: Problem, need: NeedId) {
   offer = @supplier[need].take() else panic("only a need that's met is unlinked")
   @taker[offer] = none
+  @charge(problem, problem.needs[need].unmet_cost)
   @refund(problem, problem.needs[need].cost)
   @refund(problem, problem.offers[offer].cost)
   @journal.push(:unlinked(need, offer))

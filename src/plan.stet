@@ -6,7 +6,8 @@ pub fn Workshop.is_moving(self, id: PartId) -> Bool { @place(id, :today) != @pla
 
 pub fn Workshop.moving_parts(self) -> List<PartId> { @parts.keys().filter(id => @is_moving(id)) }
 
-// Plans for a part to end up in `place`. A part that was to be there goes to Spares or Scrap.
+// Plans for a part to end up in `place`. A part that was to be there stays where it is today, or
+// goes to Spares or Scrap if its slot is taken.
 pub fn Workshop.plan_move(edit self, id: PartId, place: Place) {
   // A part can go anywhere that it fits, and nowhere else.
   claim fails == not (old self).takes(place, (old self).part(id).design)
@@ -20,20 +21,24 @@ pub fn Workshop.plan_move(edit self, id: PartId, place: Place) {
     if other != id and (old @planned).occupant(place) != other { @planned.places.get(other) == was }
   }
 
-  // That one goes to Spares if it's good, and to Scrap if it's bad.
-  claim if succeeds and (old @planned).occupant(place) is some(pushed) and pushed != id {
-    @parts.get(pushed) is some(part)
-      and @planned.places.get(pushed) is some(:bin(name))
-      and name == if part.condition is :good { spares } else { scrap }
+  // That one stays where it is today. If another part is to take its slot, it goes to Spares if
+  // it's good, and to Scrap if it's bad.
+  claim if succeeds and (old @planned).occupant(place) is some(rival) and rival != id {
+    @stays(rival)
+      or (@is_replaced(rival)
+        and @parts.get(rival) is some(part)
+        and @planned.places.get(rival) is some(:bin(name))
+        and name == if part.condition is :good { spares } else { scrap })
   }
 
   design = @part(id).design
   if not @takes(place, design) { fail Refusal.misfit("{design}", "{place}") }
-  if @planned.occupant(place) is some(pushed) {
-    @planned.put(pushed, :bin(if @part(pushed).condition is :good { spares } else { scrap }))
-  }
-
+  rival = @planned.occupant(place) else return @planned.put(id, place)
+  if rival == id { return }
+  home = copy @place(rival, :today)
+  @planned.put(rival, :bin(if @part(rival).condition is :good { spares } else { scrap }))
   @planned.put(id, place)
+  if @planned.occupant(home) is none { @planned.put(rival, home) }
 }
 
 // Like `plan_move`, but if the part was to push another out of some other slot, that one stays.
@@ -145,6 +150,13 @@ pub spec fn Workshop.stays(self, id: PartId) -> Bool {
   @planned.places.get(id) == @today.places.get(id)
 }
 
+// Another part is to take the slot that this one is in today.
+spec fn Workshop.is_replaced(self, id: PartId) -> Bool {
+  @today.places.get(id) is some(:slot(spot))
+    and @planned.occupants.get(spot) is some(other)
+    and other != id
+}
+
 // The part is to go from this slot to Spares or Scrap. The plan doesn't say who sent it there.
 spec fn Workshop.is_pushed_from(self, id: PartId, place: Place) -> Bool {
   place is :slot(_)
@@ -182,7 +194,7 @@ fn Workshop.move_back(edit self, id: PartId) {
   claim every other: PartId {
     other == id
       or if (old self).takes_over(other, id) {
-        @planned.places.get(other) is some(:bin(_))
+        @stays(other) or @planned.places.get(other) is some(:bin(_))
       } else {
         @planned.places.get(other) == (old @planned).places.get(other)
       }

@@ -4,7 +4,7 @@ part vetting
 import ./catalog { Design }
 import ./donors {
   Access, access_to_fill, access_to_take, available_parts, is_available, is_free,
-  spares_working_machines,
+  spares_working_machines, stand_in,
 }
 import ./layout { PartId, Place, Spot }
 import ./matching {
@@ -81,12 +81,19 @@ pub fn plan_moves(edit shop: Workshop, moves: [Move]) {
 
 // Returns positions in `parts`, each with the slot that it should go to.
 fn choose(shop: Workshop, parts: [PartId], wanted: [Text]) -> List<(Int, Spot)> {
-  var builder = Builder {}
-  for part in parts { builder.add_offer(shop, part) }
   broken = wanted.filter(tag => not shop.is_whole(tag, :planned))
-  for tag in broken {
-    for kind in shop.faults(tag, :planned) { builder.add_need(shop, Spot { machine: tag, kind }) }
-  }
+  spots =
+    broken.flat_map(tag => shop.faults(tag, :planned).map(kind => Spot { machine: tag, kind }))
+
+  // A repair may end a stand-in's move, so the covers that it clears can't be counted on.
+  stand_ins = spots.map(spot => stand_in(shop, spot))
+  var certain = copy shop
+  for id in stand_ins { certain.cancel_move(id else continue) }
+
+  var builder = Builder {}
+  for part in parts { builder.add_offer(certain, part) }
+  for spot in spots { builder.add_need(certain, spot) }
+  for at, id in stand_ins { builder.add_stand_in(certain, at, id else continue) }
 
   machines = broken.map(tag => builder.machine(tag))
   suppliers = search.best_suppliers(builder.problem, machines)
@@ -132,6 +139,23 @@ fn Builder.add_need(edit self, shop: Workshop, spot: Spot) {
   @problem.needs.push(Need { machine, stocks, cost })
   @problem.machines[machine].needs.push(NeedId.at(@problem.needs, @problem.needs.size - 1))
   @spots.push(spot)
+}
+
+// The stand-in for need number `at` is moved unless that need is met. `shop` doesn't have its move,
+// and every need has to be added first.
+fn Builder.add_stand_in(edit self, shop: Workshop, at: Size, id: PartId) {
+  taking = @cost(access_to_take(shop, id))
+  edit need = @problem.needs[at]
+  need.unmet_cost = Cost { ..need.cost, covers: need.cost.covers + taking.covers }
+
+  // Taking it saves refitting its slot. That saving is lost if it stays, or if its own machine gets
+  // a part there, but only once. So those two needs share it, as they would a cover.
+  @problem.cover_minutes.push(-taking.own_minutes)
+  refitting = CoverId.at(@problem.cover_minutes, @problem.cover_minutes.size - 1)
+  need.cost.covers.push(refitting)
+  if shop.place(id, :today) is :slot(home) and @spots.find(home) is some(own_need) {
+    @problem.needs[own_need].cost.covers.push(refitting)
+  }
 }
 
 fn Builder.machine(edit self, tag: Text) -> MachineId {

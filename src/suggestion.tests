@@ -1,5 +1,4 @@
-import random
-import ./helpers { cart, part_in, random_cart, slot_of }
+import ./helpers { cart, part_in, random_cart, slot_of, with_bad_parts_moved }
 import ./history { used_cart }
 import ./model { Slot }
 import ./opening { plan_minutes }
@@ -221,17 +220,6 @@ test "it also does as well on top of long plans, and with odd models" {
     wanted = shop.machines.keys()
     expect (seed, score(after_suggestion(shop, wanted))) == (seed, plain_best(shop, wanted))
   }
-}
-
-// Sends bad parts to other machines, so that a repair there lets them stay where they are.
-fn with_bad_parts_moved(seed: Size) -> Workshop {
-  var shop = random_cart(seed, 5), rng = random.new(u64(seed) + 3)
-  for id, part in copy shop.parts {
-    target = slot_of("m{rng.below(5)}", part.design.kind)
-    if part.condition is :bad and shop.takes(target, part.design) { shop.plan_move(id, target) }
-  }
-
-  shop
 }
 
 test "it counts the time that's saved when a bad part no longer has to move" {

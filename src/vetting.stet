@@ -75,7 +75,8 @@ fn passes_check(shop: Workshop, moves: [Move]) -> Bool {
   true
 }
 
-// The first `count` moves are in the plan, and the only other change is that bad parts go to bins.
+// The first `count` moves are in the plan, and the only other change is that bad parts go to bins
+// or stay where they are.
 spec fn has_made(before: Workshop, after: Workshop, moves: [Move], count: Int) -> Bool {
   identical(after.parts, before.parts)
     and identical(after.today, before.today)
@@ -88,7 +89,8 @@ spec fn has_made(before: Workshop, after: Workshop, moves: [Move], count: Int) -
     and every id, part in after.parts {
       after.planned.places.get(id) == before.planned.places.get(id)
         or (any done in moves[..count] { done.part == id })
-        or (part.condition is :bad and after.planned.places.get(id) is some(:bin(_)))
+        or (part.condition is :bad
+          and (after.stays(id) or after.planned.places.get(id) is some(:bin(_))))
     }
 }
 
