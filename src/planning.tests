@@ -1,5 +1,7 @@
+import json
 import random
 import ./helpers { cart, part_in, slot_of }
+import ./record
 import ./recording
 import ./typist { Typist, down, escape, has_line }
 
@@ -141,6 +143,47 @@ test "a bad part that a suggestion replaces stays where it is, and the time that
   _ = user.press("\r")
   expect moves_and_minutes(user) == (2, 15)
   expect not user.state.shop.is_moving(part_in(user.state.shop, "a2", "battery"))
+}
+
+// Quits, and starts again from the file.
+fn restart(edit user: Typist) {
+  user = Typist.new(record.decode(record.encode(user.state.shop)))
+}
+
+test "my own move to Scrap stands, whatever becomes of the part that was to replace it" {
+  var user = Typist.new(four_laptops())
+  send_battery(edit user, "a1", "Scrap")
+  send_battery(edit user, "a2", "a1")
+  if each(true, false) { restart(edit user) }
+  (keys, totals) = each(("c", (1, 7)), ("x", (1, 7)), ("mSpares\r", (2, 14)))
+  at_battery(edit user, "a2", keys)
+  expect moves_and_minutes(user) == totals
+  expect user.state.shop.place(part_in(user.state.shop, "a1", "battery"), :planned) == :bin("Scrap")
+}
+
+test "a part that was pushed out goes back, unless I've chosen its bin since" {
+  var user = Typist.new(four_laptops())
+  send_battery(edit user, "a2", "a1")
+  restart(edit user)
+  (keys, totals) =
+    each(("", (0, 0)), ("mScrap\r", (1, 7)), ("mScrap\ru", (0, 0)), ("mScrap\ruU", (1, 7)))
+  at_battery(edit user, "a1", keys)
+  expect user.state.dialog is none
+  if each(true, false) { restart(edit user) }
+  at_battery(edit user, "a2", "c")
+  expect moves_and_minutes(user) == totals
+}
+
+test "in a file that doesn't say, a move to Scrap is a push just if another part takes the slot" {
+  was_replaced = each(true, false)
+  var saved = record.Record.of(four_laptops())
+  saved.machines[0].parts[1].move_to = :bin("Scrap")
+  if was_replaced { saved.machines[1].parts[1].move_to = :machine("a1") }
+
+  var user = Typist.new(record.decode(json.encode(saved)))
+  if not was_replaced { send_battery(edit user, "a2", "a1") }
+  at_battery(edit user, "a2", "c")
+  expect moves_and_minutes(user) == if was_replaced { (0, 0) } else { (1, 7) }
 }
 
 test "a part only goes where it was sent, or to Spares or Scrap to make way" (seed: Size) {
