@@ -1,10 +1,6 @@
 # Notes
 
 ## Open questions
-- Say that the technician moves a1's screen to Scrap or Spares himself, plans another screen for a1,
-  and then cancels that one or sends it elsewhere. Should the first still go to the bin? Today it
-  stays in a1, since the plan doesn't record whether a part was pushed there or moved by hand. Telling
-  them apart would take a new field in the file.
 - Should a suggestion take a good part from a machine that it also mends? Say that a1 needs a spare
   battery and b1 needs a screen, and the only spare screen fits a1 but not b1, while a1's fits b1. Both
   could work. Today only a1 is mended, and the technician has to plan the relay himself.
@@ -25,6 +21,7 @@
    overwritten.
 8. The plan moves a part only to where I sent it or a suggestion that I accepted did, or to Spares or
    Scrap because another part is to take the slot that it's in today.
+9. My own move of a part to a bin is never undone by what I do to another part.
 
 ## Other rules
 - A machine works when every slot of its model holds a good part. A bad bezel counts like a bad board.
@@ -41,11 +38,15 @@
   today. If another part is to take its present slot, it's pushed out of that one as usual.
 - A quoted time is what the whole plan changes by. It's below zero if the part that's replaced would
   have taken longer to fetch.
-- Canceling a move also cancels the move of any part that was to take the same part's slot, and
-  leaves in place a part that was to go from its new slot to Spares or Scrap. A move to any other bin
-  is the technician's own, and stays in the plan.
-- A part that was pushed out also stays put if the one that pushed it is sent elsewhere, or is removed
-  from the record.
+- A move that I choose, or accept from a suggestion, is mine, even to Spares or Scrap. Only a part that
+  was pushed out goes back, and it does as soon as nothing is to take its slot: when the part that
+  pushed it is canceled, sent elsewhere or removed from the record.
+- On a pushed-out part, `m` also offers the bin that it's going to, and any choice makes the move mine.
+- Whose move it is survives quitting, undo and redo. Unless a file says `"why": "chosen"`, which older
+  ones never do, a move to Spares or Scrap is a push if another part is to take that slot, and mine
+  otherwise.
+- Canceling a move also cancels the move of any part that was to take the same part's slot, and so on
+  down the chain. Those parts weren't replaced, so none of them is pushed out.
 - The technician may take parts from a working machine himself. The outline and the instructions then
   warn that it will stop working.
 - Bench room is unlimited. Parts wait on a tray, and a machine is only left open while others are

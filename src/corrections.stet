@@ -1,24 +1,8 @@
 // Corrections to the record: removing things from it, and changing a model that has machines.
 part of workshop
 
+// If the part was to push another out of a slot, that one stays.
 pub fn Workshop.remove_part(edit self, id: PartId) {
-  claim every other: PartId {
-    if other == id { not @parts.has(id) } else { @keeps(old self, other) }
-  }
-
-  claim identical(self, Workshop { ..old self, parts: @parts, today: @today, planned: @planned })
-
-  @parts.retain((other, _) => other != id)
-
-  // This spares the prover a long search.
-  prove every other, part in @parts { other != id and (old @parts).get(other) == part }
-
-  @today.remove(id)
-  @planned.remove(id)
-}
-
-// Removes a part that has gone missing. If it was to push another out of a slot, that one stays.
-pub fn Workshop.write_off(edit self, id: PartId) {
   claim not @parts.has(id)
   claim every other: PartId {
     if (old self).makes_way(other, id) {
@@ -30,11 +14,25 @@ pub fn Workshop.write_off(edit self, id: PartId) {
     }
   }
 
-  claim identical(self, Workshop { ..old self, parts: @parts, today: @today, planned: @planned })
+  claim @keeps_moves_to_bins(old self, id)
+  claim identical(self, Workshop {
+    ..old self,
+    parts: @parts,
+    today: @today,
+    planned: @planned,
+    pushed: @pushed,
+  })
 
-  abandoned = copy @place(id, :planned)
-  @remove_part(id)
-  @take_back_push(abandoned)
+  making_way = @today.occupant(@place(id, :planned))
+  @parts.retain((other, _) => other != id)
+
+  // This spares the prover a long search.
+  prove every other, part in @parts { other != id and (old @parts).get(other) == part }
+
+  @today.remove(id)
+  @planned.remove(id)
+  _ = @pushed.swap_remove(id)
+  take_back_push(making_way, @today, edit @planned, edit @pushed)
 }
 
 // Removes the machine and the parts that are in it.
@@ -72,6 +70,7 @@ pub fn Workshop.remove_machine(edit self, tag: Str) {
       parts: @parts,
       today: @today,
       planned: @planned,
+      pushed: @pushed,
     })
 
     invariant every other: PartId {

@@ -16,7 +16,23 @@ pub fn Record.to_workshop(self) -> Workshop {
   }
 
   add_parts(edit shop, @entries())
+  @add_pushes(edit shop)
   shop
+}
+
+// Unless the file says that it was chosen, a move counts as a push if it could be one.
+fn Record.add_pushes(self, edit shop: Workshop) {
+  claim identical(shop.parts, old shop.parts)
+    and identical(shop.today, old shop.today)
+    and identical(shop.planned, old shop.planned)
+
+  for machine in @machines {
+    for listed in machine.parts {
+      if listed.move_to is none or listed.why is some(:chosen) { continue }
+      id = shop.occupant(machine.tag, listed.kind, :today) else panic("every part has been added")
+      shop.count_as_pushed(id)
+    }
+  }
 }
 
 fn Record.entries(self) -> List<Entry> {
@@ -87,10 +103,10 @@ fn add_parts(edit shop: Workshop, entries: [Entry]) {
   }
 
   for at, id in ids {
-    if shop.place(id, :planned) != entries[at].planned { shop.plan_move(id, entries[at].planned) }
+    if entries[at].planned != entries[at].today { shop.plan_move(id, entries[at].planned) }
   }
 
-  // If two parts were meant for one slot, the later one has pushed the earlier out.
+  // If two parts were meant for one slot, the later one has taken it from the earlier.
   for at, entry in entries {
     invariant every i in 0..at { entries[i].describes(shop, ids[i]) }
 

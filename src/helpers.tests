@@ -93,11 +93,12 @@ pub fn expect_same(found: Workshop, wanted: Workshop) {
   expect inventory(found) == inventory(wanted)
 }
 
-// Counts the parts by what they are, where they are today and where the plan puts them.
-pub fn inventory(shop: Workshop) -> Map<(Part, Place, Place), Int> {
-  var counts = Map<(Part, Place, Place), Int>()
+// Counts the parts by what they are, where they are today, where the plan puts them and whether
+// that's a push.
+pub fn inventory(shop: Workshop) -> Map<(Part, Place, Place, Bool), Int> {
+  var counts = Map<(Part, Place, Place, Bool), Int>()
   for id, part in shop.parts {
-    counts.increment((part, shop.place(id, :today), shop.place(id, :planned)))
+    counts.increment((part, shop.place(id, :today), shop.place(id, :planned), shop.pushed.has(id)))
   }
 
   counts

@@ -6,46 +6,38 @@ pub fn Workshop.is_moving(self, id: PartId) -> Bool { @place(id, :today) != @pla
 
 pub fn Workshop.moving_parts(self) -> List<PartId> { @parts.keys().filter(id => @is_moving(id)) }
 
-// Plans for a part to end up in `place`. A part that was to be there stays where it is today, or
-// goes to Spares or Scrap if its slot is taken.
+// Plans for a part to end up in `place`, as the technician's own move. A part that was to be there
+// stays where it is today, or is pushed out if its slot is taken. If the part was to push another
+// out of some other slot, that one stays.
 pub fn Workshop.plan_move(edit self, id: PartId, place: Place) {
   // A part can go anywhere that it fits, and nowhere else.
   claim fails == not (old self).takes(place, (old self).part(id).design)
-  claim if fails { identical(self, old self) } else { @planned.places.get(id) == place }
-
-  // No part is lost, copied or changed, and the record of today stays as it was.
-  claim identical(self, Workshop { ..old self, planned: @planned })
-
-  // No other part moves, unless it was in the way.
-  claim every other, was in old @planned.places {
-    if other != id and (old @planned).occupant(place) != other { @planned.places.get(other) == was }
+  claim if fails {
+    identical(self, old self)
+  } else {
+    @planned.places.get(id) == place and not @pushed.has(id)
   }
 
-  // That one stays where it is today. If another part is to take its slot, it goes to Spares if
-  // it's good, and to Scrap if it's bad.
+  // No part is lost, copied or changed, and the record of today stays as it was.
+  claim identical(self, Workshop { ..old self, planned: @planned, pushed: @pushed })
+
+  // No other part's plan changes, unless it was in the way or was making way.
+  claim every other: PartId {
+    other == id
+      or (old @planned).occupant(place) == other
+      or ((old self).makes_way(other, id) and (old @planned).places.get(id) != place)
+      or @keeps(old self, other)
+  }
+
+  // One that was in the way stays where it is today. If another part is to take its slot, it's
+  // pushed to Spares if it's good, and to Scrap if it's bad.
   claim if succeeds and (old @planned).occupant(place) is some(rival) and rival != id {
     @stays(rival)
-      or (@is_replaced(rival)
+      or (@pushed.has(rival)
         and @parts.get(rival) is some(part)
         and @planned.places.get(rival) is some(:bin(name))
         and name == if part.condition is :good { spares } else { scrap })
   }
-
-  design = @part(id).design
-  if not @takes(place, design) { fail Refusal.misfit("{design}", "{place}") }
-  rival = @planned.occupant(place) else return @planned.put(id, place)
-  if rival == id { return }
-  home = copy @place(rival, :today)
-  @planned.put(rival, :bin(if @part(rival).condition is :good { spares } else { scrap }))
-  @planned.put(id, place)
-  if @planned.occupant(home) is none { @planned.put(rival, home) }
-}
-
-// Like `plan_move`, but if the part was to push another out of some other slot, that one stays.
-pub fn Workshop.change_move(edit self, id: PartId, place: Place) {
-  claim fails == not (old self).takes(place, (old self).part(id).design)
-  claim if fails { identical(self, old self) } else { @planned.places.get(id) == place }
-  claim identical(self, Workshop { ..old self, planned: @planned })
 
   // No part is still pushed out for a move that's no longer planned.
   claim every other: PartId {
@@ -54,25 +46,66 @@ pub fn Workshop.change_move(edit self, id: PartId, place: Place) {
     }
   }
 
-  // No other part's plan changes, unless it was in the way.
-  claim every other, was in old @planned.places {
-    other == id
-      or (old @planned).occupant(place) == other
-      or (old self).makes_way(other, id)
-      or @planned.places.get(other) == was
+  claim @keeps_moves_to_bins(old self, id)
+
+  design = @part(id).design
+  if not @takes(place, design) { fail Refusal.misfit("{design}", "{place}") }
+  making_way = @today.occupant(@place(id, :planned))
+  rival = @planned.occupant(place)
+  if rival is some(other) {
+    @planned.put(other, :bin(if @part(other).condition is :good { spares } else { scrap }))
+    _ = @pushed.add(other)
   }
 
-  was_moving = @is_moving(id)
-  abandoned = copy @place(id, :planned)
-  @plan_move(id, place)
-  if was_moving { @take_back_push(abandoned) }
+  @planned.put(id, place)
+  _ = @pushed.swap_remove(id)
+  take_back_push(rival, @today, edit @planned, edit @pushed)
+  take_back_push(making_way, @today, edit @planned, edit @pushed)
+}
+
+// If the part was pushed out, and there's room for it where it is after all, it stays. This takes a
+// workshop's fields, since the workshop's claims don't hold until it has run.
+fn take_back_push(part: PartId?, today: Layout, edit planned: Layout, edit pushed: Set<PartId>) {
+  claim every id: PartId {
+    if part == id
+        and (old pushed).has(id)
+        and today.places.get(id) is some(home)
+        and (old planned).occupant(home) is none {
+      planned.places.get(id) == home and not pushed.has(id)
+    } else {
+      planned.places.get(id) == (old planned).places.get(id)
+        and pushed.has(id) == (old pushed).has(id)
+    }
+  }
+
+  id = part else return
+  if not pushed.has(id) { return }
+  home = today.places.get(id) else panic("a part that's pushed out is somewhere today")
+  if planned.occupant(home) is none {
+    planned.put(id, home)
+    _ = pushed.swap_remove(id)
+  }
+}
+
+// Counts a part's move as a push, if it's to Spares or Scrap and another part is to take its slot.
+pub fn Workshop.count_as_pushed(edit self, id: PartId) {
+  claim identical(self, Workshop { ..old self, pushed: @pushed })
+  claim every other: PartId {
+    @pushed.has(other) == ((old @pushed).has(other) or (other == id and @could_be_pushed(id)))
+  }
+
+  if @planned.occupant(@place(id, :today)) is not none
+      and @place(id, :planned) is :bin(name)
+      and (name == spares or name == scrap) {
+    _ = @pushed.add(id)
+  }
 }
 
 // Leaves a part where it is today, along with any that was to take its slot. If the part was to
 // push another into Spares or Scrap, that one stays too.
 pub fn Workshop.cancel_move(edit self, id: PartId) {
   // Only the plan changes.
-  claim identical(self, Workshop { ..old self, planned: @planned })
+  claim identical(self, Workshop { ..old self, planned: @planned, pushed: @pushed })
 
   // The part stays where it is, and so does one that it was to push out.
   claim @stays(id)
@@ -83,35 +116,31 @@ pub fn Workshop.cancel_move(edit self, id: PartId) {
   // Any other part keeps its planned place, unless that's the slot of one that now stays. Then it
   // stays too, and isn't sent anywhere new.
   claim every other: PartId {
-    @planned.places.get(other) == (old @planned).places.get(other)
+    @keeps(old self, other)
       or (@stays(other) and ((old self).makes_way(other, id) or (old self).depends_on(other, id)))
   }
 
-  // Only the technician sends a part to a bin of his own, and canceling another never undoes that.
-  claim every other, was in old @planned.places {
-    if other != id and was is :bin(name) and name != spares and name != scrap {
-      @planned.places.get(other) == was
-    }
-  }
+  claim @keeps_moves_to_bins(old self, id)
 
-  target = copy @place(id, :planned)
   var next: PartId? = id
   spec var links = 0
   while next is some(staying) and @is_moving(staying) {
-    invariant identical(self, Workshop { ..old self, planned: @planned })
+    invariant identical(self, Workshop { ..old self, planned: @planned, pushed: @pushed })
     invariant links >= 0
     invariant if next is some(other) { (old self).successor(id, links) == other }
-    invariant next == id or @stays(id)
+    invariant if links == 0 { identical(self, old self) } else { @stays(id) }
     invariant every other: PartId {
-      next == other
-        or @planned.places.get(other) == (old @planned).places.get(other)
-        or (@stays(other) and (old self).depends_on(other, id))
+      if links > 0 and (old self).makes_way(other, id) { @stays(other) }
     }
 
-    invariant if next is some(other) {
-      @planned.places.get(other) == (old @planned).places.get(other)
-        or @planned.places.get(other) is some(:bin(_))
+    invariant every other: PartId {
+      next == other
+        or @keeps(old self, other)
+        or (@stays(other) and ((old self).makes_way(other, id) or (old self).depends_on(other, id)))
     }
+
+    invariant if links > 0 and next is some(other) { @stays(other) or @pushed.has(other) }
+    invariant @keeps_moves_to_bins(old self, id)
 
     prove (old self).successor(id, Links { count: links }.count) == staying
     home = @place(staying, :today)
@@ -120,29 +149,8 @@ pub fn Workshop.cancel_move(edit self, id: PartId) {
     prove next != staying
     prove if next is some(other) { not @stays(other) and (old self).takes_over(other, staying) }
     prove (old self).depends_on(staying, id)
-    @move_back(staying)
+    @plan_move(staying, home) catch _ { panic("a part fits where it is") }
     spec links += 1
-  }
-
-  @take_back_push(target)
-}
-
-// If nothing is to go in this slot after all, the part that was pushed out of it stays.
-fn Workshop.take_back_push(edit self, place: Place) {
-  claim identical(self, Workshop { ..old self, planned: @planned })
-  claim every id: PartId {
-    if (old @planned).occupant(place) is none and (old self).is_pushed_from(id, place) {
-      @stays(id)
-    } else {
-      @planned.places.get(id) == (old @planned).places.get(id)
-    }
-  }
-
-  if @planned.occupant(place) is none
-      and @today.occupant(place) is some(pushed)
-      and @place(pushed, :planned) is :bin(name)
-      and (name == spares or name == scrap) {
-    @move_back(pushed)
   }
 }
 
@@ -150,24 +158,29 @@ pub spec fn Workshop.stays(self, id: PartId) -> Bool {
   @planned.places.get(id) == @today.places.get(id)
 }
 
-// Another part is to take the slot that this one is in today.
-spec fn Workshop.is_replaced(self, id: PartId) -> Bool {
+// The part is to go to Spares or Scrap, and another is to take the slot that it's in today.
+spec fn Workshop.could_be_pushed(self, id: PartId) -> Bool {
   @today.places.get(id) is some(:slot(spot))
-    and @planned.occupants.get(spot) is some(other)
-    and other != id
-}
-
-// The part is to go from this slot to Spares or Scrap. The plan doesn't say who sent it there.
-spec fn Workshop.is_pushed_from(self, id: PartId, place: Place) -> Bool {
-  place is :slot(_)
-    and @today.places.get(id) == place
+    and @planned.occupants.has(spot)
     and @planned.places.get(id) is some(:bin(name))
     and (name == spares or name == scrap)
 }
 
+// The technician has chosen to move the part to a bin.
+pub spec fn Workshop.is_sent_to_bin(self, id: PartId) -> Bool {
+  @planned.places.get(id) is some(:bin(_)) and not @stays(id) and not @pushed.has(id)
+}
+
+// What was done to one part hasn't undone the technician's own move of another to a bin.
+spec fn Workshop.keeps_moves_to_bins(self, before: Workshop, changed: PartId) -> Bool {
+  every id: PartId {
+    if id != changed and before.is_sent_to_bin(id) { @keeps(before, id) }
+  }
+}
+
 // The part is pushed from the slot that the plan gives to `incoming`.
 spec fn Workshop.makes_way(self, id: PartId, incoming: PartId) -> Bool {
-  @planned.places.get(incoming) is some(place) and @is_pushed_from(id, place)
+  @pushed.has(id) and @takes_over(incoming, id)
 }
 
 // The part is to go where `leaving` is today.
@@ -189,29 +202,17 @@ spec fn Workshop.successor(self, first: PartId, links: Int) -> PartId? {
   @planned.occupants.get(spot)
 }
 
-fn Workshop.move_back(edit self, id: PartId) {
-  claim identical(self, Workshop { ..old self, planned: @planned }) and @stays(id)
-  claim every other: PartId {
-    other == id
-      or if (old self).takes_over(other, id) {
-        @stays(other) or @planned.places.get(other) is some(:bin(_))
-      } else {
-        @planned.places.get(other) == (old @planned).places.get(other)
-      }
-  }
-
-  @plan_move(id, @place(id, :today)) catch _ { panic("a part fits where it is") }
-}
-
 pub fn Workshop.clear_plan(edit self) {
-  claim identical(self, Workshop { ..old self, planned: old @today })
+  claim identical(self, Workshop { ..old self, planned: old @today, pushed: @pushed })
 
   @planned = @today
+  @pushed.clear()
 }
 
 // Records that the whole plan has been carried out.
 pub fn Workshop.finish_plan(edit self) {
-  claim identical(self, Workshop { ..old self, today: old @planned })
+  claim identical(self, Workshop { ..old self, today: old @planned, pushed: @pushed })
 
   @today = @planned
+  @pushed.clear()
 }

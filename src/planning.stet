@@ -8,7 +8,8 @@ import ./suggestion { Move }
 import ./workshop { Workshop }
 
 // Offers every place that the part fits: first the machines that lack one, then the bins, and then
-// the machines that have a good one already.
+// the machines that have a good one already. A part that's pushed out is also offered the bin that
+// it's going to, so that the technician can make that move his own.
 pub fn choose_destination(edit state: App, id: PartId) {
   part = copy state.shop.part(id)
   kind = part.design.kind
@@ -17,7 +18,8 @@ pub fn choose_destination(edit state: App, id: PartId) {
     .map(tag => { Place.slot(Spot { machine: tag, kind }) })
 
   places = (slots + state.shop.bins.keys().map(name => Place.bin(name))).filter(place => {
-    state.shop.takes(place, part.design) and place != state.shop.place(id, :planned)
+    state.shop.takes(place, part.design)
+      and (place != state.shop.place(id, :planned) or state.shop.pushed.has(id))
   })
 
   choices = places
@@ -99,7 +101,7 @@ pub fn accept(edit state: App, moves: [Move]) {
 
 pub fn move(edit state: App, id: PartId, place: Place) {
   done = "The {state.shop.part(id).design.kind} goes to {place}."
-  _ = state.change(done, (edit shop) => shop.change_move(id, place))
+  _ = state.change(done, (edit shop) => shop.plan_move(id, place))
 }
 
 pub fn cancel_move(edit state: App, id: PartId) {

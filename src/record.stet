@@ -23,7 +23,17 @@ pub data SlotRecord {
 
 pub data MachineRecord { tag: Text, model: Text, parts: List<PartRecord> }
 pub data BinRecord { name: Text, parts: List<PartRecord> }
-pub data PartRecord { kind: Text, model: Text, condition: Condition, move_to: Holder? = none }
+
+pub data PartRecord {
+  kind: Text,
+  model: Text,
+  condition: Condition,
+  move_to: Holder? = none,
+  why: Reason? = none,  // Older files don't say.
+}
+
+// A move is the technician's own, or else it only makes way for another part.
+pub type Reason = chosen | pushed
 
 pub Record is Json { is_saved = true }
 
@@ -38,7 +48,7 @@ pub fn decode(contents: [u8]) -> Workshop {
   saved.to_workshop()
 }
 
-// All that there is to know about a part, apart from its id, which isn't saved.
+// What a part is, where it is and where it's going. Its id isn't saved.
 pub data Entry { part: Part, today: Place, planned: Place }
 
 fn PartRecord.entry(self, holder: Holder) -> Entry {

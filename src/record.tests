@@ -25,6 +25,18 @@ test "a file is read with its plan" {
   expect shop.is_whole("b1", :planned) and not shop.is_whole("b1", :today)
 }
 
+test "a move counts as a push if it could be one, unless the file says that it was chosen" {
+  (why, is_push) = each(("", true), (`, "why": "pushed"`, true), (`, "why": "chosen"`, false))
+  contents = small_file.replace(`{"bin": "Scrap"}`, `{"bin": "Scrap"}` + why)
+  shop = decode(contents)
+  expect shop.pushed.keys()
+    == if is_push { [part_in(shop, "b1", "screen")] } else { List<PartId>() }
+
+  // Nothing takes the slot, or the bin isn't one that parts are pushed to.
+  expect decode(contents.replace(`, "move_to": {"machine": "b1"}`, "")).pushed.is_empty()
+  expect decode(with_bins(["Shelf"]).replace("Scrap", "Shelf")).pushed.is_empty()
+}
+
 const sample: [u8] = embed "../sample/cart.json"
 
 test "the sample cart is read, and reads back the same once it's saved" {

@@ -58,7 +58,7 @@ pub fn remove(edit state: App, row: Row) {
   _ = state.change(done, (edit shop) => match row {
     :heading(:machine(tag)) => shop.remove_machine(tag)
     :heading(:bin(name)) => shop.remove_bin(name)
-    :part(id, _) => shop.write_off(id)
+    :part(id, _) => shop.remove_part(id)
     :gap(_) => {}
   })
 }

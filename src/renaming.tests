@@ -40,7 +40,9 @@ fn facts(shop: Workshop, named: fn(Subject, Str) -> Text) -> List<Text> {
 
   for id, part in shop.parts {
     route = [shop.place(id, :today), shop.place(id, :planned)].map(at => place_named(at, named))
-    facts.push("{part.condition} {design_named(part.design, named)} goes {route}")
+    facts.push(
+      "{part.condition} {design_named(part.design, named)} goes {route} {shop.pushed.has(id)}"
+    )
   }
 
   facts.sorted()

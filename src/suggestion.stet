@@ -59,7 +59,16 @@ pub fn plan_moves(edit shop: Workshop, moves: [Move]) {
     }
   }
 
+  // A move to a bin that the technician chose still stands.
+  claim every id: PartId {
+    if (old shop).is_sent_to_bin(id) { shop.keeps(old shop, id) }
+  }
+
   for at, move in moves {
+    invariant every id: PartId {
+      if (old shop).is_sent_to_bin(id) { shop.keeps(old shop, id) }
+    }
+
     invariant has_made(old shop, shop, moves, at)
 
     shop.plan_move(move.part, :slot(move.to))

@@ -174,10 +174,12 @@ fn part_record(shop: Workshop, id: PartId) -> PartRecord {
     and result.entry(place.holder()).describes(shop, id)
 
   part = shop.part(id)
+  why: Reason = if shop.pushed.has(id) { :pushed } else { :chosen }
   PartRecord {
     kind: part.design.kind,
     model: part.design.model,
     condition: part.condition,
     move_to: if shop.is_moving(id) { some(shop.place(id, :planned).holder()) } else { none },
+    why: if shop.is_moving(id) { some(why) } else { none },
   }
 }

@@ -23,6 +23,8 @@ pub type Workshop {
   pub readonly parts: Map<PartId, Part>,
   pub readonly today: Layout,
   pub readonly planned: Layout,
+  // The parts that only move to make way for another. Every other move is the technician's own.
+  pub readonly pushed: Set<PartId>,
   tags: Names,
   bin_names: Names,
   next_id: Int,
@@ -37,6 +39,8 @@ pub type Workshop {
   // Nothing else is in a machine or a bin.
   claim every id, _ in @today.places { @parts.has(id) }
   claim every id, _ in @planned.places { @parts.has(id) }
+  // A part is only pushed out while another is to take its slot, and only to Spares or Scrap.
+  claim every id in @pushed { @could_be_pushed(id) }
   // Every machine's model and every part's design is in the catalog. A file is refused otherwise.
   claim every _, name in @machines { @catalog.models.has(name) }
   claim every _, part in @parts { @catalog.has(part.design) }
@@ -68,18 +72,20 @@ pub fn Workshop.new() -> Workshop {
     parts: Map(),
     today: Layout.new(),
     planned: Layout.new(),
+    pushed: Set(),
     tags: Names.new(),
     bin_names,
     next_id: 0,
   }
 }
 
-// The part is just as it was in `before`, and in the same places, today and in the plan. Or else
-// it's in neither workshop.
-spec fn Workshop.keeps(self, before: Workshop, id: PartId) -> Bool {
+// The part is just as it was in `before`, and in the same places, today and in the plan, for the
+// same reason. Or else it's in neither workshop.
+pub spec fn Workshop.keeps(self, before: Workshop, id: PartId) -> Bool {
   @parts.get(id) == before.parts.get(id)
     and @today.places.get(id) == before.today.places.get(id)
     and @planned.places.get(id) == before.planned.places.get(id)
+    and @pushed.has(id) == before.pushed.has(id)
 }
 
 // Says whether a part of this design could go there, if there were room.
