@@ -2,7 +2,8 @@
 import tasks
 import extra/tui
 import server/scenarios {
-  HostProcess, becomes_true, main_host, read_file, run_command, start_command, write_file,
+  HostProcess, becomes_true, main_host, read_file, remove_file, run_command, start_command,
+  write_file,
 }
 import ./helpers { cart, part_in, slot_of }
 import ./typist { down, escape }
@@ -257,5 +258,19 @@ test "p writes the instructions to a file, but never over the cart" with scenari
     program.type_text("q")
     expect program.wait_for_exit(5s) == 0 and saved_tags() == ["a1", "a2"]
     if not written.is_empty() { expect read_file(written) == instructions }
+  })
+}
+
+test "p doesn't give the instructions the name of a cart that has been deleted" with scenarios {
+  scenarios.run(main, autostart: false, () => {
+    write_file("cart.json", record.encode(cart(["a1 battery", "a2 board", "a3 board", "a4 board"])))
+    program = start_command("cart.json --sheet ./cart.json", has_terminal: true)
+    press(program, "", "Spares")
+    press(program, "/a2\r{down}{down}ma1\r", "2 moves")
+    expect becomes_true(5s, () => (read_file("cart.json") else "").contains("move_to"))
+    remove_file("cart.json")
+    press(program, "3p", "would overwrite")
+    program.type_text("q")
+    expect program.wait_for_exit(5s) == 0 and read_file("cart.json") is none
   })
 }
