@@ -66,6 +66,8 @@
   renaming one renames it in every model.
 - The selection stays on its row when rows come and go above it. If its part goes, it stays at that
   slot, or in that bin.
+- `p` is refused whenever the sheet and the cart name the same file in the same folder, whether or not
+  that file exists.
 - Undo goes back 100 changes, and only within one run.
 - If someone else has changed the file, the next save leaves it alone, shows their version and says
   so until the save after that. Undo brings back one's own. Leaving without an undo or another change

@@ -2,6 +2,7 @@
 //
 // Plans which broken laptops give parts to which. The cart is kept in FILE.
 import cli
+import file_details
 import io
 import screen_io { ScreenIo }
 import system
@@ -63,15 +64,24 @@ fn autosave(edit state: State) {
   state.saved_revision = state.app.revision
 }
 
+// Says whether the paths name one file, even if it isn't there. A save goes through a link whose
+// target is gone, so that has to be followed too. Both paths are the technician's own.
+fn name_one_file(first: Path, second: Path) -> Bool {
+  claim if succeeds and not result { io.is_same_file(first, second) returned false }
+
+  io.is_same_file(first, second)
+    or io.is_within(file_details.resolve_link(first), file_details.resolve_link(second))
+}
+
 fn print_sheet(edit state: State) {
   claim never uses files except [files.read, io.save]
 
-  // The instructions never overwrite the cart.
-  claim before io.save(target, _) { io.is_same_file(target, old state.file.path) returned false }
+  // The instructions never overwrite the cart, nor take its name.
+  claim before io.save(target, _) { name_one_file(target, old state.file.path) returned false }
 
   state.app.wants_printing = false
   {
-    if io.is_same_file(state.sheet_path, state.file.path) {
+    if name_one_file(state.sheet_path, state.file.path) {
       return state.app.refuse(
         "The instructions would overwrite the cart. Use --sheet to name another file."
       )

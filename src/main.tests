@@ -274,3 +274,44 @@ test "p doesn't give the instructions the name of a cart that has been deleted" 
     expect program.wait_for_exit(5s) == 0 and read_file("cart.json") is none
   })
 }
+
+test "p goes by the file that's named, however it's spelled and whether or not it's there"
+    with scenarios {
+  scenarios.run(main, autostart: false, () => {
+    instructions = write_plan()
+    write_file("old/notes.txt", "")
+    (sheet_path, is_cart) = each(
+      ("cart.json", true),
+      ("/here/cart.json", true),
+      ("old/../cart.json", true),
+      ("old/cart.json", false),
+      ("cart.json.txt", false),
+    )
+
+    program = start_command("cart.json --sheet {sheet_path}", has_terminal: true)
+    press(program, "", "Spares")
+    if each(true, false) { remove_file("cart.json") }
+    before = read_file("cart.json")
+    press(program, "3p", if is_cart { "would overwrite" } else { "are in {sheet_path}" })
+    program.type_text("q")
+    expect program.wait_for_exit(5s) == 0 and read_file("cart.json") == before
+    if not is_cart { expect read_file(sheet_path) == instructions }
+  })
+}
+
+test "p doesn't write through a link to a cart that has been deleted" with scenarios {
+  scenarios.run(main, autostart: false, () => {
+    _ = write_plan()
+    main_host().edit_disk(disk => with Fs, Disk, FileInfo, FileControl = edit disk {
+      file_details.make_symlink("cart.json", "link")
+    })
+
+    arguments = each("cart.json --sheet link", "link --sheet cart.json")
+    program = start_command(arguments, has_terminal: true)
+    press(program, "", "Spares")
+    remove_file("cart.json")
+    press(program, "3p", "would overwrite")
+    program.type_text("q")
+    expect program.wait_for_exit(5s) == 0 and read_file("cart.json") is none
+  })
+}
