@@ -22,6 +22,7 @@
 8. The plan moves a part only to where I sent it or a suggestion that I accepted did, or to Spares or
    Scrap because another part is to take the slot that it's in today.
 9. My own move of a part to a bin is never undone by what I do to another part.
+10. Editing one fact about a model changes no other.
 
 ## Other rules
 - A machine works when every slot of its model holds a good part. A bad bezel counts like a bad board.

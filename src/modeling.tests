@@ -1,4 +1,8 @@
-import ./helpers { cart }
+import random
+import ./catalog { Catalog }
+import ./helpers { cart, inventory, part_in }
+import ./history { used_cart }
+import ./planning
 import ./typist { Typist, down, escape, has_line }
 
 // Starts on the Models screen, at model A's part in this row.
@@ -52,4 +56,76 @@ test "a model stays while it has machines" {
   expect user.press("x").contains("The A is still used by a1.")
   expect not has_line(user.press("{down.repeat(7)}x"), "B (0 machines)")
   expect user.state.shop.catalog.models.keys() == ["A", "C"]
+}
+
+fn minutes_to_take_out(edit user: Typist, kind: Str) -> Int {
+  planning.move(edit user.state, part_in(user.state.shop, "a1", kind), :bin("Spares"))
+  user.state.totals.minutes
+}
+
+test "a part whose time is set still lies under its covers" {
+  var user = at_row(cart(["a1 battery", "a2 board", "a3 board", "a4 board"]), 4)
+  expect has_line(user.press("t9\r"), "board 9 min battery")
+  expect minutes_to_take_out(edit user, "board") == 17
+}
+
+test "unticking one cover leaves the other" {
+  var user = at_row(cart(["a1 battery", "a2 board", "a3 board", "a4 board"]), 6)
+  expect user.press("ckeyboard\r").contains("[x] keyboard")
+  expect user.press("\r").contains("[ ] keyboard")
+  expect has_line(user.press(escape), "screen 4 min bezel B")
+  expect minutes_to_take_out(edit user, "screen") == 8
+}
+
+type Fact = takes(Design, Int) | lies_under(Design, Text) | fits(Design, Text)
+
+fn facts(models: Catalog) -> Set<Fact> {
+  var found = Set.of(models.listings.keys().map(one => Fact.fits(one.design, one.model)))
+  for name, model in models.models {
+    for slot in model.slots {
+      design = Design { model: name, kind: slot.kind }
+      _ = found.add(:takes(design, slot.minutes))
+      for cover in slot.under { _ = found.add(:lies_under(design, cover)) }
+    }
+  }
+
+  found
+}
+
+// Sets one time, or ticks or unticks one cover or fit. Returns the facts that should come or go.
+fn edit_one_fact(edit state: App, edit rng: random.Rng) -> List<Fact> {
+  designs = state.shop.catalog.designs()
+  design = copy designs[rng.below(designs.size)]
+  match rng.below(4) {
+    0 => {
+      (was, minutes) = (slot_of(state.shop, design).minutes, rng.below(1000))
+      set_minutes(edit state, design, "{minutes}")
+      expect state.notice is some(:done(_))
+      if was == minutes { [] } else { [:takes(design, was), :takes(design, minutes)] }
+    }
+    1 => {
+      others = designs.filter(other => other.kind == design.kind and other != design)
+      other = rng.choice(others) else return []
+      toggle_fit(edit state, design, other.model)
+      [:fits(design, other.model)]
+    }
+    else => {
+      cover = rng.choice(designs.filter(other => other.model == design.model)) else return []
+      toggle_cover(edit state, design, cover.kind)
+      [:lies_under(design, cover.kind)]
+    }
+  }
+}
+
+test "editing one fact about a model changes that one, and no other" (seed: Size) {
+  var state = App.new(used_cart(seed, 2)), rng = random.new(u64(seed))
+  for _ in 0..40 {
+    before = copy state.shop
+    edited = edit_one_fact(edit state, edit rng)
+    (was, now) = (facts(before.catalog), facts(state.shop.catalog))
+    is_refused = state.notice is some(:refused(_))
+    expect was.difference(now).union(now.difference(was))
+      == if is_refused { Set<Fact>() } else { Set.of(edited) }
+    expect inventory(state.shop) == inventory(before)
+  }
 }
