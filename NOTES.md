@@ -1,13 +1,5 @@
 # Notes
 
-## Open questions
-- Should a suggestion take a good part from a machine that it also mends? Say that a1 needs a spare
-  battery and b1 needs a screen, and the only spare screen fits a1 but not b1, while a1's fits b1. Both
-  could work. Today only a1 is mended, and the technician has to plan the relay himself.
-- Should the search stop early on a hard cart? Today it does all its rounds, and the screen waits. 140
-  machines take about 2 s with 5 models of 12 parts, but 27 s with 20 models of 25 parts that are
-  mostly shared. Stopping early could cost screwdriver time, or a working machine.
-
 ## Rules that must always hold
 1. Every part is in exactly one machine or bin, today and in the plan. Moving parts never loses or
    copies one, and a slot never holds two.

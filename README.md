@@ -36,6 +36,17 @@ the screen lists the keys for the selected row.
 
 A move only changes the *plan*. The record of where parts are today changes when you press `d`.
 
+A part that's in the way of a move is *pushed out*, to Spares or Scrap, and goes back if nothing is to
+take its slot after all. A move that you choose is yours, and stands. To make a push your own, press
+`m` on the part and choose a place, which may be the same bin.
+
+## Limits of the suggestions
+- A suggestion never takes a part from a machine that it mends. Say that a1 needs a battery and b1 a
+  screen, and the only spare screen fits a1 but not b1, while a1's fits b1. Only a1 is mended, and you
+  have to plan the relay yourself.
+- The search always does all its rounds, and the screen waits for it. 140 machines take about 2 s with
+  5 models of 12 parts, but 27 s with 20 models of 25 parts that are mostly shared.
+
 ## What's proved
 These proofs are about the cart and the changes to it, for calls that don't panic. That a key makes
 the right change, and that the screen and the sheet show the result, is only tested.
@@ -46,11 +57,14 @@ the right change, and that the screen and the sheet show the result, is only tes
   be moved to any bin, and to any such machine that has a slot for it.
 - No two machines, bins or models have names that differ only in case. This and the rules above also
   hold for a file that was edited by hand.
+- A part is only pushed out while another is to take its slot, and only to Spares or Scrap.
+- Moving a part changes the plan for at most two others. One that was to be in the new place stays
+  where it is today, or is pushed out if its slot is taken. One that it was to push out of some other
+  slot stays where it is, as it does if the part is removed.
 - Canceling a move leaves that part where it is today, along with any that was to take its slot (and
-  so on down the chain), and one that was to leave its new slot for Spares or Scrap. No other move
-  changes.
-- If a part is sent somewhere else or removed, one that it was to push out to Spares or Scrap stays
-  where it is. No other part's plan changes, unless it's in the way at the new place.
+  so on down the chain), and one that it was to push out. No other move changes.
+- Your own move of a part to a bin stands when you move, cancel or remove another part, or accept a
+  suggestion.
 - Recording or marking a part leaves every other part as it was, today and in the plan. So does adding
   a machine or a slot, or removing a bin or a model. Removing a part takes only that part, removing a
   machine only the parts in it, and removing a slot only the model's own parts that sit in it.
@@ -67,8 +81,7 @@ the right change, and that the screen and the sheet show the result, is only tes
   accepted on reading, it gives back just those parts, places and moves. The rest of saving is only
   tested, as below.
 - Only the code that saves the cart and the code that prints the sheet can write a file. The sheet is
-  only written after checking that its file isn't the cart's. If the cart's file has been moved or
-  deleted, that check passes even for the cart's own name.
+  only written after checking that its file isn't the cart's. How that's checked is only tested.
 
 ## What's checked on every call
 The search for repairs isn't proved. Its answer is checked before it's shown, and again before it's
@@ -82,9 +95,8 @@ will, and no other good part's plan changes.
 Many of these tests draw carts from a random history of changes, with long plans and odd models.
 
 - That a suggestion is found when there is one, and how good it is. The search isn't sure to find the
-  best plan. It matches trying every plan on about 250 small carts, and mends as many machines as the
-  parts allow on one of 1,000, in about a second. Those models have six parts. With many parts that
-  many models share, it can take much longer.
+  best plan. It matches trying every plan on about 450 small carts, and mends as many machines as the
+  parts allow on one of 1,000, in about a second. Those models have six parts.
 - That the extra time quoted for a donor is what the plan then grows by.
 - That the printed instructions can be followed in order, with each step under its own machine's
   heading, and that they open each machine once, end as the plan showed, and give the right time,
@@ -95,8 +107,11 @@ Many of these tests draw carts from a random history of changes, with long plans
 - That a save never overwrites a file that can't be read, or a version that you haven't seen, and
   leaves a whole file after a disk fault or a power cut.
 - That a change is either saved, or else warned of on the screen and printed at the end.
-- That the plan only moves a part that you moved, or whose slot another is to take.
-- Editing a model's slots, times and covers. Undo, the selection, the screens and their keys.
+- That the plan has just the moves that you asked for and the pushes that they need, after any run of
+  moves, cancels, removals, suggestions, undos and restarts. That a file keeps whose move each is.
+- That two paths are seen to name one file, through links and after it's been deleted.
+- That setting a time, or ticking a cover or a fit, changes that fact and no other. Adding and
+  removing a model's slots. Undo, the selection, the screens and their keys.
 
 ## The code
 | In src/ | What it has |
