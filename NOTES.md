@@ -15,6 +15,11 @@
    Scrap because another part is to take the slot that it's in today.
 9. My own move of a part to a bin is never undone by what I do to another part.
 10. Editing one fact about a model changes no other.
+11. Ticking off never changes where any part is to end up, nor whose move it is. In whatever order I
+    tick, the time left falls by just the time of the machines ticked off, and at the end the record is
+    what `d` would have given.
+12. After any tick, the record is what I'd really have on the bench, and the new sheet can be followed
+    from there without opening a ticked-off machine again.
 
 ## Other rules
 - A machine works when every slot of its model holds a good part. A bad bezel counts like a bad board.
@@ -26,7 +31,9 @@
 - A new machine starts with every part good. When a model gains a slot, each of its machines gets a
   good part there. A new model starts with six typical parts.
 - A part that's pushed out of its slot goes to the Spares bin if it's good, and to Scrap if it's bad.
-  Those two bins can't be removed or renamed. A good part in any bin may be suggested, even in Scrap.
+  A good part in any bin may be suggested, even in Scrap.
+- Every cart has Spares, Scrap and Tray, which can't be removed or renamed. A file's own bin called
+  Tray, in any case, becomes the Tray, with its parts and the moves into and out of it.
 - A part that loses a slot it was only planned for, to my move or to a suggestion's, stays where it is
   today. If another part is to take its present slot, it's pushed out of that one as usual.
 - A quoted time is what the whole plan changes by. It's below zero if the part that's replaced would
@@ -40,6 +47,21 @@
   otherwise.
 - Canceling a move also cancels the move of any part that was to take the same part's slot, and so on
   down the chain. Those parts weren't replaced, so none of them is pushed out.
+- Giving up on a machine cancels every move into it, each as above, in one step. If there's none, `c`
+  says so and changes nothing.
+- Marking a part bad while it's planned to go into a machine opens a menu of that slot's donors, and
+  last "Give up on CB-1". The mark and the choice are each a step to undo. Esc keeps the plan.
+- A machine is only ticked off together with every machine that it waits for, directly or through
+  others, and I'm asked first. The question names them in the cart's order. What comes out for a
+  machine that isn't ticked off is then in Tray, and stays there if its move is canceled or cleared.
+- Ticking off a bin records the moves from it to other bins, and not those into it. The Bench screen's
+  list has only machines.
+- A machine that's been ticked off is like any other. If it's still broken, it may be suggested as a
+  donor again, and is then charged for a new opening.
+- While I tick straight down a sheet that has no circle, the other machines keep their order, even
+  after a restart. The sheet takes the machines that give to no other in the cart's order, each right
+  after those of its donors that aren't done yet. Of those, the ones that get parts themselves go first.
+- The sheet calls a bad part bad wherever it moves. A good one is only called good to or from a bin.
 - The technician may take parts from a working machine himself. The outline and the instructions then
   warn that it will stop working.
 - Bench room is unlimited. Parts wait on a tray, and a machine is only left open while others are
