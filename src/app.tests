@@ -12,10 +12,10 @@ test "undo goes back 100 changes, and redo comes all the way forward" {
   add_bins(edit state, 103)
   latest = state.shop
   for _ in 0..100 { state.undo() }
-  expect state.notice is some(:done(_)) and state.shop.bins.size == 2 + 3
+  expect state.notice is some(:done(_)) and state.shop.bins.size == 3 + 3
 
   state.undo()
-  expect state.notice is some(:refused(_)) and state.shop.bins.size == 2 + 3
+  expect state.notice is some(:refused(_)) and state.shop.bins.size == 3 + 3
 
   for _ in 0..100 { state.redo() }
   expect state.shop == latest
@@ -24,13 +24,13 @@ test "undo goes back 100 changes, and redo comes all the way forward" {
 test "a change that's refused halfway leaves nothing behind, and a new change ends redo" {
   var state = App.new(cart([]))
   expect not state.change("", (edit shop) => for _ in 0..2 { shop.add_bin("Shelf") })
-  expect state.shop.bins.size == 2 and state.revision == 0
+  expect state.shop.bins.size == 3 and state.revision == 0
 
   add_bins(edit state, 2)
   state.undo()
   _ = state.change("", (edit shop) => shop.add_bin("Shelf"))
   state.redo()
-  expect state.shop.bins.keys()[2..] == ["b0", "Shelf"]
+  expect state.shop.bins.keys()[3..] == ["b0", "Shelf"]
 }
 
 type PlanChange = scrap_a_part | cancel | clear | finish

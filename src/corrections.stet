@@ -108,7 +108,7 @@ pub fn Workshop.remove_bin(edit self, name: Str) {
   claim every id: PartId { @keeps(old self, id) }
   claim identical(@catalog, old @catalog) and identical(@machines, old @machines)
 
-  if name == spares or name == scrap { fail Refusal.built_in(name) }
+  if is_built_in(name) { fail Refusal.built_in(name) }
   bin = Place.bin(name)
   if @parts.any((id, _) => @place(id, :today) == bin) { fail Refusal.not_empty("{bin}") }
   if @parts.any((id, _) => @place(id, :planned) == bin) { fail Refusal.in_plan("{bin}") }

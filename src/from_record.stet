@@ -12,7 +12,7 @@ pub fn Record.to_workshop(self) -> Workshop {
   for machine in @machines { shop.add_empty_machine(machine.tag, machine.model) }
 
   for bin in @bins {
-    if bin.name != spares and bin.name != scrap { shop.add_bin(bin.name) }
+    if not is_built_in(bin.name) { shop.add_bin(bin.name) }
   }
 
   add_parts(edit shop, @entries())

@@ -116,7 +116,7 @@ fn change_slot(edit shop: Workshop, design: Design, change: fn(Slot) -> Slot) {
 test "the carts that are drawn have what the tests rely on" {
   shops = List.filled_by(40, seed => used_cart(seed, 5))
   expect shops.count(shop => shop.moving_parts().size >= 6) >= 15
-  expect shops.count(shop => shop.bins.size > 2) >= 5
+  expect shops.count(shop => shop.bins.size > 3) >= 5
   expect shops.count(shop => shop.catalog.models.size > 3) >= 5
   expect shops.count(shop => shop.catalog.models.any((_, one) => one.slots != typical_slots)) >= 25
 }

@@ -20,6 +20,7 @@ test "a part is offered the places that it fits, with the machines that it would
     "a3: still needs battery",
     "the Spares bin: ",
     "the Scrap bin: ",
+    "the Tray bin: ",
     "a2: has a good screen already",
   ]
 }

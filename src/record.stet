@@ -9,7 +9,7 @@ import ./layout { Holder, PartId, Place, Spot }
 import ./model { Minutes, Model, Slot }
 import ./names { kind_named }
 import ./refusal { Refusal }
-import ./workshop { Condition, Part, Workshop, scrap, spares }
+import ./workshop { Condition, Part, Workshop, is_built_in, tray }
 
 pub data Record { models: List<ModelRecord>, machines: List<MachineRecord>, bins: List<BinRecord> }
 pub data ModelRecord { name: Text, slots: List<SlotRecord> }
@@ -45,7 +45,18 @@ pub fn decode(contents: [u8]) -> Workshop {
     if subject is :kind { name = kind_named(name) }
   })
 
+  saved.adopt_tray()
   saved.to_workshop()
+}
+
+// An older file may have a bin of the technician's own called "tray", which becomes the Tray.
+fn Record.adopt_tray(edit self) {
+  names = @bins.map(bin => bin.name).filter(name => name.equals_no_case_ascii(tray))
+  own = names.first() else return
+  if names.size > 1 { fail Refusal.taken(own) }
+  @edit_names((subject, edit name) => {
+    if subject is :bin and name == own { name = tray }
+  })
 }
 
 // What a part is, where it is and where it's going. Its id isn't saved.

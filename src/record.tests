@@ -64,7 +64,19 @@ test "a file with two names that differ only in case is refused" {
   expect decode(with_bins(["Shelf", "SHELF"])) fails Refusal.taken("Shelf")
   expect decode(with_bins(["Étagère", "étagère"])) fails Refusal.taken("Étagère")
   expect decode(with_bins(["spares"])) fails Refusal.taken("Spares")
-  expect decode(with_bins(["Étagère", "Etagere", "A1"])).bins.size == 5
+  expect decode(with_bins(["Étagère", "Etagere", "A1"])).bins.size == 6
+}
+
+test "a file's own tray becomes the Tray, with the moves into it, and a machine keeps that name" {
+  name = each("tray", "Tray", "TRAY")
+  shop = decode(with_bins(["Shelf", name]).replace("Scrap", name).replace("b1", name))
+  expect shop.bins.keys() == ["Spares", "Scrap", "Tray", "Shelf"]
+  expect shop.place(part_in(shop, name, "screen"), :planned) == :bin("Tray")
+}
+
+test "a file with two trays is still refused" {
+  first = each("tray", "Tray")
+  expect decode(with_bins([first, each("tray", "Tray", "TRAY")])) fails Refusal.taken(_)
 }
 
 test "a file's kinds of part are put in lower case, as typed ones are" {

@@ -1,5 +1,6 @@
 // Why a change was refused, in the technician's words.
 import unicode
+import ./workshop { tray }
 
 pub type Refusal =
   | bad_name
@@ -25,6 +26,7 @@ pub Refusal is Shown {
       :in_use(name, user) => "The {name} is still used by {user}."
       :in_plan(place) => "The plan moves parts for {place}. Cancel those moves first."
       :not_empty(place) => "There are still parts in {place}."
+      :built_in(name) if name == tray => "The {name} bin has to stay, for parts between machines."
       :built_in(name) => "The {name} bin has to stay, for parts that are replaced."
     }
   }

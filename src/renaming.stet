@@ -4,7 +4,7 @@ import ./app { App }
 import ./names { Names, kind_named }
 import ./record { Record, Subject }
 import ./refusal { Refusal }
-import ./workshop { Workshop, scrap, spares }
+import ./workshop { Workshop, is_built_in }
 
 // A kind is renamed in every model, since that's how models know which slots correspond.
 data Renaming { subject: Subject, from: Text, to: Text }
@@ -22,7 +22,7 @@ pub fn rename(edit state: App, subject: Subject, from: Str, typed: Str) {
 }
 
 fn Renaming.apply(self, shop: Workshop) -> Workshop {
-  if @subject is :bin and (@from == spares or @from == scrap) { fail Refusal.built_in(@from) }
+  if @subject is :bin and is_built_in(@from) { fail Refusal.built_in(@from) }
   names = match @subject {
     :machine => shop.machines.keys()
     :bin => shop.bins.keys()

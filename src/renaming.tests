@@ -64,7 +64,7 @@ test "renaming anything keeps every part and planned move" (seed: Size, subject:
   shop = used_cart(seed, 3)
   names = match subject {
     :machine => shop.machines.keys()
-    :bin => shop.bins.keys().filter(name => name != spares and name != scrap)
+    :bin => shop.bins.keys().filter(name => not is_built_in(name))
     :model => shop.catalog.models.keys()
     :kind => Set.of(shop.catalog.designs().map(design => design.kind)).keys()
   }
@@ -81,6 +81,8 @@ test "a name that's taken, blank or built in is refused" {
   expect Renaming { subject: :machine, from: "a1", to: "B1" }.apply(shop) fails :taken("b1")
   expect Renaming { subject: :bin, from: "Shelf", to: "Scrap" }.apply(shop) fails :taken("Scrap")
   expect Renaming { subject: :bin, from: "Scrap", to: "Junk" }.apply(shop) fails :built_in(_)
+  expect Renaming { subject: :bin, from: "Shelf", to: "tray" }.apply(shop) fails :taken("Tray")
+  expect Renaming { subject: :bin, from: "Tray", to: "Dish" }.apply(shop) fails :built_in(_)
   expect Renaming { subject: :model, from: "A", to: "" }.apply(shop) fails :bad_name
   expect Renaming { subject: :kind, from: "bezel", to: "board" }.apply(shop) fails :taken("board")
 }

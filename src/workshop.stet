@@ -16,6 +16,11 @@ pub type Stage = today | planned
 pub const spares = "Spares"
 pub const scrap = "Scrap"
 
+// It has this one too, for parts that have left one machine and aren't yet in the next.
+pub const tray = "Tray"
+
+pub fn is_built_in(bin: Str) -> Bool { bin == spares or bin == scrap or bin == tray }
+
 pub type Workshop {
   pub readonly catalog: Catalog,
   pub readonly machines: Map<Text, Text>,  // from a machine's tag to its model
@@ -45,7 +50,7 @@ pub type Workshop {
   claim every _, name in @machines { @catalog.models.has(name) }
   claim every _, part in @parts { @catalog.has(part.design) }
   claim every id, _ in @parts { Int(id) < @next_id }
-  claim @bins.has(spares) and @bins.has(scrap)
+  claim @bins.has(spares) and @bins.has(scrap) and @bins.has(tray)
   // No two machines, and no two bins, have names that differ only in case.
   claim every one, _ in @machines {
     every other, _ in @machines { one == other or not are_alike(one, other) }
@@ -61,14 +66,15 @@ pub fn Workshop.new() -> Workshop {
   {
     bin_names.add(spares)
     bin_names.add(scrap)
+    bin_names.add(tray)
   } catch _ {
-    panic("the two bins have different names")
+    panic("the three bins have different names")
   }
 
   Workshop {
     catalog: Catalog.new(),
     machines: Map(),
-    bins: Set.of([spares, scrap]),
+    bins: Set.of([spares, scrap, tray]),
     parts: Map(),
     today: Layout.new(),
     planned: Layout.new(),

@@ -17,7 +17,7 @@ test "a machine needs a tag of its own and a known model" {
   var shop = cart(["a1"])
   expect shop.add_machine("a1", "B") fails :taken("a1")
   expect shop.add_machine("z1", "Z") fails :unknown("Z")
-  expect shop.add_bin(spares) fails :taken(_)
+  expect shop.add_bin(each(spares, "tray")) fails :taken(_)
 }
 
 test "a name is taken in any case, until it's removed" {
@@ -155,8 +155,8 @@ test "only an empty bin of one's own can be removed" {
   expect shop.remove_bin("Shelf") fails :not_empty(_)
   shop.remove_part(screen)
   shop.remove_bin("Shelf")
-  expect shop.remove_bin(each(spares, scrap)) fails :built_in(_)
-  expect shop.bins.keys() == [spares, scrap]
+  expect shop.remove_bin(each(spares, scrap, tray)) fails :built_in(_)
+  expect shop.bins.keys() == [spares, scrap, tray]
 }
 
 test "a machine that works still works when its model gains or loses a slot" {
