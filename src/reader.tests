@@ -111,6 +111,7 @@ fn Reader.take_out(edit self, machine: Str, what: Str, destination: Str) -> Spot
     expect what == "{@shop.part(id).condition.name} {spot.kind}"
     @bins.push((bin, id))
   } else if destination.strip_prefix("put it on the tray, marked for ") is some(target) {
+    @check_name_on_tray(what, id)
     @tray[Spot { machine: target, kind: spot.kind }] = (machine, id)
   } else {
     expect destination == "set it aside"
@@ -134,14 +135,22 @@ fn Reader.pick_up(edit self, machine: Str, step: Str) -> PartId? {
     return @aside.swap_remove(Spot { machine, kind })
   }
 
-  if blanks(step, "Fit the * from *, which is on the tray") is some([kind, donor]) {
-    (source, id) = try @tray.swap_remove(Spot { machine, kind })
+  if blanks(step, "Fit the * from *, which is on the tray") is some([what, donor]) {
+    (source, id) = try @tray.swap_remove(Spot { machine, kind: what.trim_prefix("bad ") })
+    @check_name_on_tray(what, id)
     expect source == donor
     return id
   }
 
   some([look, bin]) = blanks(step, "Fit a * from *") else panic("not a step: {step}")
   @take_from(bin, look)
+}
+
+// Between machines, a bad part is called bad, and a good one goes by its kind alone.
+fn Reader.check_name_on_tray(self, what: Str, id: PartId) {
+  part = @shop.part(id)
+  expect what.trim_prefix("bad ") == part.design.kind
+  expect what.starts_with("bad ") == (part.condition is :bad)
 }
 
 fn Reader.move_between_bins(edit self, line: Str) {

@@ -44,12 +44,12 @@ test "a swap leaves one machine open, and breaking a working machine gets a warn
     Warning: a2 works today, and won't afterward.
 
     Open a1 (A), 4 min in all
-      [ ] Take out the bezel and put it on the tray, marked for a2 (2 min)
+      [ ] Take out the bad bezel and put it on the tray, marked for a2 (2 min)
       Leave a1 open. It's waiting for parts.
 
     Open a2 (A), 4 min in all
       [ ] Take out the bezel and put it on the tray, marked for a1 (2 min)
-      [ ] Fit the bezel from a1, which is on the tray (2 min)
+      [ ] Fit the bad bezel from a1, which is on the tray (2 min)
       Close a2. It still needs: bezel.
 
     Go back to a1
@@ -101,16 +101,16 @@ test "a machine that swaps with two others has its steps under its own heading" 
     Open CB-2 (Dell 3100), 28 min in all
       [ ] Take out the bottom cover and set it aside (3 min)
       [ ] Take out the battery and set it aside (1 min)
-      [ ] Take out the keyboard and put it on the tray, marked for CB-3 (4 min)
+      [ ] Take out the bad keyboard and put it on the tray, marked for CB-3 (4 min)
       [ ] Take out the bezel and set it aside (2 min)
-      [ ] Take out the screen and put it on the tray, marked for CB-1 (4 min)
+      [ ] Take out the bad screen and put it on the tray, marked for CB-1 (4 min)
       Leave CB-2 open. It's waiting for parts.
 
     Open CB-3 (Dell 3100), 16 min in all
       [ ] Take out the bottom cover and set it aside (3 min)
       [ ] Take out the battery and set it aside (1 min)
       [ ] Take out the keyboard and put it on the tray, marked for CB-2 (4 min)
-      [ ] Fit the keyboard from CB-2, which is on the tray (4 min)
+      [ ] Fit the bad keyboard from CB-2, which is on the tray (4 min)
       [ ] Put the battery back (1 min)
       [ ] Put the bottom cover back (3 min)
       Close CB-3. It still needs: keyboard, board.
@@ -129,7 +129,7 @@ test "a machine that swaps with two others has its steps under its own heading" 
       Close CB-2. It should work now.
 
     Go back to CB-1
-      [ ] Fit the screen from CB-2, which is on the tray (4 min)
+      [ ] Fit the bad screen from CB-2, which is on the tray (4 min)
       [ ] Put the bezel back (2 min)
       Close CB-1. It still needs: board, screen.
 

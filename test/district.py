@@ -138,14 +138,16 @@ def do_step(line, tag, held, aside, tray):
         if where == "set it aside":
             aside[kind] = part
         elif "tray" in where:
+            assert ("the bad " in line) != part, line
             tray[tag, kind, where.split()[-1]] = part
         else:
             assert not part and "Scrap" in where, line
     else:
-        found = re.search(r"Put the (.+) back|Fit the (.+) from (\w+),", line)
+        found = re.search(r"Put the (.+) back|Fit the (?:bad )?(.+) from (\w+),", line)
         kind = found[1] or found[2]
         assert kind not in held and SLOTS[kind][1] not in held, line
         held[kind] = aside.pop(kind) if found[1] else tray.pop((found[3], kind, tag))
+        assert found[1] or ("the bad " in line) != held[kind], line
     return SLOTS[kind][0]
 
 
