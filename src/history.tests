@@ -26,6 +26,7 @@ table Change     | weight: Size {
   set_minutes    | 3
   add_cover      | 3
   toggle_fit     | 4
+  tick_off       | 1
   finish         | 1
 }
 
@@ -97,6 +98,7 @@ fn make(edit shop: Workshop, change: Change, edit rng: random.Rng) {
         models.set_fit(design, model, not models.fits(design, model))
       }
     })
+    :tick_off => shop.tick_off(rng.choice(shop.machines.keys()) else return)
     :finish => shop.finish_plan()
   }
 }

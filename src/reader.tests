@@ -15,8 +15,7 @@ pub data Reader {
   most_open: Int = 0,
 }
 
-// Follows a sheet from top to bottom, and expects it to end with what the shop's plan shows.
-pub fn follow(sheet: Str, shop: Workshop) -> Reader {
+fn Reader.new(shop: Workshop) -> Reader {
   var reader = Reader { shop }
   for id, place in shop.today.places {
     match place {
@@ -25,6 +24,12 @@ pub fn follow(sheet: Str, shop: Workshop) -> Reader {
     }
   }
 
+  reader
+}
+
+// Follows a sheet from top to bottom, and expects it to end with what the shop's plan shows.
+pub fn follow(sheet: Str, shop: Workshop) -> Reader {
+  var reader = Reader.new(shop)
   worked = reader.working()
   sections = sheet.split_text("\n\n").map(section => section.lines())
   for section in sections[1..] {
@@ -39,6 +44,34 @@ pub fn follow(sheet: Str, shop: Workshop) -> Reader {
   reader.check_outcome()
   if sheet != "No moves are planned.\n" { reader.check_summary(sections[0], worked) }
   reader
+}
+
+// Does the sheet's steps on these machines, and skips the rest.
+pub fn follow_only(sheet: Str, shop: Workshop, machines: Set<Text>) -> Reader {
+  var reader = Reader.new(shop)
+  for section in sheet.split_text("\n\n") {
+    is_wanted = machines.any(tag => {
+      section.starts_with("Open {tag} (") or section.starts_with("Go back to {tag}\n")
+    })
+
+    if is_wanted { reader.work_through(section.lines()) }
+  }
+
+  expect reader.open.is_empty() and reader.aside.is_empty()
+  reader
+}
+
+// Expects today's record to be what he has in front of him, with his tray as the Tray bin.
+pub fn Reader.check_record(self, recorded: Workshop) {
+  expect @slots == recorded.today.occupants
+
+  loose = @bins.map(((bin, id)) => "{bin} has a {@look(id)}")
+    + @tray.values().map(((_, id)) => "the Tray bin has a {@look(id)}")
+  in_bins = recorded.today.places.filter_map((id, place) => {
+    if place is :bin(_) { some("{place} has a {@look(id)}") } else { none }
+  })
+
+  expect loose.sorted() == in_bins.sorted()
 }
 
 // Returns what stands in `line` for each * of `pattern`, or none if the rest of it differs.
