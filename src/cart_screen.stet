@@ -10,6 +10,7 @@ import ./outline { Row }
 import ./planning
 import ./recording
 import ./renaming
+import ./ticking
 import ./workshop { Stage, Workshop }
 
 const columns = [
@@ -79,6 +80,10 @@ fn plan_keys(edit state: App, row: Row) {
 }
 
 fn record_keys(edit state: App, row: Row) {
+  if row is :heading(holder) and ui.is_pressed(:char('t'), help: "tick off") {
+    ticking.tick_off(edit state, holder)
+  }
+
   if row is :gap(spot) and ui.is_pressed(:char('n'), help: "it's there") {
     recording.choose_design(edit state, :slot(spot))
   }

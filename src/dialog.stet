@@ -6,7 +6,12 @@ import ./layout { Holder, PartId, Place }
 import ./record { Subject }
 import ./suggestion { Move }
 
-pub type Dialog = question(Question) | menu(Menu) | proposal(Frozen<Proposal>) | changed_elsewhere
+pub type Dialog =
+  | question(Question)
+  | menu(Menu)
+  | proposal(Frozen<Proposal>)
+  | batch(Frozen<Batch>)
+  | changed_elsewhere
 
 // Asks for a line of text.
 pub data Question { title: Text, purpose: Purpose, typed: Text = "", problem: Text = "" }
@@ -34,6 +39,9 @@ pub type Action =
 
 // Suggested moves, to add to the plan or turn down. There's a line for each machine that they mend.
 pub data Proposal { title: Text, lines: List<Text>, moves: List<Move> }
+
+// A machine to tick off, with all those that it waits for.
+pub data Batch { machine: Text, donors: List<Text> }
 
 // Returns the positions of the choices whose label holds what was typed, in any case.
 pub fn Menu.matches(self) -> List<Size> {

@@ -2,12 +2,13 @@
 import unicode
 import extra/term_ui as ui
 import ./app { App }
-import ./dialog { Action, Menu, Proposal, Purpose, Question }
+import ./dialog { Action, Batch, Menu, Proposal, Purpose, Question }
 import ./look { bad, muted, plain }
 import ./modeling
 import ./planning
 import ./recording
 import ./renaming
+import ./ticking
 
 const menu_rows = 12
 
@@ -16,6 +17,7 @@ pub fn show(edit state: App) {
     some(:question(question)) => show_question(edit state, question)
     some(:menu(menu)) => show_menu(edit state, menu)
     some(:proposal(proposal)) => show_proposal(edit state, proposal)
+    some(:batch(batch)) => show_batch(edit state, batch)
     some(:changed_elsewhere) => show_changed_elsewhere(edit state)
     none => {}
   }
@@ -117,6 +119,22 @@ fn show_proposal(edit state: App, proposal: Proposal) {
     if ui.is_pressed(:enter) {
       state.dialog = none
       planning.accept(edit state, proposal.moves)
+    }
+  })
+}
+
+fn show_batch(edit state: App, batch: Batch) {
+  title = "Tick off {batch.donors.size + 1} machines together?"
+  ui.dialog("batch", title, width: :fixed(76), () => {
+    ui.scroll("donors", height: :at_most(menu_rows), () => {
+      ui.text("{batch.machine} waits for {batch.donors.join(", ")}.")
+    })
+
+    ui.styled_text([muted("Enter ticks them all off, and Esc changes nothing.")])
+    if ui.is_pressed(:escape) { state.dialog = none }
+    if ui.is_pressed(:enter) {
+      state.dialog = none
+      ticking.record_batch(edit state, batch)
     }
   })
 }

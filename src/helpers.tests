@@ -25,6 +25,40 @@ pub fn cart(lines: [Str]) -> Workshop {
   shop
 }
 
+// Builds a cart of Dell 3100s from lines such as "CB-2 keyboard screen", which name the bad parts.
+pub fn dells(machines: [Str]) -> Workshop {
+  var shop = Workshop.new()
+  shop.change_catalog((edit models) => models.add_model("Dell 3100", Model.new(typical_slots)))
+  for line in machines {
+    words = line.words().list()
+    shop.add_machine(words[0], "Dell 3100")
+    for kind in words[1..] { shop.set_condition(part_in(shop, words[0], kind), :bad) }
+  }
+
+  shop
+}
+
+pub fn four_dells() -> Workshop {
+  dells(["A battery screen", "B board", "C board", "D keyboard"])
+}
+
+// B mends both A and D, in 6 moves and 55 min.
+pub fn four_dells_planned() -> Workshop {
+  var shop = four_dells()
+  for (kind, to) in [("battery", "A"), ("screen", "A"), ("keyboard", "D")] {
+    shop.plan_move(part_in(shop, "B", kind), slot_of(to, kind))
+  }
+
+  shop
+}
+
+pub fn on_tray(shop: Workshop) -> List<Text> {
+  shop.bin_contents("Tray", :today).map(id => {
+    part = shop.part(id)
+    "{part.condition.name} {part.design.kind}"
+  })
+}
+
 // Returns the part that's there today.
 pub fn part_in(shop: Workshop, machine: Str, kind: Str) -> PartId {
   shop.occupant(machine, kind, :today) else panic("{machine} has no {kind}")

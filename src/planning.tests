@@ -3,7 +3,7 @@ import random
 import ./helpers { cart, part_in, slot_of }
 import ./record
 import ./recording
-import ./typist { Typist, down, escape, has_line }
+import ./typist { Typist, down, escape, has_line, moves_and_minutes, restart }
 
 // Opens the menu of places for the first machine's screen.
 fn moving_screen(shop: Workshop) -> Typist {
@@ -100,10 +100,6 @@ fn at_battery(edit user: Typist, tag: Str, keys: Str) {
 
 fn send_battery(edit user: Typist, from: Str, to: Str) { at_battery(edit user, from, "m{to}\r") }
 
-fn moves_and_minutes(user: Typist) -> (Int, Int) {
-  (user.state.totals.moves, user.state.totals.minutes)
-}
-
 test "changing the donor leaves the first one closed" {
   var user = Typist.new(four_laptops())
   send_battery(edit user, "a2", "a1")
@@ -144,11 +140,6 @@ test "a bad part that a suggestion replaces stays where it is, and the time that
   _ = user.press("\r")
   expect moves_and_minutes(user) == (2, 15)
   expect not user.state.shop.is_moving(part_in(user.state.shop, "a2", "battery"))
-}
-
-// Quits, and starts again from the file.
-fn restart(edit user: Typist) {
-  user = Typist.new(record.decode(record.encode(user.state.shop)))
 }
 
 test "my own move to Scrap stands, whatever becomes of the part that was to replace it" {

@@ -1,7 +1,6 @@
 import random
 import ./catalog { Design }
-import ./helpers { cart, part_in, random_cart, slot_of }
-import ./model { Model, typical_slots }
+import ./helpers { cart, dells, part_in, random_cart, slot_of }
 import ./history { used_cart }
 import ./reader { follow }
 import ./workshop { Part }
@@ -68,19 +67,6 @@ test "a part from a bin is named by its condition and model" {
   shop.plan_move(cracked, :bin("Scrap"))
   expect lines(shop).has("  [ ] Fit a good B screen from the Spares bin (4 min)")
   expect lines(shop).has("  [ ] Move a bad B screen from the Spares bin to the Scrap bin")
-}
-
-// Builds a cart of Dell 3100s from lines such as "CB-2 keyboard screen", which name the bad parts.
-fn dells(machines: [Str]) -> Workshop {
-  var shop = Workshop.new()
-  shop.change_catalog((edit models) => models.add_model("Dell 3100", Model.new(typical_slots)))
-  for line in machines {
-    words = line.words().list()
-    shop.add_machine(words[0], "Dell 3100")
-    for kind in words[1..] { shop.set_condition(part_in(shop, words[0], kind), :bad) }
-  }
-
-  shop
 }
 
 fn plan_swap(edit shop: Workshop, kind: Str, one: Str, other: Str) {

@@ -1,6 +1,7 @@
 // Types into the view, with no terminal.
 import extra/term_ui as ui
 import ./app { App }
+import ./record
 import ./view
 import ./workshop { Workshop }
 
@@ -20,6 +21,15 @@ pub fn Typist.new(take shop: Workshop) -> Typist {
 pub fn Typist.press(edit self, keys: Str) -> Text {
   @session.send_keys(keys)
   @session.render((edit provider) => with ui.View = edit provider { view.show(edit @state) }).text()
+}
+
+pub fn moves_and_minutes(user: Typist) -> (Int, Int) {
+  (user.state.totals.moves, user.state.totals.minutes)
+}
+
+// Quits, and starts again from the file.
+pub fn restart(edit user: Typist) {
+  user = Typist.new(record.decode(record.encode(user.state.shop)))
 }
 
 // Says whether the screen has this line, whatever the spaces between its words, and any scrollbar.
