@@ -60,7 +60,8 @@
   donor again, and is then charged for a new opening.
 - While I tick straight down a sheet that has no circle, the other machines keep their order, even
   after a restart. The sheet takes the machines that give to no other in the cart's order, each right
-  after those of its donors that aren't done yet. Of those, the ones that get parts themselves go first.
+  after those of its donors that aren't done yet. Of those, the ones that get a part from a machine or
+  from Tray go first.
 - The sheet calls a bad part bad wherever it moves. A good one is only called good to or from a bin.
 - The technician may take parts from a working machine himself. The outline and the instructions then
   warn that it will stop working.

@@ -1,6 +1,8 @@
-import ./helpers { cart, part_in, slot_of }
+import random
+import ./helpers { cart, part_in, random_cart, slot_of }
 import ./layout { PartId, Place }
 import ./model { typical_slots }
+import ./record
 
 fn outline(steps: [Step]) -> Text {
   steps
@@ -27,6 +29,76 @@ test "in a circle, one machine lies open and none is opened twice" {
 
   expect outline(schedule(shop)) == "open a1, open a2, close a2, open a3, close a3, close a1"
   expect most_open_at_once(schedule(shop)) == 2
+}
+
+fn closing_tags(shop: Workshop) -> List<Text> { closing_order(shop).map(work => work.machine) }
+
+test "a donor that gets a part itself still comes just before the machine that it helps" {
+  var shop = cart(["a1", "a2", "a3", "a4"])
+  source = Place.bin(each("Spares", "Tray"))
+  spare = shop.add_part(shop.part(part_in(shop, "a1", "board")), source)
+  shop.plan_move(spare, slot_of("a1", "board"))
+  shop.plan_move(part_in(shop, "a1", "screen"), slot_of("a4", "screen"))
+  shop.plan_move(part_in(shop, "a2", "screen"), slot_of("a3", "screen"))
+  expect closing_tags(shop) == ["a2", "a3", "a1", "a4"]
+}
+
+test "a donor's part doesn't wait on the tray while a whole chain is done" {
+  var shop = cart(["a1", "a2", "a3", "a4", "a5"])
+  shop.plan_move(part_in(shop, "a1", "battery"), slot_of("a5", "battery"))
+  for (from, to) in [("a2", "a3"), ("a3", "a4"), ("a4", "a5")] {
+    shop.plan_move(part_in(shop, from, "screen"), slot_of(to, "screen"))
+  }
+
+  expect closing_tags(shop) == ["a2", "a3", "a4", "a1", "a5"]
+}
+
+// The machines are shuffled, and each only gives to those after it. Any may use any bin.
+fn plan_without_circles(seed: Size, machines: Size) -> Workshop {
+  var shop = random_cart(seed, machines), rng = random.new(u64(seed) + 1)
+  shop.clear_plan()
+  var tags = shop.machines.keys()
+  rng.shuffle(edit tags)
+  for _ in 0..rng.below(3 * machines) {
+    (one, other) = (rng.below(machines), rng.below(machines))
+    kind = typical_slots[rng.below(typical_slots.size)].kind
+    id = shop.occupant(tags[min(one, other)], kind, :today) else continue
+    target = slot_of(tags[max(one, other)], kind)
+    bin = Place.bin(shop.bins.keys()[rng.below(shop.bins.size)])
+    part = copy shop.part(id)
+    moved = if rng.below(4) == 0 { shop.add_part(part, bin) } else { id }
+    shop.plan_move(moved, if shop.takes(target, part.design) { target } else { bin })
+  }
+
+  shop
+}
+
+type CartSize = Int where 2 <= it <= 16
+
+test "ticking straight down the sheet keeps the rest in order, even after a restart" (
+  seed: Size,
+  machines: CartSize,
+) {
+  var shop = plan_without_circles(seed, machines), rng = random.new(u64(seed))
+  paper = closing_tags(shop)
+  for at, tag in paper {
+    shop.tick_off(tag)
+    if rng.below(4) == 0 { shop = record.decode(record.encode(shop)) }
+    expect closing_tags(shop) == paper[at + 1..]
+  }
+}
+
+test "between a donor and a machine that it helps, there are only those that this one waits for" (
+  seed: Size,
+  machines: CartSize,
+) {
+  shop = plan_without_circles(seed, machines)
+  paper = closing_tags(shop)
+  for at, donor in paper {
+    helped = List.filled_by(paper.size, i => i).filter(i => shop.donors_of(paper[i]).has(donor))
+    expect helped.is_empty()
+      or helped.any(i => paper[at..i].all(tag => shop.with_donors(paper[i]).has(tag)))
+  }
 }
 
 // A technician who follows the steps to the letter, and objects to whatever can't be done.
