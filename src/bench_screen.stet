@@ -1,8 +1,9 @@
-// The bench instructions, and the keys that act on the whole plan.
+// The bench instructions, and the keys that print, tick off or clear them.
 import extra/term_ui as ui
 import ./app { App }
 import ./look { plain, strong }
 import ./planning
+import ./ticking
 
 pub fn show(edit state: App) {
   ui.scroll_list("sheet", state.sheet.size, at => {
@@ -10,6 +11,7 @@ pub fn show(edit state: App) {
     ui.styled_text([if line.starts_with(" ") { plain(line) } else { strong(line) }])
   })
 
+  if ui.is_pressed(:char('t'), help: "tick off") { ticking.choose_machine(edit state) }
   if state.totals.moves == 0 { return }
   if ui.is_pressed(:char('p'), help: "print") { state.wants_printing = true }
   if ui.is_pressed(:char('d'), help: "all done") { planning.finish(edit state) }

@@ -5,7 +5,7 @@ import server/scenarios {
   HostProcess, becomes_true, main_host, read_file, remove_file, run_command, start_command,
   write_file,
 }
-import ./helpers { cart, part_in, slot_of }
+import ./helpers { cart, expect_same, part_in, slot_of }
 import ./typist { down, escape }
 
 fn screen(program: HostProcess) -> Text {
@@ -30,9 +30,11 @@ fn start() -> HostProcess {
   program
 }
 
-fn saved_tags() -> List<Text> {
-  record.decode(read_file("cart.json") else panic("the file is gone")).machines.keys()
+fn saved_cart() -> Workshop {
+  record.decode(read_file("cart.json") else panic("the file is gone"))
 }
+
+fn saved_tags() -> List<Text> { saved_cart().machines.keys() }
 
 test "a change is saved however the program is ended" with scenarios {
   scenarios.run(main, autostart: false, () => {
@@ -313,5 +315,36 @@ test "p doesn't write through a link to a cart that has been deleted" with scena
     press(program, "3p", "would overwrite")
     program.type_text("q")
     expect program.wait_for_exit(5s) == 0 and read_file("cart.json") is none
+  })
+}
+
+const sample: [u8] = embed "../sample/cart.json"
+
+test "the sample cart is ticked off down its printed sheet, with a restart on the way"
+    with scenarios {
+  scenarios.run(main, autostart: false, () => {
+    write_file("cart.json", sample)
+    var program = start()
+    press(program, "S\r3p", "ready to print")
+    paper = (read_file("bench-sheet.txt") else panic("nothing was printed")).lines()
+      .filter_map(line => some("{(try line.strip_prefix("Open ")).cut(' ').0}"))
+    expect paper.size == 11 and becomes_true(5s, () => not saved_cart().moving_parts().is_empty())
+    var finished = saved_cart()
+    finished.finish_plan()
+
+    for at, tag in paper {
+      if at == 5 {
+        _ = tasks.sleep(1s)
+        program.signal(:kill)
+        program = start()
+      }
+
+      press(program, "3t\r", "Ticked off {tag}. ")
+    }
+
+    expect screen(program).contains("8 of 12 work")
+    program.type_text("q")
+    expect program.wait_for_exit(5s) == 0
+    expect_same(saved_cart(), finished)
   })
 }

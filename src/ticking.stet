@@ -1,8 +1,19 @@
 // What the technician does to record his work as he goes.
 import ./app { App }
-import ./dialog { Batch }
+import ./dialog { Batch, Choice }
 import ./layout { Holder }
 import ./opening { Opening }
+import ./schedule { closing_order }
+
+pub fn choose_machine(edit state: App) {
+  choices = closing_order(state.shop).map(work => Choice {
+    label: work.machine,
+    detail: "{"{work.minutes()}".pad_start(3)} min",
+    action: :tick_off(:machine(work.machine)),
+  })
+
+  state.offer("Which machine is done?", choices, "There's no machine left to tick off.")
+}
 
 pub fn tick_off(edit state: App, holder: Holder) {
   match holder {

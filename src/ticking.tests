@@ -1,6 +1,6 @@
 import ./helpers { dells, four_dells, four_dells_planned, part_in, slot_of }
 import ./record
-import ./typist { Typist, escape, has_line, moves_and_minutes, restart }
+import ./typist { Typist, choices, down, escape, has_line, moves_and_minutes, restart }
 
 test "a donor is ticked off with no question, and then each machine that it helps" {
   var user = Typist.new(four_dells_planned())
@@ -44,11 +44,15 @@ fn named(screen: Str) -> List<Text> {
   rest.cut('.').0.split(',').map(tag => "{tag.trim()}")
 }
 
-test "machines that trade in a circle are ticked off together" {
+fn trading_screens() -> Typist {
   var shop = four_dells()
   shop.plan_move(part_in(shop, "C", "screen"), slot_of("A", "screen"))
   shop.plan_move(part_in(shop, "A", "screen"), slot_of("C", "screen"))
-  var user = Typist.new(shop)
+  Typist.new(shop)
+}
+
+test "machines that trade in a circle are ticked off together" {
+  var user = trading_screens()
   expect moves_and_minutes(user) == (2, 24)
   expect user.state.sheet.has("  [ ] Fit the bad screen from A, which is on the tray (4 min)")
 
@@ -81,7 +85,7 @@ test "a question that's too long for the screen scrolls" {
   var user = chain(List.filled_by(300, at => "CB-{100 + at}"))
   screen = user.press("t")
   expect screen.contains("Tick off 300 machines together?") and screen.contains("Enter ticks")
-  expect not screen.contains("CB-399") and user.press(typist.down.repeat(30)).contains("CB-399.")
+  expect not screen.contains("CB-399") and user.press(down.repeat(30)).contains("CB-399.")
 }
 
 test "the cart can't change under the question" {
@@ -119,4 +123,21 @@ test "an older file's tray is the Tray, which can be ticked off, but not removed
   expect has_line(screen, "▸ Spares bin 1 part") and has_line(screen, "▾ Tray bin 0 parts")
   expect user.press(each("x", "rDish\r")).contains("The Tray bin has to stay")
   expect user.state.revision == 1
+}
+
+test "t on the Bench screen lists the machines that are left, until there are none" {
+  var user = Typist.new(four_dells_planned())
+  _ = user.press("3t")
+  expect choices(user) == ["B 19 min", "A 20 min", "D 16 min"]
+  expect named(user.press("{down}{down}\r")) == ["B"] and user.state.revision == 0
+  _ = user.press("\rt")
+  expect choices(user) == ["A 20 min"]
+  expect user.press("\r").contains("No moves are planned.")
+  expect user.press("t").contains("There's no machine left to tick off.")
+}
+
+test "in a circle, the list goes by when each machine is closed, and not opened" {
+  var user = trading_screens()
+  _ = user.press("3t")
+  expect choices(user) == ["C 12 min", "A 12 min"] and named(user.press("\r")) == ["A"]
 }

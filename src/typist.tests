@@ -27,6 +27,12 @@ pub fn moves_and_minutes(user: Typist) -> (Int, Int) {
   (user.state.totals.moves, user.state.totals.minutes)
 }
 
+// Returns the open menu's lines, with single spaces between their words.
+pub fn choices(user: Typist) -> List<Text> {
+  some(:menu(menu)) = user.state.dialog else panic("no menu is open")
+  menu.choices.map(choice => "{choice.label} {choice.detail}".words().list().join(" "))
+}
+
 // Quits, and starts again from the file.
 pub fn restart(edit user: Typist) {
   user = Typist.new(record.decode(record.encode(user.state.shop)))
