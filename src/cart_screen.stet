@@ -72,6 +72,10 @@ fn plan_keys(edit state: App, row: Row) {
     planning.choose_donor(edit state, spot)
   }
 
+  if row is :heading(:machine(tag)) and ui.is_pressed(:char('c'), help: "give up") {
+    planning.give_up(edit state, tag)
+  }
+
   :part(id, _) = row else return
   if ui.is_pressed(:char('m'), help: "move") { planning.choose_destination(edit state, id) }
   if state.shop.is_moving(id) and ui.is_pressed(:char('c'), help: "cancel move") {

@@ -53,7 +53,7 @@ fn take_step(edit state: App, edit wishes: Wishes, edit rng: random.Rng) {
   shop = copy state.shop
   id = rng.choice(screens(shop)) else return
   from = shop.place(id, :today)
-  match rng.below(16) {
+  match rng.below(17) {
     0 => {
       recording.remove(edit state, :part(id, :today))
       _ = wishes.swap_remove(from)
@@ -71,6 +71,11 @@ fn take_step(edit state: App, edit wishes: Wishes, edit rng: random.Rng) {
     }
     5 => state = App.new(record.decode(record.encode(shop)))
     6 => renaming.rename(edit state, :model, "C", "C")
+    7 => {
+      tag = shop.machines.keys()[rng.below(shop.machines.size)]
+      planning.give_up(edit state, tag)
+      if sent_to(wishes, slot_of(tag, "screen")) is some(donated) { cancel(edit wishes, donated) }
+    }
     else => {
       places = shop.machines.keys().map(tag => slot_of(tag, "screen"))
         + shop.bins.keys().map(name => Place.bin(name))

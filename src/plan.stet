@@ -154,6 +154,11 @@ pub fn Workshop.cancel_move(edit self, id: PartId) {
   }
 }
 
+// Cancels every move into the machine.
+pub fn Workshop.give_up(edit self, machine: Str) {
+  for id in @incoming(machine) { @cancel_move(id) }
+}
+
 pub spec fn Workshop.stays(self, id: PartId) -> Bool {
   @planned.places.get(id) == @today.places.get(id)
 }

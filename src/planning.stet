@@ -109,6 +109,14 @@ pub fn cancel_move(edit state: App, id: PartId) {
   _ = state.change(done, (edit shop) => shop.cancel_move(id))
 }
 
+pub fn give_up(edit state: App, tag: Str) {
+  if state.shop.incoming(tag).is_empty() {
+    return state.refuse("No part is planned to go into {tag}.")
+  }
+
+  _ = state.change("Gave up on {tag}. No part goes into it.", (edit shop) => shop.give_up(tag))
+}
+
 pub fn clear(edit state: App) {
   _ = state.change("The plan is cleared. u brings it back.", (edit shop) => shop.clear_plan())
 }

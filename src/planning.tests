@@ -1,6 +1,7 @@
 import json
 import random
-import ./helpers { cart, part_in, slot_of }
+import ./helpers { cart, four_dells_planned, on_tray, part_in, slot_of }
+import ./history { used_cart }
 import ./record
 import ./recording
 import ./typist { Typist, down, escape, has_line, moves_and_minutes, restart }
@@ -211,5 +212,48 @@ test "a part only goes where it was sent, or to Spares or Scrap to make way" (se
       is_replaced = state.shop.planned.occupant(state.shop.place(part, :today)) is not none
       expect sent.get(part) == target or (is_replaced and target is :bin("Spares" | "Scrap"))
     }
+  }
+}
+
+test "c on a machine gives up on it, and its parts stay in Tray, to be suggested again" {
+  var user = Typist.new(four_dells_planned())
+  _ = user.press("/B\rt/A\rc")
+  expect moves_and_minutes(user) == (2, 16)
+  expect on_tray(user.state.shop) == ["good battery", "good keyboard", "good screen"]
+  expect user.press("c").contains("No part is planned to go into A.") and user.state.revision == 2
+
+  screen = user.press("s")
+  expect screen.contains("1 more working machine for 20 min")
+  expect screen.contains("A: battery from the Tray bin, screen from the Tray bin")
+}
+
+test "giving up leaves my own move to Scrap, and is one step to undo" {
+  var user = Typist.new(four_dells_planned())
+  send_battery(edit user, "A", "Scrap")
+  _ = user.press("/B\rt")
+  if each(true, false) { restart(edit user) }
+  _ = user.press("/A\rc")
+  expect moves_and_minutes(user) == (3, 23)
+  _ = user.press("u")
+  expect moves_and_minutes(user) == (6, 36)
+}
+
+test "clearing the plan leaves in Tray what's there" {
+  var user = Typist.new(four_dells_planned())
+  expect has_line(user.press("/B\rt3x1"), "▸ Tray bin 3 parts") and user.state.totals.moves == 0
+}
+
+test "giving up is canceling each move into the machine, in any order" (seed: Size) {
+  shop = used_cart(seed, 4)
+  var ids = shop.moving_parts(), rng = random.new(u64(seed))
+  rng.shuffle(edit ids)
+  for tag, _ in shop.machines {
+    var given_up = copy shop, canceled = copy shop
+    given_up.give_up(tag)
+    for id in ids {
+      if shop.place(id, :planned).holder() == :machine(tag) { canceled.cancel_move(id) }
+    }
+
+    expect given_up == canceled
   }
 }
