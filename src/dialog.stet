@@ -34,6 +34,7 @@ pub type Action =
   | add_machine(model: Text)
   | add_part(Design, Place)
   | move(PartId, Place)
+  | give_up(machine: Text)
   | tick_off(Holder)
   | toggle_cover(Design, Text)
   | toggle_fit(design: Design, host: Text, listed_for: Design)

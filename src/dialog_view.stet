@@ -94,6 +94,7 @@ fn act(edit state: App, action: Action) {
     :add_machine(model) => recording.ask_for_tag(edit state, model)
     :add_part(design, place) => recording.add_part(edit state, design, place)
     :move(id, place) => planning.move(edit state, id, place)
+    :give_up(machine) => planning.give_up(edit state, machine)
     :tick_off(holder) => ticking.tick_off(edit state, holder)
     :toggle_cover(design, cover) => {
       modeling.toggle_cover(edit state, design, cover)

@@ -1,6 +1,6 @@
 // What the technician does to the plan.
 import ./app { App }
-import ./dialog { Choice, Proposal }
+import ./dialog { Choice, Menu, Proposal }
 import ./donors
 import ./layout { PartId, Place, Spot }
 import ./opening { plan_minutes }
@@ -50,11 +50,29 @@ fn effect(shop: Workshop, id: PartId, place: Place) -> Text {
 }
 
 pub fn choose_donor(edit state: App, spot: Spot) {
-  choices = donors.candidates(state.shop, spot).map(candidate => {
-    source = state.shop.place(candidate.part, :today)
+  state.offer(donors_title(spot), donor_choices(state.shop, spot), no_donors(spot))
+}
+
+// The part that was to go in this slot has turned out bad.
+pub fn replace_or_give_up(edit state: App, spot: Spot) {
+  others = donor_choices(state.shop, spot)
+  title = if others.is_empty() { no_donors(spot) } else { donors_title(spot) }
+  last = Choice { label: "Give up on {spot.machine}", action: :give_up(spot.machine) }
+  state.dialog = :menu(Menu { title, choices: Frozen.of(others + [last]) })
+}
+
+fn donors_title(spot: Spot) -> Text { "Donors for the {spot.kind} of {spot.machine}" }
+
+fn no_donors(spot: Spot) -> Text {
+  "No bin or broken machine has a good {spot.kind} to spare for {spot.machine}."
+}
+
+fn donor_choices(shop: Workshop, spot: Spot) -> List<Choice> {
+  donors.candidates(shop, spot).map(candidate => {
+    source = shop.place(candidate.part, :today)
     about: Text = match source {
-      :slot(donor) => "needs {state.shop.faults(donor.machine, :planned).join(", ")}"
-      :bin(_) => "{state.shop.part(candidate.part).design}"
+      :slot(donor) => "needs {shop.faults(donor.machine, :planned).join(", ")}"
+      :bin(_) => "{shop.part(candidate.part).design}"
     }
 
     Choice {
@@ -63,9 +81,6 @@ pub fn choose_donor(edit state: App, spot: Spot) {
       action: :move(candidate.part, :slot(spot)),
     }
   })
-
-  otherwise = "No bin or broken machine has a good {spot.kind} to spare for {spot.machine}."
-  state.offer("Donors for the {spot.kind} of {spot.machine}", choices, otherwise)
 }
 
 pub fn suggest_for_machine(edit state: App, tag: Text) {

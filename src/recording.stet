@@ -4,6 +4,7 @@ import ./catalog { Design }
 import ./dialog { Choice }
 import ./layout { PartId, Place }
 import ./outline { Row }
+import ./planning
 import ./workshop { Condition, Part }
 
 pub fn choose_model(edit state: App) {
@@ -51,6 +52,12 @@ pub fn toggle_condition(edit state: App, id: PartId) {
   _ = state.change("The {part.design.kind} is {condition.name}.", (edit shop) => {
     shop.set_condition(id, condition)
   })
+
+  if condition is :bad
+      and state.shop.is_moving(id)
+      and state.shop.place(id, :planned) is :slot(spot) {
+    planning.replace_or_give_up(edit state, spot)
+  }
 }
 
 pub fn remove(edit state: App, row: Row) {

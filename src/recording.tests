@@ -1,5 +1,5 @@
-import ./helpers { cart }
-import ./typist { Typist, down, escape, has_line }
+import ./helpers { cart, four_dells_planned, on_tray }
+import ./typist { Typist, choices, down, escape, has_line, moves_and_minutes }
 
 test "Space marks a part bad, and good again" {
   var user = Typist.new(cart(["a1"]))
@@ -59,4 +59,47 @@ test "/ finds a machine by part of its tag" {
   var user = Typist.new(cart(["a1", "a22", "b1"]))
   expect has_line(user.press("/A2\r"), "▾ a22 A works") and user.state.cart_row == 1
   expect user.press("/zz\r").contains("Find a machine")
+}
+
+test "a planned part that's marked bad, at either end of its move, is offered a way out" {
+  var user = Typist.new(four_dells_planned())
+  _ = user.press(each("/B\r{down.repeat(3)} ", "/D\r{down.repeat(4)} "))
+  expect choices(user) == ["C 8 min more needs board", "Give up on D"]
+
+  (keys, totals) = each(("\r", (6, 63)), ("{down}\r", (4, 35)), (escape, (6, 55)))
+  _ = user.press(keys)
+  expect user.state.dialog is none and moves_and_minutes(user) == totals
+  expect user.state.shop.faults("B", :today) == ["keyboard", "board"]
+
+  if keys != escape { _ = user.press("u") }
+  expect moves_and_minutes(user) == (6, 55)
+  expect user.state.shop.faults("B", :today) == ["keyboard", "board"]
+  _ = user.press("u")
+  expect user.state.shop.faults("B", :today) == ["board"]
+}
+
+test "a part that turns out bad in Tray stays there once it's replaced" {
+  var user = Typist.new(four_dells_planned())
+  _ = user.press("/B\rt/Tray\r{down}{down} ")
+  expect choices(user) == ["C 12 min more needs board", "Give up on D"]
+  _ = user.press("\r")
+  expect moves_and_minutes(user) == (6, 48)
+  _ = user.press("3d")
+  expect on_tray(user.state.shop) == ["bad keyboard"]
+}
+
+test "with no other donor, the menu says so and only offers to give up" {
+  var user = Typist.new(four_dells_planned())
+  screen = user.press("/C\rx/B\r{down.repeat(3)} ")
+  expect screen.contains("No bin or broken machine has a good keyboard to spare for D.")
+  expect choices(user) == ["Give up on D"]
+}
+
+test "no menu opens for a part that stays, goes to a bin or is marked good" {
+  var user = Typist.new(four_dells_planned())
+  _ = user.press("/B\r{down}{each("", "mSpares\r", "{down}{down} ")}")
+  _ = user.press(escape)
+  revision = user.state.revision
+  _ = user.press(" ")
+  expect user.state.dialog is none and user.state.revision == revision + 1
 }
