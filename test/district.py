@@ -1,7 +1,8 @@
 #!/usr/bin/env python3
 """Has the built program, $PROGRAM, plan a whole district's cart, and follows its printed sheet.
 
-Then it does the same with a plan that was made by hand, and trades parts in circles.
+Then it does the same with a plan that was made by hand, and trades parts in circles. Some of
+each plan is then ticked off.
 """
 import fcntl
 import json
@@ -79,13 +80,14 @@ def most_possible(models, parts):
     return min(but_for_screens, sum(good(model, "screen") for model in MODELS))
 
 
-def plan_on_terminal():
+def type_on_terminal(*turns):
+    """Starts the program, types each turn's keys and waits for its text, and then quits."""
     keyboard, terminal = pty.openpty()
     fcntl.ioctl(terminal, termios.TIOCSWINSZ, struct.pack("4H", 24, 80, 0, 0))
     program = subprocess.Popen([os.environ["PROGRAM"], "cart.json"], stdin=terminal, stdout=terminal)
     os.close(terminal)
     try:
-        for keys, expected in [(b"", b"M0"), (b"S", b"turns it down"), (b"\r", b"Added")]:
+        for keys, expected in [(b"", b"M0"), *turns]:
             start, screen = time.monotonic(), b""
             os.write(keyboard, keys)
             while expected not in screen:
@@ -151,11 +153,15 @@ def do_step(line, tag, held, aside, tray):
     return SLOTS[kind][0]
 
 
+def machines_to_open(sheet):
+    return re.findall(r"^Open (\w+) .*, (\d+) min in all$", sheet, re.M)
+
+
 def check_suggested_plan():
     models, parts = random_cart()
     write_cart(models, parts, {})
     possible = most_possible(models, parts)
-    plan_on_terminal()
+    type_on_terminal((b"S", b"turns it down"), (b"\r", b"Added"))
     sheet = print_sheet()
     minutes = follow(sheet, parts)
     whole = sum(len(held) == len(SLOTS) and all(held.values()) for held in parts.values())
@@ -163,6 +169,10 @@ def check_suggested_plan():
     assert whole == possible, possible
     assert f" {minutes} min of screwdriver time" in sheet and f" {whole} afterward" in sheet
     assert "Make room" not in sheet and "Leave" not in sheet
+
+    for done in range(1, 6):
+        type_on_terminal((b"3t", b"chooses"), (b"\r", b"Ticked"))
+        assert machines_to_open(print_sheet()) == machines_to_open(sheet)[done:]
 
 
 def check_traded_plan():
@@ -176,6 +186,14 @@ def check_traded_plan():
     minutes = follow(sheet, parts)
     print(f"{sheet.count('Go back to')} returns to a machine in {minutes} min of trades")
     assert parts == planned and f" {minutes} min of screwdriver time" in sheet
+
+    done = {re.search(r"Close (\w+)", sheet)[1]}
+    while donors := {tag for (tag, _), target in moves.items() if target in done} - done:
+        done |= donors
+    type_on_terminal((b"3t", b"chooses"), (b"\r", b"waits"), (b"\r", b"Ticked"))
+    print(f"{len(done)} machines ticked off together")
+    left = [(tag, minutes) for tag, minutes in machines_to_open(sheet) if tag not in done]
+    assert sorted(machines_to_open(print_sheet())) == sorted(left)
 
 
 check_suggested_plan()
