@@ -4,7 +4,12 @@ part of workshop
 
 pub fn Workshop.is_moving(self, id: PartId) -> Bool { @place(id, :today) != @place(id, :planned) }
 
-pub fn Workshop.moving_parts(self) -> List<PartId> { @parts.keys().filter(id => @is_moving(id)) }
+pub fn Workshop.moving_parts(self) -> List<PartId> {
+  claim every id: PartId { result.has(id) == not @stays(id) }
+  claim every at, id in result { not result[..at].has(id) }
+
+  @parts.keys().filter(id => @is_moving(id))
+}
 
 // Plans for a part to end up in `place`, as the technician's own move. A part that was to be there
 // stays where it is today, or is pushed out if its slot is taken. If the part was to push another
@@ -59,8 +64,42 @@ pub fn Workshop.plan_move(edit self, id: PartId, place: Place) {
 
   @planned.put(id, place)
   _ = @pushed.swap_remove(id)
+
+  // Only these two can now be pushed out with nothing to take their slots.
+  prove are_in_bins(@pushed, @planned)
+  prove every spot, held in old @planned.occupants { held == id or @planned.occupants.has(spot) }
+  prove every other in @pushed {
+    rival == other or making_way == other or is_replaced(other, @today, @planned)
+  }
+
   take_back_push(rival, @today, edit @planned, edit @pushed)
+  prove every other: PartId {
+    if (old @planned).places.get(id) != place and (old self).makes_way(other, id) {
+      making_way == other and rival != other and @pushed.has(other)
+    }
+  }
+
+  prove if making_way is some(held)
+      and rival != held
+      and (old @planned).places.get(id) is some(left)
+      and left != place {
+    @planned.occupant(left) is none
+  }
+
   take_back_push(making_way, @today, edit @planned, edit @pushed)
+
+  // Every part still fits, since these are the only places that it can now be planned for.
+  prove every other: PartId {
+    (other == id and @planned.places.get(other) == place)
+      or @planned.places.get(other) == (old @planned).places.get(other)
+      or @planned.places.get(other) == @today.places.get(other)
+      or @planned.places.get(other) == Place.bin(spares)
+      or @planned.places.get(other) == Place.bin(scrap)
+  }
+
+  prove every other, part in @parts {
+    @planned.places.get(other) is some(goal) and (old self).takes(goal, part.design)
+  }
 }
 
 // If the part was pushed out, and there's room for it where it is after all, it stays. This takes a
@@ -78,6 +117,12 @@ fn take_back_push(part: PartId?, today: Layout, edit planned: Layout, edit pushe
     }
   }
 
+  claim if are_in_bins(old pushed, old planned) {
+    are_in_bins(pushed, planned) and every id in pushed {
+      if part == id or is_replaced(id, today, old planned) { is_replaced(id, today, planned) }
+    }
+  }
+
   id = part else return
   if not pushed.has(id) { return }
   home = today.places.get(id) else panic("a part that's pushed out is somewhere today")
@@ -85,6 +130,16 @@ fn take_back_push(part: PartId?, today: Layout, edit planned: Layout, edit pushe
     planned.put(id, home)
     _ = pushed.swap_remove(id)
   }
+}
+
+spec fn are_in_bins(pushed: Set<PartId>, planned: Layout) -> Bool {
+  every id in pushed {
+    planned.places.get(id) is some(:bin(name)) and (name == spares or name == scrap)
+  }
+}
+
+spec fn is_replaced(id: PartId, today: Layout, planned: Layout) -> Bool {
+  today.places.get(id) is some(:slot(spot)) and planned.occupants.has(spot)
 }
 
 // Counts a part's move as a push, if it's to Spares or Scrap and another part is to take its slot.
@@ -156,6 +211,17 @@ pub fn Workshop.cancel_move(edit self, id: PartId) {
 
 // Cancels every move into the machine.
 pub fn Workshop.give_up(edit self, machine: Str) {
+  // Only the plan changes, and no part is still to move into the machine.
+  claim identical(self, Workshop { ..old self, planned: @planned, pushed: @pushed })
+  claim every id: PartId {
+    if lies_in(@planned, id, machine) { @stays(id) }
+  }
+
+  // No part is sent anywhere new, and the technician's own moves to bins stand.
+  claim every id: PartId {
+    @keeps(old self, id) or (@stays(id) and not (old self).is_sent_to_bin(id))
+  }
+
   for id in @incoming(machine) { @cancel_move(id) }
 }
 

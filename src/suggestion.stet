@@ -71,7 +71,14 @@ pub fn plan_moves(edit shop: Workshop, moves: [Move]) {
 
     invariant has_made(old shop, shop, moves, at)
 
+    prove every done in moves[..at] {
+      done.part != move.part
+        and shop.planned.occupant(:slot(move.to)) != done.part
+        and not shop.pushed.has(done.part)
+    }
+
     shop.plan_move(move.part, :slot(move.to))
+    prove every done in moves[..at] { shop.planned.places.get(done.part) == Place.slot(done.to) }
   }
 
   proof good_parts_stay(old shop, shop, moves)
