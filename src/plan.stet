@@ -222,7 +222,12 @@ pub fn Workshop.give_up(edit self, machine: Str) {
     @keeps(old self, id) or (@stays(id) and not (old self).is_sent_to_bin(id))
   }
 
-  for id in @incoming(machine) { @cancel_move(id) }
+  arriving = @incoming(machine)
+  for at, id in arriving {
+    invariant every done in arriving[..at] { @stays(done) }
+
+    @cancel_move(id)
+  }
 }
 
 pub spec fn Workshop.stays(self, id: PartId) -> Bool {

@@ -102,6 +102,15 @@ pub fn Workshop.tick_off(edit self, machine: Text) {
   done = @with_donors(machine)
   @take_parts_out(done)
   @put_parts_in(done)
+
+  // A slot's occupant follows from where each part is.
+  prove every id: PartId {
+    every spot: Spot {
+      (@today.places.get(id) == Place.slot(spot))
+        == ((if done.has(spot.machine) { @planned } else { old @today }).places.get(id)
+          == Place.slot(spot))
+    }
+  }
 }
 
 // Where a part is once the steps on these machines are done.
@@ -202,7 +211,8 @@ pub fn Workshop.bound_for_other_bins(self, name: Str) -> List<PartId> {
         and not @stays(id))
   }
 
-  @bin_contents(name, :today).filter(id => @is_moving(id) and @place(id, :planned) is :bin(_))
+  @moving_parts()
+    .filter(id => @place(id, :today) == Place.bin(name) and @place(id, :planned) is :bin(_))
 }
 
 // Records the moves from this bin to other bins as done.
@@ -218,7 +228,6 @@ pub fn Workshop.tick_off_bin(edit self, name: Str) {
 
   leaving = @bound_for_other_bins(name)
   for at, id in leaving {
-    invariant identical(self, Workshop { ..old self, today: @today })
     invariant every other: PartId {
       if leaving[..at].has(other) { @stays(other) } else { @keeps(old self, other) }
     }
