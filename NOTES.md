@@ -48,7 +48,7 @@
 - Canceling a move also cancels the move of any part that was to take the same part's slot, and so on
   down the chain. Those parts weren't replaced, so none of them is pushed out.
 - Giving up on a machine cancels every move into it, each as above, in one step. If there's none, `c`
-  says so and changes nothing.
+  says so and changes nothing. Its moves out stand, unless they're in one of those chains.
 - Marking a part bad while it's planned to go into a machine opens a menu of that slot's donors, and
   last "Give up on CB-1". The mark and the choice are each a step to undo. Esc keeps the plan.
 - A machine is only ticked off together with every machine that it waits for, directly or through

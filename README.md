@@ -23,18 +23,24 @@ the screen lists the keys for the selected row.
 |-|-|-|
 | 1 Cart | Enter, Right, Left | Unfold or fold a machine or a bin |
 | | `a`, `b`, `/` | Add a machine, add a bin, or find one |
-| | Space | Mark a part good or bad |
+| | Space | Mark a part good or bad. If a bad one is to go into a machine, choose another donor or give up |
 | | `x`, `r` | Remove a machine, a bin or a missing part from the record. Rename a machine or a bin |
 | | `n` | Record a part in a bin or an empty slot |
-| | `m`, `c` | Move a part, or cancel its move |
+| | `m`, `c` | Move a part, or cancel its move. On a machine, `c` gives up: it cancels every move into it |
+| | `t` | Tick off a machine's work, or a bin's moves to other bins |
 | | `s` | Suggest donors for a bad or missing part, or for a whole machine |
 | | `S` | Suggest repairs for the whole cart |
 | 2 Models | `a`, `n`, `r`, `x` | Add a model, add a part to one, rename, or remove |
 | | `t`, `c`, `f` | Set a part's time, what covers it, or which models it fits |
 | 3 Bench | `p` | Write the instructions to bench-sheet.txt, or to the file after `--sheet` |
+| | `t` | List the machines that are left, and tick one off |
 | | `d`, `x` | Record the whole plan as done, or clear it |
 
-A move only changes the *plan*. The record of where parts are today changes when you press `d`.
+A move only changes the *plan*. The record of where parts are today changes when you tick off
+some of the work with `t`, or all of it with `d`. A part that has come out for another machine then
+waits in the Tray bin. If a machine is to get a part that's still in another, you're asked whether to
+tick them off together. To work down a printed sheet, press `t` and Enter on the Bench screen as you
+close each machine.
 
 A part that's in the way of a move is *pushed out*, to Spares or Scrap, and goes back if nothing is to
 take its slot after all. A move that you choose is yours, and stands. To make a push your own, press
@@ -65,6 +71,12 @@ the right change, and that the screen and the sheet show the result, is only tes
   so on down the chain), and one that it was to push out. No other move changes.
 - Your own move of a part to a bin stands when you move, cancel or remove another part, or accept a
   suggestion.
+- After giving up on a machine, no part is to move into it. No part is sent anywhere new, and your own
+  moves to bins stand. That it cancels no more than `c` on each of those parts would is only tested.
+- A machine is ticked off with just the machines that it waits for, directly or through others. Those
+  then hold what the plan gives them, and every other machine holds what it did. What came out is in
+  its bin, or in Tray if it's for a machine that's left. Ticking off a bin makes just its moves to
+  other bins. No tick changes where a part is to end up, or whose move it is.
 - Recording or marking a part leaves every other part as it was, today and in the plan. So does adding
   a machine or a slot, or removing a bin or a model. Removing a part takes only that part, removing a
   machine only the parts in it, and removing a slot only the model's own parts that sit in it.
@@ -102,6 +114,12 @@ Many of these tests draw carts from a random history of changes, with long plans
   heading, and that they open each machine once, end as the plan showed, and give the right time,
   warnings and bench room. The tests follow the sheet's text for random plans on up to 30 machines,
   for every way that four can trade screens and keyboards, and for two plans on 1,000.
+- That after each tick, in any order, the record is what following those steps of the sheet leaves on
+  the bench, the time falls by just theirs, and the new sheet can be followed. That the last tick leaves
+  what `d` would.
+- That the other machines keep their order while you tick down a sheet with no circle, and that a donor
+  comes close before a machine that it helps.
+- That a file's own "tray" becomes the Tray.
 - That a saved file is always accepted, and that the JSON gives back the same models, fits, machines,
   bins and parts. That renaming changes one name and nothing else.
 - That a save never overwrites a file that can't be read, or a version that you haven't seen, and
@@ -118,9 +136,9 @@ Many of these tests draw carts from a random history of changes, with long plans
 |-|-|
 | model, catalog | How a model comes apart, and which models share parts |
 | names, refusal | Which names are allowed, and why a change was refused |
-| layout, workshop, plan, corrections | Where every part is, and the changes that are allowed |
+| layout, workshop, plan, progress, corrections | Where every part is, and the changes that are allowed |
 | opening, schedule, sheet | The work on each machine, its order, and the printed instructions |
 | donors, suggestion, search, matching, vetting | Which parts are free, the search for repairs, and the check of its answer |
 | record, to_record, from_record, storage | The saved file |
-| app, dialog, outline, recording, modeling, planning, renaming | The interface's state and actions |
+| app, dialog, outline, recording, modeling, planning, ticking, renaming | The interface's state and actions |
 | view, cart_screen, model_screen, bench_screen, dialog_view, look | The screens and keys |
