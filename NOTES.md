@@ -54,6 +54,7 @@
 - A machine is only ticked off together with every machine that it waits for, directly or through
   others, and I'm asked first. The question names them in the cart's order. What comes out for a
   machine that isn't ticked off is then in Tray, and stays there if its move is canceled or cleared.
+- As in any bin, the sheet doesn't tell apart two parts in Tray of the same design and condition.
 - Ticking off a bin records the moves from it to other bins, and not those into it. The Bench screen's
   list has only machines.
 - A machine that's been ticked off is like any other. If it's still broken, it may be suggested as a

@@ -48,6 +48,18 @@ fn check_machine_tick(before: Workshop, after: Workshop, machine: Text) {
   }
 }
 
+test "of two parts in Tray that look alike, either may be the one that's fitted" {
+  var shop = cart(["a1", "a2", "a3", "a4"])
+  for (from, to) in [("a1", "a3"), ("a2", "a4")] {
+    shop.plan_move(part_in(shop, from, "screen"), slot_of(to, "screen"))
+    shop.tick_off(from)
+  }
+
+  (before, tag) = (copy shop, each("a3", "a4"))
+  shop.tick_off(tag)
+  check_machine_tick(before, shop, tag)
+}
+
 fn check_bin_tick(before: Workshop, after: Workshop, name: Text) {
   for id, _ in before.parts {
     (from, to) = (before.place(id, :today), before.place(id, :planned))

@@ -63,7 +63,8 @@ pub fn follow_only(sheet: Str, shop: Workshop, machines: Set<Text>) -> Reader {
 
 // Expects today's record to be what he has in front of him, with his tray as the Tray bin.
 pub fn Reader.check_record(self, recorded: Workshop) {
-  expect @slots == recorded.today.occupants
+  expect @slots.map((spot, id) => @whereabouts(id, spot.machine)).sorted()
+    == recorded.today.occupants.map((spot, id) => @whereabouts(id, spot.machine)).sorted()
 
   loose = @bins.map(((bin, id)) => "{bin} has a {@look(id)}")
     + @tray.values().map(((_, id)) => "the Tray bin has a {@look(id)}")
