@@ -1,5 +1,12 @@
 # Notes
 
+## Open questions
+Correcting a model can clash with rule 2, and the ticket doesn't say what then. Rule 2 is kept.
+- Should a planned move that no longer fits stop the correction? For now just that move is dropped,
+  and the message names it.
+- What should become of another model's part that's in the machine today, and doesn't fit the new
+  model? It has to stay what it is, and no bin may gain it, so for now the correction is refused.
+
 ## Rules that must always hold
 1. Every part is in exactly one machine or bin, today and in the plan. Moving parts never loses or
    copies one, and a slot never holds two.
@@ -20,6 +27,8 @@
     what `d` would have given.
 12. After any tick, the record is what I'd really have on the bench, and the new sheet can be followed
     from there without opening a ticked-off machine again.
+13. Correcting a model never changes whether a part is good or bad, and changes nothing that any other
+    machine or bin holds today. One `u` brings back the record and the plan just as they were.
 
 ## Other rules
 - A machine works when every slot of its model holds a good part. A bad bezel counts like a bad board.
@@ -30,12 +39,20 @@
   screen, or about what fits a third model.
 - A new machine starts with every part good. When a model gains a slot, each of its machines gets a
   good part there. A new model starts with six typical parts.
+- Correcting a machine's model makes the old model's parts that are in it today the new model's. A slot
+  that only the new model has gets a good part. One that only the old model has goes, with its own part
+  and that part's move, even my own to a bin. The message names those slots and moves.
+- A correction is refused while the machine holds some other model's part that doesn't fit the new one,
+  even if that part is planned to leave, or its slot is to go. The message names the part.
+- After a correction, every move that still fits carries on. One that doesn't is dropped and named. Its
+  part has lost its slot, as below, so no chain of moves is canceled.
 - A part that's pushed out of its slot goes to the Spares bin if it's good, and to Scrap if it's bad.
   A good part in any bin may be suggested, even in Scrap.
 - Every cart has Spares, Scrap and Tray, which can't be removed or renamed. A file's own bin called
   Tray, in any case, becomes the Tray, with its parts and the moves into and out of it.
-- A part that loses a slot it was only planned for, to my move or to a suggestion's, stays where it is
-  today. If another part is to take its present slot, it's pushed out of that one as usual.
+- A part that loses a slot it was only planned for, to my move, a suggestion's or a corrected model,
+  stays where it is today. If another part is to take its present slot, it's pushed out of that one as
+  usual.
 - A quoted time is what the whole plan changes by. It's below zero if the part that's replaced would
   have taken longer to fetch.
 - A move that I choose, or accept from a suggestion, is mine, even to Spares or Scrap. Only a part that
