@@ -8,6 +8,7 @@ pub type Refusal =
   | unknown(Text)
   | covers_itself
   | misfit(design: Text, place: Text)
+  | stranded(design: Text, machine: Text, model: Text)
   | occupied(kind: Text, place: Text)
   | in_use(name: Text, user: Text)
   | in_plan(Text)
@@ -22,6 +23,8 @@ pub Refusal is Shown {
       :unknown(name) => "There's nothing called {name}."
       :covers_itself => "That would put a part underneath itself."
       :misfit(design, place) => "The {design} can't go in {place}."
+      :stranded(design, machine, model) =>
+        "{machine} isn't corrected, since the {design} in it doesn't fit the {model}."
       :occupied(kind, place) => "There's already one {kind} for {place}."
       :in_use(name, user) => "The {name} is still used by {user}."
       :in_plan(place) => "The plan moves parts for {place}. Cancel those moves first."

@@ -1,5 +1,5 @@
 // The machines, bins and parts: where each part is today, and where the plan puts it.
-part plan, progress, corrections
+part plan, progress, corrections, remodeling
 
 import ./catalog { Catalog, Design, Listing }
 import ./layout { Layout, PartId, Place, Spot }
