@@ -20,7 +20,8 @@ const columns = [
   ui.TableColumn { title: "Plan", width: :weighted(22) },
 ]
 
-pub fn show(edit state: App) {
+// Returns the row that's selected.
+pub fn show(edit state: App) -> Row {
   rows = state.cart_rows()
   state.cart_row = ui.table_list("cart", columns, rows.size, state.cart_row, (at, column) => {
     ui.styled_text([cells(state, rows[at])[column]], wraps: false)
@@ -33,6 +34,7 @@ pub fn show(edit state: App) {
   if ui.is_pressed(:char('a')) { recording.choose_model(edit state) }
   if ui.is_pressed(:char('b')) { state.ask("Name the new bin", :bin_name) }
   if ui.is_pressed(:char('/')) { find(edit state) }
+  row
 }
 
 fn fold_keys(edit state: App, holder: Holder) {
@@ -105,6 +107,11 @@ fn record_keys(edit state: App, row: Row) {
       :machine(tag) => renaming.ask(edit state, :machine, tag)
       :bin(name) => renaming.ask(edit state, :bin, name)
     }
+  }
+
+  // The view lists this key, since a broken machine's line of keys is full at 80 columns.
+  if row is :heading(:machine(tag)) and ui.is_pressed(:char('M')) {
+    recording.choose_other_model(edit state, tag)
   }
 
   // A part is removed from the row where it is today.

@@ -32,6 +32,7 @@ pub data Choice { label: Text, detail: Text = "", action: Action }
 pub type Action =
   | go_to(Holder)
   | add_machine(model: Text)
+  | correct_model(machine: Text, model: Text)
   | add_part(Design, Place)
   | move(PartId, Place)
   | give_up(machine: Text)

@@ -92,6 +92,7 @@ fn act(edit state: App, action: Action) {
   match action {
     :go_to(holder) => state.go_to(holder, true)
     :add_machine(model) => recording.ask_for_tag(edit state, model)
+    :correct_model(tag, model) => recording.correct_model(edit state, tag, model)
     :add_part(design, place) => recording.add_part(edit state, design, place)
     :move(id, place) => planning.move(edit state, id, place)
     :give_up(machine) => planning.give_up(edit state, machine)

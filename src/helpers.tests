@@ -3,6 +3,7 @@ import random
 import ./catalog { Catalog, Design }
 import ./layout { PartId, Place, Spot }
 import ./model { Model, typical_slots }
+import ./record
 import ./workshop { Part, Workshop }
 
 // Builds a workshop from lines such as "a1 screen keyboard", which is a machine of model A whose
@@ -24,6 +25,10 @@ pub fn cart(lines: [Str]) -> Workshop {
 
   shop
 }
+
+const sample: [u8] = embed "../sample/cart.json"
+
+pub fn sample_cart() -> Workshop { record.decode(sample) }
 
 // Builds a cart of Dell 3100s from lines such as "CB-2 keyboard screen", which name the bad parts.
 pub fn dells(machines: [Str]) -> Workshop {

@@ -5,7 +5,7 @@ import ./dialog { Choice }
 import ./layout { PartId, Place }
 import ./outline { Row }
 import ./planning
-import ./workshop { Condition, Part }
+import ./workshop { Condition, Part, Workshop }
 
 pub fn choose_model(edit state: App) {
   choices = state.shop.catalog.models.keys()
@@ -22,6 +22,48 @@ pub fn add_machine(edit state: App, tag: Str, model: Str) {
   done = "Added {tag} with every part good. Go down to each bad one and press Space."
   is_added = state.change(done, (edit shop) => shop.add_machine(tag, model))
   if is_added { state.go_to(:machine(tag), true) }
+}
+
+pub fn choose_other_model(edit state: App, tag: Text) {
+  present = state.shop.model_name(tag)
+  choices = state.shop.catalog.models.keys()
+    .filter(name => name != present)
+    .map(name => { Choice { label: name, action: :correct_model(tag, name) } })
+
+  state.offer("Which model is {tag} really?", choices, "There's no other model.")
+}
+
+pub fn correct_model(edit state: App, tag: Text, model: Text) {
+  before = copy state.shop
+  done = "Corrected {tag} to {model}."
+  is_corrected = state.change(done, (edit shop) => shop.correct_model(tag, model))
+  if is_corrected {
+    state.notice =
+      :done(done + lost_slots(before, state.shop, tag) + lost_moves(before, state.shop))
+  }
+}
+
+// Each of these is a sentence to add to a message, or else empty.
+fn lost_slots(before: Workshop, after: Workshop, tag: Str) -> Text {
+  kinds = before.model_of(tag).slots
+    .map(slot => slot.kind)
+    .filter(kind => not after.model_of(tag).has(kind))
+
+  if kinds.is_empty() { "" } else { " That model has no {kinds.join(" or ")}." }
+}
+
+// A push isn't named, since it only goes with the move that caused it.
+fn lost_moves(before: Workshop, after: Workshop) -> Text {
+  moves = before.moving_parts()
+    .filter(id => {
+      not before.pushed.has(id) and after.planned.places.get(id) != before.place(id, :planned)
+    })
+    .map(id => {
+      "{before.part(id).design.kind} from {before.place(id, :today)} to {before.place(id, :planned)}"
+    })
+
+  if moves.is_empty() { return "" }
+  " Dropped {moves.size.with_noun("move", "moves")} that can't be made now: {moves.join(", ")}."
 }
 
 pub fn add_bin(edit state: App, name: Str) {

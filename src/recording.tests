@@ -1,5 +1,7 @@
-import ./helpers { cart, four_dells_planned, on_tray }
-import ./typist { Typist, choices, down, escape, has_line, moves_and_minutes }
+import ./helpers {
+  cart, dells, expect_same, four_dells_planned, on_tray, part_in, sample_cart, slot_of,
+}
+import ./typist { Typist, choices, down, escape, has_line, moves_and_minutes, restart }
 
 test "Space marks a part bad, and good again" {
   var user = Typist.new(cart(["a1"]))
@@ -102,4 +104,125 @@ test "no menu opens for a part that stays, goes to a bin or is marked good" {
   revision = user.state.revision
   _ = user.press(" ")
   expect user.state.dialog is none and user.state.revision == revision + 1
+}
+
+// Returns the model of each part that's in the machine today, in the order of its slots.
+fn part_models(user: Typist, tag: Str) -> List<Text> {
+  shop = user.state.shop
+  shop.model_of(tag).slots
+    .filter_map(slot => shop.occupant(tag, slot.kind, :today))
+    .map(id => shop.part(id).design.model)
+}
+
+fn sample_with_move(kind: Str, from: Str, to: Str) -> Typist {
+  var shop = sample_cart()
+  shop.plan_move(part_in(shop, from, kind), slot_of(to, kind))
+  Typist.new(shop)
+}
+
+// Returns the screen's words, so that a message can be found however it's wrapped.
+fn words(screen: Str) -> Text { screen.words().list().join(" ") }
+
+test "M offers the other models, and the machine keeps its place, its faults and the selection" {
+  var user = Typist.new(sample_cart())
+  _ = user.press("{down}{down}M")
+  expect choices(user) == ["HP 11 G8", "Lenovo 100e"]
+  _ = user.press(escape)
+  expect user.state.dialog is none and user.state.revision == 0
+
+  expect has_line(user.press("M{down}\r"), "Corrected CB-103 to Lenovo 100e.")
+  expect user.state.cart_row == 2
+  if each(false, true) { restart(edit user) }
+  expect has_line(user.press("/CB-103\r"), "▾ CB-103 Lenovo 100e needs keyboard")
+  expect user.state.shop.machines.keys() == sample_cart().machines.keys()
+  expect part_models(user, "CB-103") == List.filled(6, "Lenovo 100e")
+  _ = user.press("{down.repeat(4)}s")
+  expect choices(user).sorted() == [
+    "LN-301 55 min more needs screen",
+    "LN-302 55 min more needs board, screen",
+    "LN-303 55 min more needs battery",
+  ]
+}
+
+test "a slot that the new model lacks goes with its part, and that's one step to undo" {
+  var user = Typist.new(sample_cart())
+  screen = user.press("{down}M\r")
+  expect has_line(screen, "Corrected CB-102 to HP 11 G8. That model has no bottom cover.")
+  expect has_line(screen, "▸ CB-102 HP 11 G8 needs screen")
+  expect part_models(user, "CB-102") == List.filled(5, "HP 11 G8")
+  expect has_line(screen, "▸ Spares bin 1 part") and has_line(screen, "▸ Scrap bin 0 parts")
+  expect has_line(screen, "▸ Tray bin 0 parts")
+
+  _ = user.press("u")
+  expect_same(user.state.shop, sample_cart())
+  expect has_line(user.press("U"), "▸ CB-102 HP 11 G8 needs screen")
+}
+
+test "a slot that only the new model has gets a good part, and an empty one stays empty" {
+  var user = Typist.new(sample_cart())
+  screen = user.press("/HP-202\rMDell\r{down.repeat(6)}")
+  expect has_line(screen, "bottom cover Dell 3100 good") and has_line(screen, "battery missing")
+  expect has_line(screen, "board Dell 3100 bad") and moves_and_minutes(user) == (0, 0)
+}
+
+test "a move into a corrected machine carries on, at the new model's times" {
+  var user = sample_with_move("screen", "CB-104", "CB-102")
+  expect moves_and_minutes(user) == (2, 20)
+  screen = user.press("{down}MLenovo\r")
+  expect has_line(screen, "▸ CB-102 Lenovo 100e needs screen becomes whole, 10 min")
+  expect has_line(screen, "Corrected CB-102 to Lenovo 100e.") and moves_and_minutes(user) == (2, 18)
+  expect user.state.sheet.has("Open CB-102 (Lenovo 100e), 10 min in all")
+  _ = user.press("c")
+  expect moves_and_minutes(user) == (0, 0)
+}
+
+test "a move out of a corrected machine carries on, with the new model's part" {
+  var user = sample_with_move("screen", "HP-203", "CB-102")
+  expect moves_and_minutes(user) == (2, 21)
+  _ = user.press("/HP-203\rMDell\r")
+  expect moves_and_minutes(user) == (2, 20)
+  _ = user.press("t")
+  expect user.state.sheet.has("  [ ] Fit a good Dell 3100 screen from the Tray bin (4 min)")
+}
+
+test "another model's part, and one that has left the machine, stay what they are" {
+  var user = sample_with_move("screen", "CB-104", "HP-201")
+  expect has_line(user.press("3d1/HP-201\rMLenovo\r"), "▾ HP-201 Lenovo 100e works")
+  expect part_models(user, "HP-201") == List<Text>.filled(5, "Lenovo 100e") + ["Dell 3100"]
+  expect has_line(user.press("/Scrap\r{down}"), "screen HP 11 G8 bad")
+}
+
+test "M says so if there's no other model" {
+  var user = Typist.new(dells(["CB-1"]))
+  expect has_line(user.press("M"), "There's no other model.")
+  expect user.state.dialog is none and user.state.revision == 0
+}
+
+test "M does nothing on a part or a bin" {
+  var user = Typist.new(cart(["a1"]))
+  expect not user.press(each("\r{down}M", "{down}M")).contains("M model")
+  expect user.state.dialog is none and user.state.revision == 0
+}
+
+test "the message names each move that's dropped, and u brings them back" {
+  var shop = sample_cart()
+  shop.plan_move(part_in(shop, "CB-103", "bottom cover"), :bin("Spares"))
+  shop.plan_move(part_in(shop, "CB-103", "screen"), slot_of("CB-102", "screen"))
+  shop.plan_move(part_in(shop, "CB-104", "keyboard"), slot_of("CB-103", "keyboard"))
+  var user = Typist.new(shop)
+  expect words(user.press("{down}{down}MHP\r")).contains(
+    "Dropped 2 moves that can't be made now: bottom cover from CB-103 to the Spares bin, "
+      + "keyboard from CB-104 to CB-103."
+  )
+  expect moves_and_minutes(user) == (2, 21)
+  _ = user.press("u")
+  expect_same(user.state.shop, shop)
+}
+
+test "a correction that's refused names the part in the way" {
+  var user = sample_with_move("screen", "HP-203", "CB-102")
+  expect words(user.press("3d1{down}MLenovo\r")).contains(
+    "CB-102 isn't corrected, since the HP 11 G8 screen in it doesn't fit the Lenovo 100e."
+  )
+  expect user.state.revision == 1
 }

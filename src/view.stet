@@ -18,8 +18,9 @@ pub fn show(edit state: App) {
 
   header(edit state)
   ui.separator()
+  var is_on_machine = false
   match state.screen {
-    :cart => cart_screen.show(edit state)
+    :cart => is_on_machine = cart_screen.show(edit state) is :heading(:machine(_))
     :models => model_screen.show(edit state)
     :bench => bench_screen.show(edit state)
   }
@@ -30,7 +31,7 @@ pub fn show(edit state: App) {
   if ui.is_pressed(:char('q')) { ui.quit() }
   notice_line(state)
   ui.column(height: :fixed(1), () => ui.key_help())
-  standing_help(state)
+  standing_help(state, is_on_machine)
   dialog_view.show(edit state)
 }
 
@@ -52,9 +53,11 @@ table standing_keys(screen: Screen) -> List<(Str, Str)> {
   :bench  => []
 }
 
-fn standing_help(state: App) {
+// A machine's heading has one key more than its own line has room for, which goes at the end here.
+fn standing_help(state: App, is_on_machine: Bool) {
   if state.dialog is not none { return ui.label("") }
-  keys = standing_keys(state.screen) + [("u", "undo"), ("q", "quit")]
+  var keys = standing_keys(state.screen) + [("u", "undo"), ("q", "quit")]
+  if is_on_machine { keys.push(("M", "model")) }
   ui.styled_text(
     keys.flat_map(((key, help)) => [look.strong(key), look.muted(" {help}  ")]),
     wraps: false,

@@ -9,9 +9,16 @@ test "the keys for the selected row are listed above those that always work" {
   expect has_line(screen, "S suggest for all a add machine b add bin / find u undo q quit")
 }
 
+test "a broken machine's heading has the most keys, and they're all listed" {
+  var user = Typist.new(cart(["a1 screen"]))
+  screen = user.press("")
+  expect has_line(screen, "enter unfold s suggest donors c give up t tick off r rename x remove")
+  expect has_line(screen, "S suggest for all a add machine b add bin / find u undo q quit M model")
+}
+
 fn any_keys(choice: u8) -> Text {
-  letters = "123abcdfmnrsStuUx/ ".char_list().map(char => "{char}")
-  answered = "7mscfn".char_list().map(char => "{char}\r")
+  letters = "123abcdfmMnrsStuUx/ ".char_list().map(char => "{char}")
+  answered = "7mMscfn".char_list().map(char => "{char}\r")
   all = letters + answered + ["\r", "\r", "\r", escape, escape, up, down, down, down]
   all[choice % all.size]
 }
