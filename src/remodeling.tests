@@ -1,3 +1,4 @@
+import random
 import ./helpers { cart, expect_same, part_in, slot_of }
 import ./history { used_cart }
 import ./reader { follow }
@@ -103,11 +104,27 @@ fn plainly_corrected(shop: Workshop, tag: Text, name: Text) -> Workshop {
   corrected
 }
 
+// A used cart whose machines have also traded screens, and are to trade more. Few others hold
+// another model's part, or have a chain of moves between models.
+fn traded_cart(seed: Size) -> Workshop {
+  var shop = used_cart(seed, 4), rng = random.new(u64(seed) + 5)
+  tags = shop.machines.keys()
+  for step in 0..rng.below(20) {
+    (some(from), some(to)) = (rng.choice(tags), rng.choice(tags)) else break
+    id = shop.occupant(from, "screen", :today) else continue
+    target = slot_of(to, "screen")
+    if shop.takes(target, shop.part(id).design) { shop.plan_move(id, target) }
+    if step == 6 { shop.tick_off(to) }
+  }
+
+  shop
+}
+
 test "any correction matches the slow model, can be saved, and leaves a sheet to follow" (
   seed: Size,
   at: u8,
 ) {
-  before = used_cart(seed, 4)
+  before = traded_cart(seed)
   tag = before.machines.keys().get(at % 4) else return
   for name, _ in before.catalog.models {
     var shop = copy before
@@ -122,4 +139,23 @@ test "any correction matches the slow model, can be saved, and leaves a sheet to
     expect_same(record.decode(record.encode(shop)), shop)
     _ = follow(sheet.text(shop), shop)
   }
+}
+
+test "the carts that are drawn have each thing that a correction can meet" {
+  var met = Map<Text, Int>()
+  for seed in 0..40 {
+    before = traded_cart(seed)
+    for tag, _ in before.machines {
+      for name, _ in before.catalog.models {
+        var shop = copy before
+        shop.correct_model(tag, name) catch _ { met.increment("refusal") }
+        if before.parts.any((id, _) => not shop.parts.has(id)) { met.increment("lost part") }
+        if shop.parts.any((id, _) => not before.parts.has(id)) { met.increment("new part") }
+        if not before.pushed.has_all(shop.pushed) { met.increment("new push") }
+        if not shop.pushed.has_all(before.pushed) { met.increment("push taken back") }
+      }
+    }
+  }
+
+  expect met.size == 5 and met.all((_, count) => count >= 10)
 }

@@ -2,7 +2,7 @@
 """Has the built program, $PROGRAM, plan a whole district's cart, and follows its printed sheet.
 
 Then it does the same with a plan that was made by hand, and trades parts in circles. Some of
-each plan is then ticked off.
+each plan is then ticked off. Last, it corrects the model of a machine in those circles.
 """
 import fcntl
 import json
@@ -196,5 +196,29 @@ def check_traded_plan():
     assert sorted(machines_to_open(print_sheet())) == sorted(left)
 
 
+def check_corrected_model():
+    models, parts = random_cart()
+    moves = random_trades(models, parts)
+    tag = next(tag for tag, _ in moves)
+    other = next(name for name in MODELS if name != models[tag])
+    write_cart(models, parts, moves)
+    type_on_terminal((f"/{tag}\rM".encode(), b"really"), (f"{other}\r".encode(), b"Dropped"))
+
+    with open("cart.json") as file:
+        machines = json.load(file)["machines"]
+    models[tag] = other
+    assert [(one["tag"], one["model"]) for one in machines] == list(models.items())
+    saved = {(one["tag"], part["kind"]): part for one in machines for part in one["parts"]}
+    assert {spot: (part["model"], part["condition"] == "good") for spot, part in saved.items()} == {
+        (tag, kind): (models[tag], parts[tag][kind]) for tag in models for kind in SLOTS
+    }
+    assert {spot: part["move_to"]["machine"] for spot, part in saved.items()
+            if part.get("why") == "chosen"} == {
+        (source, kind): target for (source, kind), target in moves.items()
+        if source != target and (kind == "screen" or tag not in (source, target))
+    }
+
+
 check_suggested_plan()
 check_traded_plan()
+check_corrected_model()
