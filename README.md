@@ -25,6 +25,7 @@ the screen lists the keys for the selected row.
 | | `a`, `b`, `/` | Add a machine, add a bin, or find one |
 | | Space | Mark a part good or bad. If a bad one is to go into a machine, choose another donor or give up |
 | | `x`, `r` | Remove a machine, a bin or a missing part from the record. Rename a machine or a bin |
+| | `M` | Correct a machine's model |
 | | `n` | Record a part in a bin or an empty slot |
 | | `m`, `c` | Move a part, or cancel its move. On a machine, `c` gives up: it cancels every move into it |
 | | `t` | Tick off a machine's work, or a bin's moves to other bins |
@@ -45,6 +46,15 @@ close each machine.
 A part that's in the way of a move is *pushed out*, to Spares or Scrap, and goes back if nothing is to
 take its slot after all. A move that you choose is yours, and stands. To make a push your own, press
 `m` on the part and choose a place, which may be the same bin.
+
+If a machine was entered as the wrong model, press `M` on its heading. All of the old model's parts
+that are in it today become the new model's, wherever they came from, even another machine or a bin.
+Each stays good or bad. Other models' parts stay what they are, and so do parts that have left. A slot
+that only the new model has gets a good part, and one that only the old model has goes, with its part.
+
+Planned moves carry on, except any that no longer fit, which are dropped and named. If the machine
+holds another model's part that doesn't fit the new one, the correction is refused. List that fit on
+the Models screen, or record the part as taken out, and try again.
 
 ## Limits of the suggestions
 - A suggestion never takes a part from a machine that it mends. Say that a1 needs a battery and b1 a
@@ -80,6 +90,11 @@ the right change, and that the screen and the sheet show the result, is only tes
 - Recording or marking a part leaves every other part as it was, today and in the plan. So does adding
   a machine or a slot, or removing a bin or a model. Removing a part takes only that part, removing a
   machine only the parts in it, and removing a slot only the model's own parts that sit in it.
+- Correcting a model makes no part good or bad, and changes nothing that another machine or a bin holds
+  today. The machine keeps its place. The old model's parts in it become the new model's, or go if
+  there's no slot for them, and just the new slots get a good part. Each of your own moves that still
+  fits stands, and no part is sent anywhere new unless it's pushed out. A correction to a model in the
+  catalog is refused just when another model's part in the machine wouldn't fit.
 - A machine counts as working just when every slot of its model holds a good part, and its faults are
   just the slots that don't.
 - A machine's time counts each part that changes, and each that covers one of those, once for coming
@@ -119,6 +134,8 @@ Many of these tests draw carts from a random history of changes, with long plans
   what `d` would.
 - That the other machines keep their order while you tick down a sheet with no circle, and that a donor
   comes close before a machine that it helps.
+- That a correction drops and pushes just what planning your moves afresh would, on carts that trade
+  across models. Its message, and that one `u` takes it back.
 - That a file's own "tray" becomes the Tray.
 - That a saved file is always accepted, and that the JSON gives back the same models, fits, machines,
   bins and parts. That renaming changes one name and nothing else.
@@ -136,7 +153,7 @@ Many of these tests draw carts from a random history of changes, with long plans
 |-|-|
 | model, catalog | How a model comes apart, and which models share parts |
 | names, refusal | Which names are allowed, and why a change was refused |
-| layout, workshop, plan, progress, corrections | Where every part is, and the changes that are allowed |
+| layout, workshop, plan, progress, corrections, remodeling | Where every part is, and the changes that are allowed |
 | opening, schedule, sheet | The work on each machine, its order, and the printed instructions |
 | donors, suggestion, search, matching, vetting | Which parts are free, the search for repairs, and the check of its answer |
 | record, to_record, from_record, storage | The saved file |
