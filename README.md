@@ -134,8 +134,8 @@ Many of these tests draw carts from a random history of changes, with long plans
   what `d` would.
 - That the other machines keep their order while you tick down a sheet with no circle, and that a donor
   comes close before a machine that it helps.
-- That a correction drops and pushes just what planning your moves afresh would, on carts that trade
-  across models. Its message, and that one `u` takes it back.
+- That a correction pushes out just the parts that planning your moves afresh would, on carts that
+  trade across models. Its message, and that one `u` takes it back.
 - That a file's own "tray" becomes the Tray.
 - That a saved file is always accepted, and that the JSON gives back the same models, fits, machines,
   bins and parts. That renaming changes one name and nothing else.
