@@ -64,51 +64,68 @@ the Models screen, or record the part as taken out, and try again.
   5 models of 12 parts, but 27 s with 20 models of 25 parts that are mostly shared.
 
 ## What's proved
-These proofs are about the cart and the changes to it, for calls that don't panic. That a key makes
+These proofs are about the cart and the changes to it. They don't rule out a crash. That a key makes
 the right change, and that the screen and the sheet show the result, is only tested.
 
-- Every part is in exactly one machine or bin, today and in the plan, and no slot holds two. Moving a
-  part never loses, copies or changes one.
-- A part is never in a machine unless that's of its own model, or of one that's listed for it. It can
-  be moved to any bin, and to any such machine that has a slot for it.
-- No two machines, bins or models have names that differ only in case. This and the rules above also
-  hold for a file that was edited by hand.
-- A part is only pushed out while another is to take its slot, and only to Spares or Scrap.
-- Moving a part changes the plan for at most two others. One that was to be in the new place stays
-  where it is today, or is pushed out if its slot is taken. One that it was to push out of some other
-  slot stays where it is, as it does if the part is removed.
-- Canceling a move leaves that part where it is today, along with any that was to take its slot (and
-  so on down the chain), and one that it was to push out. No other move changes.
-- Your own move of a part to a bin stands when you move, cancel or remove another part, or accept a
-  suggestion.
-- After giving up on a machine, no part is to move into it. No part is sent anywhere new, and your own
-  moves to bins stand. That it cancels no more than `c` on each of those parts would is only tested.
-- A machine is ticked off with just the machines that it waits for, directly or through others. Those
-  then hold what the plan gives them, and every other machine holds what it did. What came out is in
-  its bin, or in Tray if it's for a machine that's left. Ticking off a bin makes just its moves to
-  other bins. No tick changes where a part is to end up, or whose move it is.
-- Recording or marking a part leaves every other part as it was, today and in the plan. So does adding
-  a machine or a slot, or removing a bin or a model. Removing a part takes only that part, removing a
-  machine only the parts in it, and removing a slot only the model's own parts that sit in it.
-- Correcting a model makes no part good or bad, and changes nothing that another machine or a bin holds
-  today. The machine keeps its place. The old model's parts in it become the new model's, or go if
-  there's no slot for them, and just the new slots get a good part. Each of your own moves that still
-  fits stands, and no part is sent anywhere new unless it's pushed out. A correction to a model in the
-  catalog is refused just when another model's part in the machine wouldn't fit.
+**In every cart,** even one from a file that was edited by hand:
+- Every part is in exactly one machine or bin, today and in the plan, and no slot holds two.
+- A machine only holds its own model's parts, and those that are listed as fitting it.
+- No two machines, bins or models have names that differ only in case.
 - A machine counts as working just when every slot of its model holds a good part, and its faults are
   just the slots that don't.
-- A machine's time counts each part that changes, and each that covers one of those, once for coming
-  out and once for going in. It counts nothing else. The plan's total is the sum of those times.
-- The work has one opening for each machine that a part enters or leaves, and none for any other.
-  Putting those in order and printing them is only tested.
-- The totals and the instructions that the screens draw from are never out of date.
+- A part is only pushed out while another is to take its slot, and only to Spares or Scrap. It isn't
+  proved that a good one ends up in Spares and a bad one in Scrap: if you mark a part after it's pushed
+  out, it still goes to the same bin.
+
+**Planning**
+- A part can be moved to any bin, and to any machine that it fits. That never loses, copies or changes
+  a part.
+- Moving a part changes the plan for at most two others. The part that was to be in the new slot stays
+  where it is today, or is pushed out if that place is taken. A part that was pushed out by the move
+  that you've replaced now stays where it is.
+- Canceling a move leaves that part where it is today, along with any that was to take its slot (and
+  so on down the chain), and one that it was to push out. No other move changes.
+- After giving up on a machine, no part is to move into it, and none is sent anywhere new. That it
+  cancels no more than `c` on each of those parts would is only tested.
+- Your own move of a part to a bin stands when you move, cancel or remove another part, give up on a
+  machine or accept a suggestion.
 - No suggestion takes a part from a machine that works today, or that the plan already makes whole.
-  The donors for a slot are all the other good parts that fit it and aren't planned to move.
-- The record that's saved lists each part once, with its place and its move. If that record is
-  accepted on reading, it gives back just those parts, places and moves. The rest of saving is only
-  tested, as below.
-- Only the code that saves the cart and the code that prints the sheet can write a file. The sheet is
-  only written after checking that its file isn't the cart's. How that's checked is only tested.
+  Apart from those, the list of donors for a slot has every good part that fits and isn't planned to
+  move, and no others.
+
+**The work and its time**
+- Each machine that a part enters or leaves is opened once, and no other is opened. Putting that work
+  in order and printing it is only tested.
+- A machine's time counts each part that leaves or enters it once. A part that's only in the way counts
+  once for coming out and once for going back, however many lie under it. Nothing else is counted, and
+  the plan's total is the sum of the machines' times.
+- The totals and the instructions are worked out again after every change.
+
+**Ticking off**
+- A machine is ticked off with just the machines that it waits for, directly or through others. They
+  then hold what the plan gives them, and every other machine holds what it did. What came out is in
+  its bin, or in Tray if it's for a machine that's still to do.
+- Ticking off a bin records just its moves to other bins.
+- No tick changes where a part is to end up, or whether its move is yours or a push.
+
+**Correcting the record**
+- Recording or marking a part leaves every other part as it was, today and in the plan. So does adding
+  a machine or a slot, or removing a bin or a model.
+- Removing a part takes only that part, removing a machine only the parts in it, and removing a slot
+  only the model's own parts that sit in it.
+- Correcting a machine's model makes no part good or bad, and changes nothing that another machine or
+  a bin holds today. The machine keeps its place. The old model's parts in it become the new model's,
+  and just the new slots get a good part.
+- In a correction, a part whose slot is gone goes too, with its move. Your other moves stand if they
+  still fit, and no part is sent anywhere new unless it's pushed out.
+- A correction is refused just when the machine holds another model's part that wouldn't fit.
+
+**Files**
+- What's saved lists each part once, with where it is and where it's going. If that list is accepted
+  on reading, it gives back just those parts and places. The rest of saving is only tested, including
+  the file itself, the models, and whose move each is.
+- Only saving the cart and printing the sheet can write a file. The sheet is only written after
+  checking that its file isn't the cart's. How that's checked is only tested.
 
 ## What's checked on every call
 The search for repairs isn't proved. Its answer is checked before it's shown, and again before it's
