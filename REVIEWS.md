@@ -68,3 +68,60 @@ I saw each of these. They look deliberate, or no rule settles them, but they cou
 - **A good part on its way to Spares isn't offered.** With the only good screen planned for Spares, `s`
   says "No bin or broken machine has a good screen to spare".
 - **A long search can't be stopped.** On the cart of bug 2, `S` took 10 s, and Ctrl-C waited for it.
+
+## 2027-01-07, a second review, at 02fdc69
+The code is the same as for the review above, so its bugs are still open. I looked where it didn't.
+
+### What I tried
+All of it was on the built program, through a terminal.
+- About 50,000 random keys, pastes, clicks and turns of the wheel, in bursts, on all three screens. The
+  runs began with a plan, and the window was resized as they went. In a third of them, someone else kept
+  replacing the file, and each left a file that could be read. In the rest, the Bench screen matched
+  `--print`, and undoing everything gave the sample cart back. Nothing panicked.
+- Suggestions, against answers that I worked out myself. `s` found the least time, or rightly found
+  nothing, for 106 machines on carts of 15 to 5,000. `S` mended the most machines possible on ten random
+  carts of 30 to 3,000 whose models share parts. A search of my own didn't beat it on nine more carts.
+- `t` and Enter down twelve suggested plans, where all 203 ticks followed the first sheet.
+- Windows from 0 by 0 to 500 by 200, Ctrl-Z, closing the terminal, and odd numbers for a time.
+- A file that's empty, piped in or private, or has a byte-order mark or an unknown or repeated field.
+
+### Bugs, worst first
+**5. Renaming a model moves the Cart screen's selection, so the next key changes another part.** This is
+like bug 3, but it needs no undo.
+- Input: in the sample cart, use `n` to record a Dell 3100 battery in Spares, any part in Scrap, and
+  then a Dell 3100 keyboard and board in Spares. Select that keyboard. Press `2`, rename Dell 3100 to
+  Dell, and press `1` and Space.
+- Right: the keyboard is marked bad. No row has come or gone, and NOTES.md says that the selection stays
+  on its row even when some do.
+- Seen: "The board is bad."
+
+**6. In a short window, a menu's selection goes out of sight, and Enter acts on a line that isn't shown.**
+- Input: the sample cart in a window of 80 by 12, such as an editor's terminal panel. Press `S`, Enter,
+  `3` and `t`, and then Down nine times.
+- Right: the list scrolls to LN-302, so that you can see what you're about to tick off.
+- Seen: the list ends at LN-301, and no line is marked. Enter gives "Ticked off LN-302." With 14 rows,
+  the last four lines of `/` are hidden in the same way when they're selected. With 15 rows, none is.
+
+### For the owner to decide
+I saw each of these. They look deliberate, or no rule settles them, but they could hurt.
+- **With a circle in the plan, `t` and Enter can tick off a machine that you haven't touched.** In the
+  sample cart, move CB-106's keyboard to CB-103, CB-103's screen and CB-105's bezel to CB-104, and
+  CB-104's keyboard and CB-102's battery to CB-105. The paper begins with CB-106 and CB-103, but `t` and
+  Enter twice ticks off CB-106 and CB-102, and asks nothing. NOTES.md only promises the order where
+  there's no circle. README.md's advice to press `t` and Enter as you close each machine has no warning.
+- **Giving up on one machine can drop another's repair, and the message doesn't say so.** Move CB-101's
+  screen to LN-301, and the spare screen to CB-101. Mark CB-101's own screen bad, and choose "Give up on
+  LN-301". The spare's move is canceled too, so CB-101 keeps the bad screen and stays broken.
+- **Typing a whole tag in a menu can choose a longer one.** Rename CB-102 to CB-10 and CB-106 to CB-1,
+  and accept `S`. On the Bench screen, `t`, "CB-1" and Enter ticks off CB-10, which is listed first.
+- **`p` prints a plan that someone else has replaced.** B clears the plan in a second copy of the
+  program. A presses `p`, and gets the old plan, "ready to print".
+- **`p` overwrites another cart without asking,** if `--sheet` names it. Only the open cart is protected.
+- **`S` can fall well short where one repair blocks two.** Models A and B share screens, and B and C
+  share keyboards. Every machine has a bad board, and Spares has one for each. Each A also has a bad
+  screen, and each C a bad keyboard. Stripping the Bs mends all the rest, but with 20 of each model `S`
+  mends 39 and not 40, and with 300 of each 532 and not 600. README.md says that it may miss the best.
+- **Long tags all read the same in the outline.** At 80 columns, LCSD-2024-CB-0001 and its neighbors are
+  each "LCSD-2024-CB-0…".
+- **Undo takes a lot of memory on a large cart.** After 100 changes, the program had used 390 MB with
+  1,000 machines, and 1.7 GB with 5,000.
