@@ -37,6 +37,23 @@ test "a move counts as a push if it could be one, unless the file says that it w
   expect decode(with_bins(["Shelf"]).replace("Scrap", "Shelf")).pushed.is_empty()
 }
 
+test "a file's push goes to the bin for its part's condition, and a chosen move keeps its bin" {
+  (why, is_push) = each(("", true), (`, "why": "pushed"`, true), (`, "why": "chosen"`, false))
+  (condition, saved_bin, right_bin) = each(("good", "Scrap", "Spares"), ("bad", "Spares", "Scrap"))
+  contents = small_file
+    .replace(`{"bin": "Scrap"}`, `{"bin": "` + saved_bin + `"}` + why)
+    .replace(`"bad"`, "\"{condition}\"")
+
+  shop = decode(contents)
+  screen = part_in(shop, "b1", "screen")
+  expect shop.place(screen, :planned) == :bin(if is_push { right_bin } else { saved_bin })
+  expect shop.pushed.has(screen) == is_push
+
+  // With nothing to take its slot, it's my own move.
+  alone = decode(contents.replace(`, "move_to": {"machine": "b1"}`, ""))
+  expect alone.place(part_in(alone, "b1", "screen"), :planned) == :bin(saved_bin)
+}
+
 const sample: [u8] = embed "../sample/cart.json"
 
 test "the sample cart is read, and reads back the same once it's saved" {

@@ -226,3 +226,27 @@ test "a correction that's refused names the part in the way" {
   )
   expect user.state.revision == 1
 }
+
+fn screen_step(condition: Str, bin: Str) -> Text {
+  "  [ ] Take out the {condition} screen and put it in the {bin} bin (4 min)"
+}
+
+test "a pushed-out part that's marked good goes to Spares, and is still a push" {
+  var user = Typist.new(sample_cart())
+  _ = user.press("/CB-102\r{down.repeat(6)}sSpares\r ")
+  expect moves_and_minutes(user) == (2, 12) and user.state.sheet.has(screen_step("good", "Spares"))
+  _ = user.press("u")
+  expect user.state.sheet.has(screen_step("bad", "Scrap"))
+  _ = user.press("U")
+  expect user.state.sheet.has(screen_step("good", "Spares"))
+  _ = user.press("{down}c")
+  expect moves_and_minutes(user) == (0, 0)
+}
+
+test "a pushed-out part that's marked bad goes to Scrap, unless I chose its bin" {
+  var user = sample_with_move("screen", "CB-104", "CB-103")
+  (keys, bin) = each(("", "Scrap"), ("mSpares\r", "Spares"))
+  _ = user.press("/CB-103\r{down.repeat(6)}{keys} ")
+  if each(false, true) { restart(edit user) }
+  expect moves_and_minutes(user) == (2, 20) and user.state.sheet.has(screen_step("bad", bin))
+}
