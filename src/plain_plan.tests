@@ -53,7 +53,7 @@ fn take_step(edit state: App, edit wishes: Wishes, edit rng: random.Rng) {
   shop = copy state.shop
   id = rng.choice(screens(shop)) else return
   from = shop.place(id, :today)
-  match rng.below(17) {
+  match rng.below(20) {
     0 => {
       recording.remove(edit state, :part(id, :today))
       _ = wishes.swap_remove(from)
@@ -76,6 +76,7 @@ fn take_step(edit state: App, edit wishes: Wishes, edit rng: random.Rng) {
       planning.give_up(edit state, tag)
       if sent_to(wishes, slot_of(tag, "screen")) is some(donated) { cancel(edit wishes, donated) }
     }
+    8..=10 => recording.toggle_condition(edit state, id)
     else => {
       places = shop.machines.keys().map(tag => slot_of(tag, "screen"))
         + shop.bins.keys().map(name => Place.bin(name))

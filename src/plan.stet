@@ -234,12 +234,14 @@ pub spec fn Workshop.stays(self, id: PartId) -> Bool {
   @planned.places.get(id) == @today.places.get(id)
 }
 
-// The part is to go to Spares or Scrap, and another is to take the slot that it's in today.
+// Another part is to take the slot that this one is in today. It's to go to Spares if it's good, and
+// to Scrap if it's bad.
 spec fn Workshop.could_be_pushed(self, id: PartId) -> Bool {
   @today.places.get(id) is some(:slot(spot))
     and @planned.occupants.has(spot)
+    and @parts.get(id) is some(part)
     and @planned.places.get(id) is some(:bin(name))
-    and (name == spares or name == scrap)
+    and name == if part.condition is :good { spares } else { scrap }
 }
 
 // The technician has chosen to move the part to a bin.

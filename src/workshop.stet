@@ -44,7 +44,8 @@ pub type Workshop {
   // Nothing else is in a machine or a bin.
   claim every id, _ in @today.places { @parts.has(id) }
   claim every id, _ in @planned.places { @parts.has(id) }
-  // A part is only pushed out while another is to take its slot, and only to Spares or Scrap.
+  // A part is only pushed out while another is to take its slot. It goes to Spares if it's good, and
+  // to Scrap if it's bad.
   claim every id in @pushed { @could_be_pushed(id) }
   // Every machine's model and every part's design is in the catalog. A file is refused otherwise.
   claim every _, name in @machines { @catalog.models.has(name) }
