@@ -29,6 +29,8 @@ Correcting a model can clash with rule 2, and the ticket doesn't say what then. 
     from there without opening a ticked-off machine again.
 13. Correcting a model never changes whether a part is good or bad, and changes nothing that any other
     machine or bin holds today. One `u` brings back the record and the plan just as they were.
+14. A part that's pushed out is always planned for Spares if it's good and for Scrap if it's bad, in
+    whatever order I mark and plan.
 
 ## Other rules
 - A machine works when every slot of its model holds a good part. A bad bezel counts like a bad board.
@@ -46,8 +48,9 @@ Correcting a model can clash with rule 2, and the ticket doesn't say what then. 
   even if that part is planned to leave, or its slot is to go. The message names the part.
 - After a correction, every move that still fits carries on. One that doesn't is dropped and named. Its
   part has lost its slot, as below, so no chain of moves is canceled.
-- A part that's pushed out of its slot goes to the Spares bin if it's good, and to Scrap if it's bad.
-  A good part in any bin may be suggested, even in Scrap.
+- Marking a pushed-out part changes its bin in the same step to undo, and it's still a push. A move
+  that I chose keeps its bin. A file's push to the wrong one of the two is read as to the right one.
+- A good part in any bin may be suggested, even in Scrap.
 - Every cart has Spares, Scrap and Tray, which can't be removed or renamed. A file's own bin called
   Tray, in any case, becomes the Tray, with its parts and the moves into and out of it.
 - A part that loses a slot it was only planned for, to my move, a suggestion's or a corrected model,

@@ -43,9 +43,10 @@ waits in the Tray bin. If a machine is to get a part that's still in another, yo
 tick them off together. To work down a printed sheet, press `t` and Enter on the Bench screen as you
 close each machine.
 
-A part that's in the way of a move is *pushed out*, to Spares or Scrap, and goes back if nothing is to
-take its slot after all. A move that you choose is yours, and stands. To make a push your own, press
-`m` on the part and choose a place, which may be the same bin.
+A part that's in the way of a move is *pushed out*, to Spares if it's good and to Scrap if it's bad,
+even if you mark it later. It goes back if nothing is to take its slot after all. A move that you
+choose is yours, and stands. To make a push your own, press `m` on the part and choose a place, which
+may be the same bin.
 
 If a machine was entered as the wrong model, press `M` on its heading. All of the old model's parts
 that are in it today become the new model's, wherever they came from, even another machine or a bin.
@@ -73,9 +74,8 @@ the right change, and that the screen and the sheet show the result, is only tes
 - No two machines, bins or models have names that differ only in case.
 - A machine counts as working just when every slot of its model holds a good part, and its faults are
   just the slots that don't.
-- A part is only pushed out while another is to take its slot, and only to Spares or Scrap. It isn't
-  proved that a good one ends up in Spares and a bad one in Scrap: if you mark a part after it's pushed
-  out, it still goes to the same bin.
+- A part is only pushed out while another is to take its slot. It's then planned for Spares if it's
+  good, and for Scrap if it's bad.
 
 **Planning**
 - A part can be moved to any bin, and to any machine that it fits. That never loses, copies or changes
@@ -110,7 +110,8 @@ the right change, and that the screen and the sheet show the result, is only tes
 
 **Correcting the record**
 - Recording or marking a part leaves every other part as it was, today and in the plan. So does adding
-  a machine or a slot, or removing a bin or a model.
+  a machine or a slot, or removing a bin or a model. Marking a part only changes its own move if that's
+  a push, and it stays one.
 - Removing a part takes only that part, removing a machine only the parts in it, and removing a slot
   only the model's own parts that sit in it.
 - Correcting a machine's model makes no part good or bad, and changes nothing that another machine or
@@ -123,7 +124,7 @@ the right change, and that the screen and the sheet show the result, is only tes
 **Files**
 - What's saved lists each part once, with where it is and where it's going. If that list is accepted
   on reading, it gives back just those parts and places. The rest of saving is only tested, including
-  the file itself, the models, and whose move each is.
+  the file itself, the models, whose move each is, and mending an older file's push to the wrong bin.
 - Only saving the cart and printing the sheet can write a file. The sheet is only written after
   checking that its file isn't the cart's. How that's checked is only tested.
 
@@ -160,7 +161,8 @@ Many of these tests draw carts from a random history of changes, with long plans
   leaves a whole file after a disk fault or a power cut.
 - That a change is either saved, or else warned of on the screen and printed at the end.
 - That the plan has just the moves that you asked for and the pushes that they need, after any run of
-  moves, cancels, removals, suggestions, undos and restarts. That a file keeps whose move each is.
+  moves, marks, cancels, removals, suggestions, undos and restarts. That a file keeps whose move each
+  is.
 - That two paths are seen to name one file, through links and after it's been deleted.
 - That setting a time, or ticking a cover or a fit, changes that fact and no other. Adding and
   removing a model's slots. Undo, the selection, the screens and their keys.

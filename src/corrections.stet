@@ -26,8 +26,9 @@ pub fn Workshop.remove_part(edit self, id: PartId) {
   making_way = @today.occupant(@place(id, :planned))
   @parts.retain((other, _) => other != id)
 
-  // This spares the prover a long search.
+  // These spare the prover a long search.
   prove every other, part in @parts { other != id and (old @parts).get(other) == part }
+  prove every other: PartId { other == id or @parts.get(other) == (old @parts).get(other) }
 
   @today.remove(id)
   @planned.remove(id)

@@ -58,7 +58,7 @@ pub fn Workshop.plan_move(edit self, id: PartId, place: Place) {
   making_way = @today.occupant(@place(id, :planned))
   rival = @planned.occupant(place)
   if rival is some(other) {
-    @planned.put(other, :bin(if @part(other).condition is :good { spares } else { scrap }))
+    @planned.put(other, :bin(bin_for(@part(other).condition)))
     _ = @pushed.add(other)
   }
 
@@ -142,7 +142,8 @@ spec fn is_replaced(id: PartId, today: Layout, planned: Layout) -> Bool {
   today.places.get(id) is some(:slot(spot)) and planned.occupants.has(spot)
 }
 
-// Counts a part's move as a push, if it's to Spares or Scrap and another part is to take its slot.
+// Counts a part's move as a push, if it's to the bin for its condition and another part is to take
+// its slot.
 pub fn Workshop.count_as_pushed(edit self, id: PartId) {
   claim identical(self, Workshop { ..old self, pushed: @pushed })
   claim every other: PartId {
@@ -150,8 +151,7 @@ pub fn Workshop.count_as_pushed(edit self, id: PartId) {
   }
 
   if @planned.occupant(@place(id, :today)) is not none
-      and @place(id, :planned) is :bin(name)
-      and (name == spares or name == scrap) {
+      and @place(id, :planned) == Place.bin(bin_for(@part(id).condition)) {
     _ = @pushed.add(id)
   }
 }
@@ -234,8 +234,8 @@ pub spec fn Workshop.stays(self, id: PartId) -> Bool {
   @planned.places.get(id) == @today.places.get(id)
 }
 
-// Another part is to take the slot that this one is in today. It's to go to Spares if it's good, and
-// to Scrap if it's bad.
+// Another part is to take the slot that this one is in today. It's to go to Spares if it's good,
+// and to Scrap if it's bad.
 spec fn Workshop.could_be_pushed(self, id: PartId) -> Bool {
   @today.places.get(id) is some(:slot(spot))
     and @planned.occupants.has(spot)

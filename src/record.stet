@@ -9,7 +9,7 @@ import ./layout { Holder, PartId, Place, Spot }
 import ./model { Minutes, Model, Slot }
 import ./names { kind_named }
 import ./refusal { Refusal }
-import ./workshop { Condition, Part, Workshop, is_built_in, tray }
+import ./workshop { Condition, Part, Workshop, bin_for, is_built_in, scrap, spares, tray }
 
 pub data Record { models: List<ModelRecord>, machines: List<MachineRecord>, bins: List<BinRecord> }
 pub data ModelRecord { name: Text, slots: List<SlotRecord> }
@@ -46,6 +46,7 @@ pub fn decode(contents: [u8]) -> Workshop {
   })
 
   saved.adopt_tray()
+  saved.redirect_pushes()
   saved.to_workshop()
 }
 
@@ -57,6 +58,21 @@ fn Record.adopt_tray(edit self) {
   @edit_names((subject, edit name) => {
     if subject is :bin and name == own { name = tray }
   })
+}
+
+// An older file may have a push to Spares of a part that's bad, or to Scrap of one that's good.
+fn Record.redirect_pushes(edit self) {
+  filled = Set.of(@entries().filter(one => one.planned != one.today).map(one => one.planned))
+  for edit machine in @machines {
+    for edit listed in machine.parts {
+      if listed.why is not some(:chosen)
+          and listed.move_to is some(:bin(name))
+          and (name == spares or name == scrap)
+          and filled.has(:slot(Spot { machine: machine.tag, kind: listed.kind })) {
+        listed.move_to = :bin(bin_for(listed.condition))
+      }
+    }
+  }
 }
 
 // What a part is, where it is and where it's going. Its id isn't saved.

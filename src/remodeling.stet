@@ -279,7 +279,7 @@ fn Workshop.drop_move(edit self, id: PartId) {
   claim every other: PartId { other == id or @keeps_but_for_push(old self, other) }
 
   home = copy @place(id, :today)
-  way_out = Place.bin(if @part(id).condition is :good { spares } else { scrap })
+  way_out = Place.bin(bin_for(@part(id).condition))
   taker = @planned.occupant(home)
   prove if taker is some(other) {
     home is :slot(_)

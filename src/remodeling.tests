@@ -63,14 +63,14 @@ test "the half of a trade that still fits carries on, and pushes the other part 
   expect shop.place(cracked, :planned) == :bin(scrap) and shop.pushed.has(cracked)
 }
 
-test "a push carries on to the same bin, even if its part has been marked bad since" {
+test "a push carries on, to Scrap if its part has been marked bad since" {
   var shop = cart(["a1", "a2 board"])
   screen = part_in(shop, "a1", "screen")
   plan_screens(edit shop, [("a2", "a1")])
   shop.set_condition(screen, :bad)
   wanted = plainly_corrected(shop, "a1", "B")
   shop.correct_model("a1", "B")
-  expect shop.place(screen, :planned) == :bin(spares) and shop.pushed.has(screen)
+  expect shop.place(screen, :planned) == :bin(scrap) and shop.pushed.has(screen)
   expect_same(shop, wanted)
 }
 
@@ -109,14 +109,6 @@ fn plainly_corrected(shop: Workshop, tag: Text, name: Text) -> Workshop {
     place = (listed[at].move_to else continue).place_for(listed[at].kind)
     if listed[at].why is some(:chosen) and corrected.takes(place, corrected.part(id).design) {
       corrected.plan_move(id, place)
-    }
-  }
-
-  // A push that's still needed carries on to its bin, even if the part has been marked since.
-  for at, id in corrected.parts.keys() {
-    if listed[at].why is some(:pushed) and corrected.pushed.has(id) {
-      corrected.plan_move(id, (listed[at].move_to else continue).place_for(listed[at].kind))
-      corrected.count_as_pushed(id)
     }
   }
 

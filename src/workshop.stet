@@ -21,6 +21,11 @@ pub const tray = "Tray"
 
 pub fn is_built_in(bin: Str) -> Bool { bin == spares or bin == scrap or bin == tray }
 
+// Where a part goes when it's pushed out.
+pub fn bin_for(condition: Condition) -> Text {
+  if condition is :good { spares } else { scrap }
+}
+
 pub type Workshop {
   pub readonly catalog: Catalog,
   pub readonly machines: Map<Text, Text>,  // from a machine's tag to its model
@@ -44,8 +49,8 @@ pub type Workshop {
   // Nothing else is in a machine or a bin.
   claim every id, _ in @today.places { @parts.has(id) }
   claim every id, _ in @planned.places { @parts.has(id) }
-  // A part is only pushed out while another is to take its slot. It goes to Spares if it's good, and
-  // to Scrap if it's bad.
+  // A part is only pushed out while another is to take its slot. It goes to Spares if it's good,
+  // and to Scrap if it's bad.
   claim every id in @pushed { @could_be_pushed(id) }
   // Every machine's model and every part's design is in the catalog. A file is refused otherwise.
   claim every _, name in @machines { @catalog.models.has(name) }
@@ -320,11 +325,18 @@ pub fn Workshop.add_part(edit self, part: Part, place: Place) -> PartId {
   id
 }
 
+// A part that's pushed out changes its bin to suit.
 pub fn Workshop.set_condition(edit self, id: PartId, condition: Condition) {
-  claim identical(self, Workshop { ..old self, parts: @parts })
+  claim identical(self, Workshop { ..old self, parts: @parts, planned: @planned })
+  claim @pushed.has(id) or identical(@planned, old @planned)
+  claim every other: PartId {
+    other == id or @planned.places.get(other) == (old @planned).places.get(other)
+  }
+
   claim every other, part in old @parts {
     @parts.get(other) == if other == id { Part { ..part, condition } } else { part }
   }
 
   @parts[id] = Part { ..@part(id), condition }
+  if @pushed.has(id) { @planned.put(id, :bin(bin_for(condition))) }
 }
