@@ -1,5 +1,8 @@
+import ./catalog { Design }
 import ./helpers { cart }
 import ./history { used_cart }
+import ./record
+import ./workshop { Part }
 
 fn add_bins(edit state: App, count: Size) {
   for number in 0..count {
@@ -78,4 +81,25 @@ test "on the Models screen too, the selection keeps to its row as others come an
   selected = modeling.rows(state.shop)[state.model_row]
   state.undo()
   expect modeling.rows(state.shop)[state.model_row] == selected
+}
+
+test "someone else's version, or undoing it, leaves the selection on its part in a bin" {
+  var shop = cart([])
+  for (bin, kind) in [("Scrap", "bezel"), ("Spares", "battery"), ("Spares", "board")] {
+    _ = shop.add_part(Part { design: Design { model: "A", kind }, condition: :good }, :bin(bin))
+  }
+
+  var state = App.new(shop), theirs = record.decode(record.encode(shop))
+  if each(false, true) { theirs.add_machine("a1", "A") }
+  state.go_to(:bin("Spares"), true)
+  state.cart_row = 1
+  state.give_way_to(theirs)
+  expect selected_kind(state) == "battery"
+  state.undo()
+  expect selected_kind(state) == "battery"
+}
+
+fn selected_kind(state: App) -> Text {
+  :part(id, _) = state.cart_rows()[state.cart_row] else panic("no part is selected")
+  state.shop.part(id).design.kind
 }

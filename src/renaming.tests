@@ -1,5 +1,5 @@
 import ./catalog { Design }
-import ./helpers { cart, part_in, slot_of }
+import ./helpers { cart, part_in, sample_cart, slot_of }
 import ./history { used_cart }
 import ./layout { Place }
 import ./typist { Typist, down, has_line }
@@ -92,4 +92,36 @@ test "r renames on both screens" {
   expect has_line(user.press("rA1\r"), "▸ A1 A works")
   expect has_line(user.press("2rDell\r"), "Dell (1 machine)")
   expect has_line(user.press("{down}rBase\r"), "battery 1 min base")
+}
+
+// Spares then has a screen, a battery, a keyboard and a board, and its heading is selected.
+fn with_four_parts_recorded() -> Typist {
+  var user = Typist.new(sample_cart())
+  for (bin, kind) in [
+    ("Spares", "battery"),
+    ("Scrap", "bezel"),
+    ("Spares", "keyboard"),
+    ("Spares", "board"),
+  ] {
+    _ = user.press("/{bin}\rnDell 3100 {kind}\r")
+  }
+
+  user
+}
+
+test "renaming a model leaves the Cart screen's selection on its part" {
+  var user = with_four_parts_recorded()
+  expect has_line(user.press("{down.repeat(3)}2rDell\r1 "), "The keyboard is bad.")
+}
+
+test "undoing a machine's new name leaves the selection on its part in a bin" {
+  var user = with_four_parts_recorded()
+  expect has_line(user.press("/CB-101\rrZZ\r/Spares\r{down.repeat(4)}u "), "The board is bad.")
+}
+
+test "undoing a machine's new name leaves it unfolded, with the selection inside" {
+  var user = Typist.new(sample_cart())
+  screen = user.press("rZZ\r\r{down}{down}ux")
+  expect has_line(screen, "▾ CB-101 Dell 3100 needs battery")
+    and user.state.shop.machines.size == 12
 }
