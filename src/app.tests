@@ -83,6 +83,11 @@ test "on the Models screen too, the selection keeps to its row as others come an
   expect modeling.rows(state.shop)[state.model_row] == selected
 }
 
+fn selected_kind(state: App) -> Text {
+  :part(id, _) = state.cart_rows()[state.cart_row] else panic("no part is selected")
+  state.shop.part(id).design.kind
+}
+
 test "someone else's version, or undoing it, leaves the selection on its part in a bin" {
   var shop = cart([])
   for (bin, kind) in [("Scrap", "bezel"), ("Spares", "battery"), ("Spares", "board")] {
@@ -99,7 +104,25 @@ test "someone else's version, or undoing it, leaves the selection on its part in
   expect selected_kind(state) == "battery"
 }
 
-fn selected_kind(state: App) -> Text {
-  :part(id, _) = state.cart_rows()[state.cart_row] else panic("no part is selected")
-  state.shop.part(id).design.kind
+// Says all that the screen shows of the selected row, and nothing of a part's id.
+fn selection(state: App) -> Text {
+  row = state.cart_rows()[state.cart_row]
+  :part(id, stage) = row else return "{row}"
+  "{stage} {state.shop.part(id)} {state.shop.place(id, :today)} {state.shop.place(id, :planned)}"
+}
+
+test "whichever row is selected, it still is in someone else's version, and in mine again" (
+  seed: Size,
+) {
+  var start = App.new(used_cart(seed, 2))
+  start.unfolded = Set.of(outline.holders(start.shop))
+  theirs = record.decode(record.encode(start.shop))
+  for at in 0..start.cart_rows().size {
+    start.cart_row = at
+    var state = copy start
+    state.give_way_to(theirs)
+    expect selection(state) == selection(start)
+    state.undo()
+    expect selection(state) == selection(start)
+  }
 }

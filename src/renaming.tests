@@ -1,7 +1,10 @@
+import random
 import ./catalog { Design }
 import ./helpers { cart, part_in, sample_cart, slot_of }
 import ./history { used_cart }
-import ./layout { Place }
+import ./layout { Holder, PartId, Place }
+import ./modeling
+import ./outline
 import ./typist { Typist, down, has_line }
 
 fn planned_cart() -> Workshop {
@@ -38,14 +41,15 @@ fn facts(shop: Workshop, named: fn(Subject, Str) -> Text) -> List<Text> {
     facts.push("{design_named(listing.design, named)} fits {named(:model, listing.model)}")
   }
 
-  for id, part in shop.parts {
-    route = [shop.place(id, :today), shop.place(id, :planned)].map(at => place_named(at, named))
-    facts.push(
-      "{part.condition} {design_named(part.design, named)} goes {route} {shop.pushed.has(id)}"
-    )
-  }
+  for id, _ in shop.parts { facts.push(part_named(shop, id, named)) }
 
   facts.sorted()
+}
+
+fn part_named(shop: Workshop, id: PartId, named: fn(Subject, Str) -> Text) -> Text {
+  part = shop.part(id)
+  route = [shop.place(id, :today), shop.place(id, :planned)].map(at => place_named(at, named))
+  "{part.condition} {design_named(part.design, named)} goes {route} {shop.pushed.has(id)}"
 }
 
 fn design_named(design: Design, named: fn(Subject, Str) -> Text) -> Text {
@@ -59,20 +63,67 @@ fn place_named(place: Place, named: fn(Subject, Str) -> Text) -> Text {
   }
 }
 
-// A machine, a bin and a model may share a name in these carts, and only one of them may change.
-test "renaming anything keeps every part and planned move" (seed: Size, subject: Subject) {
-  shop = used_cart(seed, 3)
-  names = match subject {
+fn names_to_change(shop: Workshop, subject: Subject) -> List<Text> {
+  match subject {
     :machine => shop.machines.keys()
     :bin => shop.bins.keys().filter(name => not is_built_in(name))
     :model => shop.catalog.models.keys()
     :kind => Set.of(shop.catalog.designs().map(design => design.kind)).keys()
   }
+}
 
-  for from in names {
+// A machine, a bin and a model may share a name in these carts, and only one of them may change.
+test "renaming anything keeps every part and planned move" (seed: Size, subject: Subject) {
+  shop = used_cart(seed, 3)
+  for from in names_to_change(shop, subject) {
     renamed = Renaming { subject, from, to: "new" }.apply(shop)
     expect facts(renamed, (_, name) => name)
       == facts(shop, (what, name) => if what == subject and name == from { "new" } else { name })
+  }
+}
+
+// Lists the rows of both outlines, what's unfolded, and which rows are selected.
+fn outlines(state: App, named: fn(Subject, Str) -> Text) -> List<Text> {
+  cart_rows = state.cart_rows().map(row => match row {
+    :heading(:machine(tag)) => "{named(:machine, tag)} {state.unfolded.has(:machine(tag))}"
+    :heading(:bin(name)) => "bin {named(:bin, name)} {state.unfolded.has(:bin(name))}"
+    :part(id, stage) => "{stage} {part_named(state.shop, id, named)}"
+    :gap(spot) => "gap {place_named(:slot(spot), named)}"
+  })
+
+  model_rows = modeling.rows(state.shop).map(row => match row {
+    :model(name) => named(:model, name)
+    :slot(design) => design_named(design, named)
+  })
+
+  cart_rows + model_rows + ["rows {state.cart_row} and {state.model_row}"]
+}
+
+// The new name may be that of something that was unfolded when it was removed.
+fn look_around(edit state: App, edit rng: random.Rng) {
+  holders = outline.holders(state.shop) + [Holder.machine("new"), :bin("new")]
+  state.unfolded = Set.of(holders.filter(_ => rng.below(3) > 0))
+  state.cart_row = rng.below(state.cart_rows().size)
+  state.model_row = rng.below(modeling.rows(state.shop).size)
+}
+
+test "renaming, undoing and redoing change no row's place, nor what's unfolded or selected" (
+  seed: Size,
+  subject: Subject,
+) {
+  var state = App.new(used_cart(seed, 3)), rng = random.new(u64(seed))
+  from = rng.choice(names_to_change(state.shop, subject)) else return
+  for (key, was, now) in [("r", from[..], "new"), ("u", "new", from[..]), ("U", from[..], "new")] {
+    look_around(edit state, edit rng)
+    wanted =
+      outlines(state, (what, name) => if what == subject and name == was { now } else { name })
+    match key {
+      "r" => rename(edit state, subject, from, "new")
+      "u" => state.undo()
+      else => state.redo()
+    }
+
+    expect outlines(state, (_, name) => name) == wanted
   }
 }
 
