@@ -31,6 +31,7 @@ Correcting a model can clash with rule 2, and the ticket doesn't say what then. 
     machine or bin holds today. One `u` brings back the record and the plan just as they were.
 14. A part that's pushed out is always planned for Spares if it's good and for Scrap if it's bad, in
     whatever order I mark and plan.
+15. Renaming, or undoing or redoing it, never changes what my next key acts on.
 
 ## Other rules
 - A machine works when every slot of its model holds a good part. A bad bezel counts like a bad board.
@@ -102,7 +103,8 @@ Correcting a model can clash with rule 2, and the ticket doesn't say what then. 
   is refused. Kinds of part are put in lower case, whether they're typed or read from a file, and
   renaming one renames it in every model.
 - The selection stays on its row when rows come and go above it. If its part goes, it stays at that
-  slot, or in that bin.
+  slot, or in that bin. In someone else's version, it goes to the nearest row that looks the same.
+- Renaming moves no row on either screen, and what was unfolded stays unfolded.
 - `p` is refused whenever the sheet and the cart name the same file in the same folder, whether or not
   that file exists.
 - Undo goes back 100 changes, and only within one run.

@@ -156,7 +156,9 @@ Many of these tests draw carts from a random history of changes, with long plans
   trade across models. Its message, and that one `u` takes it back.
 - That a file's own "tray" becomes the Tray.
 - That a saved file is always accepted, and that the JSON gives back the same models, fits, machines,
-  bins and parts. That renaming changes one name and nothing else.
+  bins and parts.
+- That renaming changes one name and nothing else. That renaming, or undoing or redoing it, leaves each
+  screen's rows, what's unfolded and what's selected as they were.
 - That a save never overwrites a file that can't be read, or a version that you haven't seen, and
   leaves a whole file after a disk fault or a power cut.
 - That a change is either saved, or else warned of on the screen and printed at the end.

@@ -36,13 +36,22 @@ pub table Screen | key: Char | title: Str {
   bench          | '3'       | "Bench"
 }
 
+// How one version of the workshop came from another, which says how their rows match up.
+pub type Change =
+  | edited    // Each part has kept its id, and each machine, bin and model its name.
+  | renamed   // Each row has kept its position.
+  | replaced  // It's from someone else's file, so its ids say nothing.
+
+// A version to go back or forward to, and the change that's undone or redone on the way.
+data Step { shop: Frozen<Workshop>, change: Change }
+
 pub type App {
   pub readonly shop: Frozen<Workshop>,
   pub readonly totals: Totals,
   pub readonly sheet: Frozen<List<Text>>,
   pub readonly revision: Int = 0,  // goes up whenever `shop` changes
-  past: List<Frozen<Workshop>> = [],
-  undone: List<Frozen<Workshop>> = [],
+  past: List<Step> = [],
+  undone: List<Step> = [],
   pub dialog: Dialog? = none,
   pub notice: Notice? = none,
   pub save_warning: Text? = none,    // stays until a save succeeds
@@ -68,53 +77,58 @@ pub fn App.new(take shop: Workshop) -> App {
 }
 
 // Makes the whole change as one step that can be undone, or else none of it, and says which.
-pub fn App.change(edit self, done: Str, change: fn(edit Workshop) fails Refusal) -> Bool {
+pub fn App.change(
+  edit self,
+  done: Str,
+  make: fn(edit Workshop) fails Refusal,
+  change: Change = :edited,
+) -> Bool {
   claim result or identical(@shop, old @shop)
 
   var changed: Workshop = @shop
-  change(edit changed) catch refusal {
+  make(edit changed) catch refusal {
     @notice = :refused("{refusal}")
     return false
   }
 
-  @adopt(changed)
+  @adopt(changed, change)
   @notice = :done(done)
   true
 }
 
 // Shows the workshop that someone else has saved. The technician's own is one undo away.
 pub fn App.give_way_to(edit self, take theirs: Workshop) {
-  @adopt(theirs)
+  @adopt(theirs, :replaced)
   @dialog = :changed_elsewhere
   @notice = none
   @save_warning = "Not saved: this is someone else's version. u brings back yours."
 }
 
-fn App.adopt(edit self, take shop: Workshop) {
+fn App.adopt(edit self, take shop: Workshop, change: Change) {
   if @past.size == max_undo_steps { _ = @past.remove(0) }
-  @past.push(@shop)
+  @past.push(Step { shop: @shop, change })
   @undone.clear()
-  @set_shop(Frozen.of(shop))
+  @set_shop(Frozen.of(shop), change)
 }
 
 pub fn App.undo(edit self) {
   earlier = @past.pop() else return @refuse("There's nothing to undo.")
-  @undone.push(@shop)
-  @set_shop(earlier)
+  @undone.push(Step { ..earlier, shop: @shop })
+  @set_shop(earlier.shop, earlier.change)
   @notice = :done("Undone. U redoes it.")
 }
 
 pub fn App.redo(edit self) {
   later = @undone.pop() else return @refuse("There's nothing to redo.")
-  @past.push(@shop)
-  @set_shop(later)
+  @past.push(Step { ..later, shop: @shop })
+  @set_shop(later.shop, later.change)
   @notice = :done("Redone.")
 }
 
 pub fn App.refuse(edit self, reason: Str) { @notice = :refused(reason) }
 
-fn App.set_shop(edit self, take shop: Frozen<Workshop>) {
-  @keep_selection(shop)
+fn App.set_shop(edit self, take shop: Frozen<Workshop>, change: Change) {
+  if change is :renamed { @keep_unfolded(shop) } else { @keep_selection(shop, change is :edited) }
   @totals = Totals.of(shop)
   @sheet = Frozen.of(sheet.lines(shop))
   @shop = shop
@@ -122,11 +136,23 @@ fn App.set_shop(edit self, take shop: Frozen<Workshop>) {
 }
 
 // Rows come and go above the selection, and the next key mustn't act on a different one.
-fn App.keep_selection(edit self, next: Workshop) {
-  @cart_row = outline.follow_row(@cart_row, @shop, next, @unfolded)
+fn App.keep_selection(edit self, next: Workshop, shares_ids: Bool) {
+  @cart_row = outline.follow_row(@cart_row, @shop, next, @unfolded, shares_ids)
   if modeling.rows(@shop).get(@model_row) is some(row)
       and modeling.rows(next).find(row) is some(at) {
     @model_row = at
+  }
+}
+
+// The two names trade places, since the new one may be that of something that undo can bring back.
+fn App.keep_unfolded(edit self, renamed: Workshop) {
+  holders = outline.holders(renamed)
+  for at, was in outline.holders(@shop) {
+    now = holders[at]
+    if @unfolded.has(was) == @unfolded.has(now) { continue }
+    for holder in [was, now] {
+      if not @unfolded.add(holder) { _ = @unfolded.swap_remove(holder) }
+    }
   }
 }
 

@@ -1,6 +1,6 @@
 // The cart as an outline: machines and bins, with the parts of those that are unfolded.
-import ./layout { Holder, PartId, Spot }
-import ./workshop { Stage, Workshop }
+import ./layout { Holder, PartId, Place, Spot }
+import ./workshop { Part, Stage, Workshop }
 
 // A part that moves has two rows: one where it is today, and one where it's planned to be.
 pub type Row = heading(Holder) | part(PartId, Stage) | gap(Spot)
@@ -19,8 +19,15 @@ fn section(shop: Workshop, unfolded: Set<Holder>, holder: Holder) -> List<Row> {
 }
 
 // Returns the position after a change of the row that was at `at`. If that row is gone, its slot
-// stands in for it, or else the nearest row of its machine or bin.
-pub fn follow_row(at: Size, before: Workshop, after: Workshop, unfolded: Set<Holder>) -> Size {
+// stands in for it, or else the nearest row of its machine or bin. Unless the two workshops share
+// their ids, a part's row is taken to be the nearest that looks the same.
+pub fn follow_row(
+  at: Size,
+  before: Workshop,
+  after: Workshop,
+  unfolded: Set<Holder>,
+  shares_ids: Bool,
+) -> Size {
   earlier = rows(before, unfolded)
   row = earlier.get(at) else return at
   (holder, spot) = (row.holder(before), row.spot(before))
@@ -28,9 +35,25 @@ pub fn follow_row(at: Size, before: Workshop, after: Workshop, unfolded: Set<Hol
   old_start = earlier.find(:heading(holder)) else panic("every holder has a heading")
 
   nearby = section(after, unfolded, holder)
-  same_row = nearby.find_where(other => other == row and other.spot(after) == spot)
+  same_row = if shares_ids or row is not :part(_, _) {
+    nearby.find_where(other => other == row and other.spot(after) == spot)
+  } else {
+    var alike = List<Size>()
+    for position, other in nearby {
+      if other.looks(after) == row.looks(before) { alike.push(position) }
+    }
+
+    alike.min_by(position => (old_start + position - at).abs())
+  }
+
   same_slot = nearby.find_where(other => spot is not none and other.spot(after) == spot)
   start + (same_row else same_slot else min(at - old_start, nearby.size - 1))
+}
+
+// All that the screen shows of a part's row.
+fn Row.looks(self, shop: Workshop) -> (Stage, Part, Place, Place)? {
+  :part(id, stage) = self else return none
+  (stage, shop.part(id), shop.place(id, :today), shop.place(id, :planned))
 }
 
 fn contents(shop: Workshop, holder: Holder) -> List<Row> {

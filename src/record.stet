@@ -118,7 +118,7 @@ pub proof fn parts_read_back(shop: Workshop, entry: Entry) {
 pub type Subject = machine | bin | model | kind
 
 // Passes every name in the record to `change`, once for each time that it appears.
-pub fn Record.edit_names(edit self, change: fn(Subject, edit Text)) {
+fn Record.edit_names(edit self, change: fn(Subject, edit Text)) {
   for edit listed in @models {
     change(:model, edit listed.name)
     for edit slot in listed.slots {
