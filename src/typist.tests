@@ -33,6 +33,12 @@ pub fn choices(user: Typist) -> List<Text> {
   menu.choices.map(choice => "{choice.label} {choice.detail}".words().list().join(" "))
 }
 
+// Returns the labels that the open menu shows for what has been typed.
+pub fn listed(user: Typist) -> List<Text> {
+  some(:menu(menu)) = user.state.dialog else panic("no menu is open")
+  menu.matches().map(at => menu.choices[at].label)
+}
+
 // Quits, and starts again from the file.
 pub fn restart(edit user: Typist) {
   user = Typist.new(record.decode(record.encode(user.state.shop)))
