@@ -105,6 +105,9 @@ Correcting a model can clash with rule 2, and the ticket doesn't say what then. 
 - The selection stays on its row when rows come and go above it. If its part goes, it stays at that
   slot, or in that bin. In someone else's version, it goes to the nearest row that looks the same.
 - Renaming moves no row on either screen, and what was unfolded stays unfolded.
+- When what's typed in a menu is the whole name of a machine, bin or model there, in any case, its lines
+  come first and the first is selected. The other matches keep their order. "the Spares bin" is a line
+  for Spares, a part is one for its model, a fit for the other model, and "Give up on CB-1" for CB-1.
 - `p` is refused whenever the sheet and the cart name the same file in the same folder, whether or not
   that file exists.
 - Undo goes back 100 changes, and only within one run.

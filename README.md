@@ -17,7 +17,8 @@ To start your own cart, name a file that doesn't exist yet. Changes are saved as
 
 ## Keys
 `1`, `2` and `3` switch screens, the arrows move, `u` undoes, `U` redoes and `q` quits. The bottom of
-the screen lists the keys for the selected row.
+the screen lists the keys for the selected row. In a menu, typing narrows the list, and the whole name
+of a machine, bin or model puts it first.
 
 | Screen | Key | What it does |
 |-|-|-|
@@ -159,6 +160,7 @@ Many of these tests draw carts from a random history of changes, with long plans
   bins and parts.
 - That renaming changes one name and nothing else. That renaming, or undoing or redoing it, leaves each
   screen's rows, what's unfolded and what's selected as they were.
+- That typing a whole name puts its lines first, in each menu of machines, bins or models.
 - That a save never overwrites a file that can't be read, or a version that you haven't seen, and
   leaves a whole file after a disk fault or a power cut.
 - That a change is either saved, or else warned of on the screen and printed at the end.

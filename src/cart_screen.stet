@@ -51,10 +51,11 @@ fn find(edit state: App) {
   choices = outline.holders(state.shop).map(holder => match holder {
     :machine(tag) => Choice {
       label: tag,
+      name: tag,
       detail: health(state.shop, tag).text,
       action: :go_to(holder),
     }
-    :bin(name) => Choice { label: name, detail: "bin", action: :go_to(holder) }
+    :bin(name) => Choice { label: name, name, detail: "bin", action: :go_to(holder) }
   })
 
   state.offer("Find a machine or a bin", choices, "There's nothing to find.")

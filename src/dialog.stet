@@ -27,7 +27,12 @@ pub type Purpose =
 // Offers choices, which typing narrows down.
 pub data Menu { title: Text, choices: Frozen<List<Choice>>, filter: Text = "", selected: Size = 0 }
 
-pub data Choice { label: Text, detail: Text = "", action: Action }
+pub data Choice {
+  label: Text,
+  name: Text?,  // of the machine, bin or model that it offers
+  detail: Text = "",
+  action: Action,
+}
 
 pub type Action =
   | go_to(Holder)
@@ -46,13 +51,19 @@ pub data Proposal { title: Text, lines: List<Text>, moves: List<Move> }
 // A machine to tick off, with all those that it waits for.
 pub data Batch { machine: Text, donors: List<Text> }
 
-// Returns the positions of the choices whose label holds what was typed, in any case.
+// Returns the positions of the choices whose label holds what was typed, in any case. Those whose
+// whole name it is come first.
 pub fn Menu.matches(self) -> List<Size> {
   wanted = unicode.name_key(@filter)
-  var found = List<Size>()
+  var named = List<Size>(), others = List<Size>()
   for at, choice in @choices {
-    if wanted.is_empty() or unicode.name_key(choice.label).contains(wanted) { found.push(at) }
+    if wanted.is_empty() {
+      others.push(at)
+    } else if unicode.name_key(choice.label).contains(wanted) {
+      is_named = choice.name is some(name) and unicode.name_key(name) == wanted
+      if is_named { named.push(at) } else { others.push(at) }
+    }
   }
 
-  found
+  named + others
 }

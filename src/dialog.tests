@@ -79,19 +79,13 @@ table Opener   | start_row: Size | keys: Str {
 // Works out what a line offers from what choosing it would do, and not from what it says.
 fn offered(shop: Workshop, opener: Opener, action: Action) -> Text {
   match action {
-    :go_to(holder) | :tick_off(holder) => name_of(holder)
+    :go_to(holder) | :tick_off(holder) => holder.name()
     :add_machine(name) | :correct_model(_, name) | :give_up(name) => name
     :add_part(design, _) => design.model
-    :move(_, place) if opener is :destinations => name_of(place.holder())
-    :move(id, _) => name_of(shop.place(id, :today).holder())
+    :move(_, place) if opener is :destinations => place.holder().name()
+    :move(id, _) => shop.place(id, :today).holder().name()
     :toggle_fit(design, host, listed_for) => if design == listed_for { host } else { design.model }
     :toggle_cover(_, _) => panic("a cover isn't a machine, a bin or a model")
-  }
-}
-
-fn name_of(holder: Holder) -> Text {
-  match holder {
-    :machine(name) | :bin(name) => name
   }
 }
 

@@ -27,6 +27,12 @@ pub fn Place.holder(self) -> Holder {
   }
 }
 
+pub fn Holder.name(self) -> Text {
+  match self {
+    :machine(name) | :bin(name) => name
+  }
+}
+
 pub fn Holder.place_for(self, kind: Str) -> Place {
   match self {
     :machine(tag) => :slot(Spot { machine: tag, kind })

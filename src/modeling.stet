@@ -78,7 +78,7 @@ pub fn choose_covers(edit state: App, design: Design) {
 
   // By name, so that the list holds still when a tick reorders the slots.
   choices = others.sorted().map(kind => {
-    Choice { label: ticked(under.has(kind), kind), action: :toggle_cover(design, kind) }
+    Choice { label: ticked(under.has(kind), kind), name: none, action: :toggle_cover(design, kind) }
   })
 
   state.offer("What has to come out to reach the {design}?", choices, "It has no other parts.")
@@ -102,7 +102,7 @@ pub fn choose_fits(edit state: App, design: Design) {
     if other.kind != design.kind or other == design { continue }
     for (part, host) in [(design, other.model), (other, design.model)] {
       label = ticked(state.shop.catalog.fits(part, host), "{part} fits {host}")
-      choices.push(Choice { label, action: :toggle_fit(part, host, design) })
+      choices.push(Choice { label, name: other.model, action: :toggle_fit(part, host, design) })
     }
   }
 

@@ -29,6 +29,7 @@ pub fn choose_destination(edit state: App, id: PartId) {
     })
     .map(place => Choice {
       label: "{place}",
+      name: place.holder().name(),
       detail: effect(state.shop, id, place),
       action: :move(id, place),
     })
@@ -57,7 +58,12 @@ pub fn choose_donor(edit state: App, spot: Spot) {
 pub fn replace_or_give_up(edit state: App, spot: Spot) {
   others = donor_choices(state.shop, spot)
   title = if others.is_empty() { no_donors(spot) } else { donors_title(spot) }
-  last = Choice { label: "Give up on {spot.machine}", action: :give_up(spot.machine) }
+  last = Choice {
+    label: "Give up on {spot.machine}",
+    name: spot.machine,
+    action: :give_up(spot.machine),
+  }
+
   state.dialog = :menu(Menu { title, choices: Frozen.of(others + [last]) })
 }
 
@@ -77,6 +83,7 @@ fn donor_choices(shop: Workshop, spot: Spot) -> List<Choice> {
 
     Choice {
       label: "{source}",
+      name: source.holder().name(),
       detail: "{"{candidate.extra_minutes}".pad_start(3)} min more  {about}",
       action: :move(candidate.part, :slot(spot)),
     }

@@ -9,7 +9,7 @@ import ./workshop { Condition, Part, Workshop }
 
 pub fn choose_model(edit state: App) {
   choices = state.shop.catalog.models.keys()
-    .map(name => { Choice { label: name, action: :add_machine(name) } })
+    .map(name => { Choice { label: name, name, action: :add_machine(name) } })
 
   state.offer("Which model is the new machine?", choices, "Add a model first: press 2, and then a.")
 }
@@ -26,9 +26,9 @@ pub fn add_machine(edit state: App, tag: Str, model: Str) {
 
 pub fn choose_other_model(edit state: App, tag: Text) {
   present = state.shop.model_name(tag)
-  choices = state.shop.catalog.models.keys()
-    .filter(name => name != present)
-    .map(name => { Choice { label: name, action: :correct_model(tag, name) } })
+  choices = state.shop.catalog.models.keys().filter(name => name != present).map(name => {
+    Choice { label: name, name, action: :correct_model(tag, name) }
+  })
 
   state.offer("Which model is {tag} really?", choices, "There's no other model.")
 }
@@ -75,7 +75,7 @@ pub fn choose_design(edit state: App, place: Place) {
   choices = state.shop.catalog.designs()
     .filter(design => state.shop.takes(place, design))
     .map(design => {
-      Choice { label: "{design}", action: :add_part(design, place) }
+      Choice { label: "{design}", name: design.model, action: :add_part(design, place) }
     })
 
   state.offer("Which part is in {place}?", choices, "Add a model first: press 2, and then a.")

@@ -8,6 +8,7 @@ import ./schedule { closing_order }
 pub fn choose_machine(edit state: App) {
   choices = closing_order(state.shop).map(work => Choice {
     label: work.machine,
+    name: work.machine,
     detail: "{"{work.minutes()}".pad_start(3)} min",
     action: :tick_off(:machine(work.machine)),
   })
