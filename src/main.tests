@@ -193,6 +193,44 @@ test "a change is saved, or else the screen says so and it's printed, whatever h
   })
 }
 
+type Trouble = no_trouble | full_disk | damage | their_save
+
+// A search takes no time here. So this goes by what had been done when its answer appeared, since a
+// real one could have kept the program from doing any more.
+test "no search begins until every change is in the file, or the screen has said that it isn't"
+    with scenarios {
+  set_time_limit(120s)
+  scenarios.run(main, autostart: false, () => {
+    write_file("cart.json", record.encode(cart(["a1 screen", "a2 board"])))
+    program = start()
+    trouble = each(Trouble.all)
+    match trouble {
+      :no_trouble => {}
+      :full_disk => main_host().edit_disk(disk => disk.free_bytes = 0)
+      :damage => write_file("cart.json", "half an edit")
+      :their_save => write_file("cart.json", record.encode(cart(["b1 screen", "b2 board"])))
+    }
+
+    program.type_text("bShelf\r/a1\r")
+    _ = tasks.sleep(each(10ms, 200ms, 1s))
+    program.type_text(each("S", "s", "SS"))
+    answer = "turns it down"
+    for _ in 0..200 {
+      if program.terminal_output().contains(answer) { break }
+      _ = tasks.sleep(5ms)
+    }
+
+    program.signal(:kill)
+    (earlier, later) = program.terminal_output().cut_text(answer)
+    expect (later is none) == (trouble is :their_save)
+    if trouble is :no_trouble {
+      expect saved_cart().bins.has("Shelf")
+    } else {
+      expect earlier.contains("Not saved")
+    }
+  })
+}
+
 test "on a full disk the screen warns, the file stays, and the cart is printed at the end"
     with scenarios {
   scenarios.run(main, autostart: false, () => {
