@@ -32,6 +32,8 @@ Correcting a model can clash with rule 2, and the ticket doesn't say what then. 
 14. A part that's pushed out is always planned for Spares if it's good and for Scrap if it's bad, in
     whatever order I mark and plan.
 15. Renaming, or undoing or redoing it, never changes what my next key acts on.
+16. What the screen has confirmed is never lost without my being told, even if the program is told to
+    end during a search.
 
 ## Other rules
 - A machine works when every slot of its model holds a good part. A bad bezel counts like a bad board.
@@ -110,6 +112,9 @@ Correcting a model can clash with rule 2, and the ticket doesn't say what then. 
   for Spares, a part is one for its model, a fit for the other model, and "Give up on CB-1" for CB-1.
 - `p` is refused whenever the sheet and the cart name the same file in the same folder, whether or not
   that file exists.
+- `S`, and `s` on a machine, save the cart before they search. If that fails, the warning is drawn
+  first, and a key in that instant calls the search off. If someone else has changed the file, their
+  version is shown, and there's no search. A signal ends the program without waiting for a search.
 - Undo goes back 100 changes, and only within one run.
 - If someone else has changed the file, the next save leaves it alone, shows their version and says
   so until the save after that. Undo brings back one's own. Leaving without an undo or another change

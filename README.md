@@ -63,7 +63,8 @@ the Models screen, or record the part as taken out, and try again.
   screen, and the only spare screen fits a1 but not b1, while a1's fits b1. Only a1 is mended, and you
   have to plan the relay yourself.
 - The search always does all its rounds, and the screen waits for it. 140 machines take about 2 s with
-  5 models of 12 parts, but 27 s with 20 models of 25 parts that are mostly shared.
+  5 models of 12 parts, but 27 s with 20 models of 25 parts that are mostly shared. The cart is saved
+  first, or the screen warns that it can't be.
 
 ## What's proved
 These proofs are about the cart and the changes to it. They don't rule out a crash. That a key makes
@@ -163,7 +164,8 @@ Many of these tests draw carts from a random history of changes, with long plans
 - That typing a whole name puts its lines first, in each menu of machines, bins or models.
 - That a save never overwrites a file that can't be read, or a version that you haven't seen, and
   leaves a whole file after a disk fault or a power cut.
-- That a change is either saved, or else warned of on the screen and printed at the end.
+- That a change is either saved, or else warned of on the screen and printed at the end. That it's
+  saved or warned of before a search begins, and isn't lost to a signal during a long one.
 - That the plan has just the moves that you asked for and the pushes that they need, after any run of
   moves, marks, cancels, removals, suggestions, undos and restarts. That a file keeps whose move each
   is.

@@ -45,6 +45,9 @@ pub type Change =
 // A version to go back or forward to, and the change that's undone or redone on the way.
 data Step { shop: Frozen<Workshop>, change: Change }
 
+// Asks for donors for these machines. With none to suggest, the screen says `otherwise`.
+pub data Search { machines: List<Text>, otherwise: Text }
+
 pub type App {
   pub readonly shop: Frozen<Workshop>,
   pub readonly totals: Totals,
@@ -54,8 +57,9 @@ pub type App {
   undone: List<Step> = [],
   pub dialog: Dialog? = none,
   pub notice: Notice? = none,
-  pub save_warning: Text? = none,    // stays until a save succeeds
-  pub wants_printing: Bool = false,  // for main, which has the files
+  pub save_warning: Text? = none,     // stays until a save succeeds
+  pub wants_printing: Bool = false,   // for main, which has the files
+  pub wanted_search: Search? = none,  // for main, which saves first
   pub unfolded: Set<Holder> = Set(),
   pub screen: Screen,
   pub cart_row: Size = 0,
@@ -100,6 +104,7 @@ pub fn App.change(
 pub fn App.give_way_to(edit self, take theirs: Workshop) {
   @adopt(theirs, :replaced)
   @dialog = :changed_elsewhere
+  @wanted_search = none
   @notice = none
   @save_warning = "Not saved: this is someone else's version. u brings back yours."
 }

@@ -9,9 +9,11 @@ import system
 import terminal
 import extra/term_ui as ui
 import ./app { App }
+import ./planning
 import ./record
 import ./sheet
 import ./storage { Storage }
+import ./suggestion
 import ./view
 import ./workshop { Workshop }
 
@@ -28,24 +30,46 @@ Options is cli.Cli { file as "FILE", sheet as "--sheet OUT" }
 const time_to_stop = 5s
 const save_interval = 250ms
 
+// Any timer would do, since the screen is drawn before one falls due.
+const time_to_draw = 50ms
+
 // Only these two write to a file, so no later feature can get past the checks that they make.
 claim never uses files except [files.read, Storage.save, print_sheet]
+
+// No later feature can start a search without saving first, either.
+claim never uses suggestion.suggest except [save_and_search]
 
 type State {
   app: App,
   file: Storage,
   sheet_path: Path,
   saved_revision: Int = 0,
+  has_unseen_warning: Bool = false,  // A save has failed, and the screen may not say so yet.
   // The technician's version, from when it gives way to someone else's until the next save.
   displaced: Frozen<Workshop>? = none,
 }
 
 fn State.is_unsaved(self) -> Bool { @app.revision != @saved_revision }
 
-// After a failure the work goes on, with a warning, and the save is tried again.
 fn autosave(edit state: State) {
-  if not state.is_unsaved() or not ui.every("save", save_interval) { return }
+  if state.is_unsaved() and ui.every("save", save_interval) { save(edit state) }
+  if state.has_unseen_warning and ui.after("warning", time_to_draw) {
+    state.has_unseen_warning = false
+  }
+}
+
+// The screen and the timers wait for a search, however long it takes. So it only begins once the
+// cart is in the file, or the screen says that it isn't.
+fn save_and_search(edit state: State) {
+  if state.app.wanted_search is none or state.has_unseen_warning { return }
+  if state.is_unsaved() { save(edit state) }
+  if not state.has_unseen_warning { planning.run_search(edit state.app) }
+}
+
+// After a failure the work goes on, with a warning, and the save is tried again.
+fn save(edit state: State) {
   outcome = state.file.save(state.app.shop) catch failure {
+    if state.app.save_warning is none { state.has_unseen_warning = true }
     state.app.save_warning = "Not saved: {failure.reason}"
     return
   }
@@ -114,6 +138,7 @@ fn run_on_screen(edit state: State) -> u8 {
       view.show(edit draft.app)
       if draft.app.wants_printing { print_sheet(edit draft) }
       autosave(edit draft)
+      save_and_search(edit draft)
     })
   })
 

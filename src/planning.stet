@@ -1,5 +1,6 @@
 // What the technician does to the plan.
-import ./app { App }
+import cores
+import ./app { App, Search }
 import ./dialog { Choice, Menu, Proposal }
 import ./donors
 import ./layout { PartId, Place, Spot }
@@ -91,17 +92,22 @@ fn donor_choices(shop: Workshop, spot: Spot) -> List<Choice> {
 }
 
 pub fn suggest_for_machine(edit state: App, tag: Text) {
-  propose(edit state, [tag], "The bins and the broken machines can't spare all that {tag} needs.")
+  otherwise = "The bins and the broken machines can't spare all that {tag} needs."
+  state.wanted_search = Search { machines: [tag], otherwise }
 }
 
 pub fn suggest_for_cart(edit state: App) {
   otherwise = "No more machines can be made whole from the parts that are free."
-  propose(edit state, state.shop.machines.keys(), otherwise)
+  state.wanted_search = Search { machines: state.shop.machines.keys(), otherwise }
 }
 
-fn propose(edit state: App, wanted: [Text], otherwise: Str) {
-  moves = suggestion.suggest(state.shop, wanted)
-  if moves.is_empty() { return state.refuse(otherwise) }
+// Runs the search that's wanted, if any, and proposes its moves. It runs on another thread, so that
+// a signal ends the wait, and leaves time to save or print the cart.
+pub fn run_search(edit state: App) {
+  search = state.wanted_search.take() else return
+  shop = state.shop
+  moves = cores.compute(() => suggestion.suggest(shop, search.machines)) else return
+  if moves.is_empty() { return state.refuse(search.otherwise) }
 
   var after: Workshop = copy state.shop
   suggestion.plan_moves(edit after, moves) catch _ { panic("a suggested part fits") }

@@ -1,6 +1,7 @@
 // Types into the view, with no terminal.
 import extra/term_ui as ui
 import ./app { App }
+import ./planning
 import ./record
 import ./view
 import ./workshop { Workshop }
@@ -20,7 +21,12 @@ pub fn Typist.new(take shop: Workshop) -> Typist {
 // Returns the screen after these keys.
 pub fn Typist.press(edit self, keys: Str) -> Text {
   @session.send_keys(keys)
-  @session.render((edit provider) => with ui.View = edit provider { view.show(edit @state) }).text()
+  @session
+    .render((edit provider) => with ui.View = edit provider {
+      view.show(edit @state)
+      planning.run_search(edit @state)
+    })
+    .text()
 }
 
 pub fn moves_and_minutes(user: Typist) -> (Int, Int) {

@@ -12,7 +12,11 @@ import ./model_screen
 // `if ui.is_pressed(…)` or `if ui.every(…)`.
 pub fn show(edit state: App) {
   ui.intercept_keys(event => {
-    if event is :key(_, _) { state.notice = none }
+    if event is :key(_, _) {
+      state.notice = none
+      state.wanted_search = none
+    }
+
     false
   })
 
