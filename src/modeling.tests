@@ -129,3 +129,39 @@ test "editing one fact about a model changes that one, and no other" (seed: Size
     expect inventory(state.shop) == inventory(before)
   }
 }
+
+const lenovo = "Lenovo 100e Chromebook 2nd Gen"
+
+fn with_three_lenovos() -> Typist {
+  var user = Typist.new(Workshop.new())
+  for chip in ["MTK", "AST", "Intel"] { _ = user.press("a{lenovo} {chip}\r") }
+  user
+}
+
+test "the list of fits shows both models' long names whole" {
+  var user = with_three_lenovos()
+  screen = user.press("{down.repeat(6)}f")
+  rows = screen.lines().filter_map(line => line.split_text("│").get(1)).map(row => "{row.trim()}")
+  expect rows[1..9] == [
+    "[ ] {lenovo} Intel screen",
+    "fits {lenovo} MTK",
+    "[ ] {lenovo} MTK screen",
+    "fits {lenovo} Intel",
+    "[ ] {lenovo} Intel screen",
+    "fits {lenovo} AST",
+    "[ ] {lenovo} AST screen",
+    "fits {lenovo} Intel",
+  ]
+}
+
+test "long names of models and machines keep their ends" {
+  var user = with_three_lenovos()
+  models = user.press("")
+  for chip in ["MTK", "AST", "Intel"] { expect models.contains(" {chip} ") }
+
+  machines = user.press("1a\rLCSD-2024-CB-0001\ra\rLCSD-2024-CB-0002\r")
+  expect machines.lines()
+      .filter_map(line => line.strip_prefix("▾ LCSD"))
+      .map(line => "{line.cut(' ').0.last_bytes(4)}")
+    == ["0001", "0002"]
+}
