@@ -1,6 +1,11 @@
-import ./helpers { cart, expect_same, random_cart }
+import unicode
+import ./catalog { Design }
+import ./helpers { cart, expect_same, part_in, random_cart, slot_of }
+import ./model { Model, typical_slots }
+import ./outline
 import ./record
 import ./typist { Typist, down, escape, has_line, up }
+import ./workshop { Workshop }
 
 test "the keys for the selected row are listed above those that always work" {
   var user = Typist.new(cart(["a1 screen"]))
@@ -41,4 +46,71 @@ test "every screen and dialog can be drawn at any size" (columns: u8, rows: u8) 
   user.session.resize((Int(columns), Int(rows)))
   for typed in ["\r", "s", "\r", "b", escape, "/", escape, "2", "3"] { _ = user.press(typed) }
   expect user.state.totals.whole_planned == 1 and user.state.screen is :bench
+}
+
+// Three models, two machines and a bin, whose names are "Q", the filler and a digit. The first
+// model's battery fits the others. The first machine gives its own to the second, whose own goes to
+// the bin.
+fn cart_of_long_names(filler: Str) -> Workshop {
+  names = List.filled_by(6, at => "Q{filler}{at}")
+  var shop = Workshop.new()
+  shop.change_catalog((edit models) => {
+    for name in names[..3] { models.add_model(name, Model.new(typical_slots[..2])) }
+    for host in names[1..3] {
+      models.set_fit(Design { model: names[0], kind: "battery" }, host, true)
+    }
+  })
+
+  for tag in names[3..5] { shop.add_machine(tag, names[0]) }
+  shop.add_bin(names[5])
+  shop.plan_move(part_in(shop, names[4], "battery"), :bin(names[5]))
+  shop.plan_move(part_in(shop, names[3], "battery"), slot_of(names[4], "battery"))
+  shop
+}
+
+// Returns the last digit of each name on the screen, once it has checked how the name is shown.
+fn name_ends(screen: Str, filler: Str) -> Text {
+  shown = screen.words().filter(word => word.starts_with("Q")).map(word => word.trim_suffix(","))
+  for name in shown {
+    if name.cut_text("…") is (start, some(end)) {
+      expect "Q{filler}".starts_with(start) and filler.ends_with(end[..end.size - 1])
+      expect unicode.display_width(end) >= unicode.display_width(start)
+    } else {
+      expect name[..name.size - 1] == "Q{filler}"
+    }
+  }
+
+  shown.map(name => name.last_bytes(1)).join("")
+}
+
+test "at any width, each name in an outline is whole, or has lost only its middle" (
+  length: u8,
+  extra_columns: u8,
+  is_wide: Bool,
+) {
+  filler = (if is_wide { "箱" } else { "x" }).repeat(length % 64)
+  var user = Typist.new(cart_of_long_names(filler))
+  user.state.unfolded = Set.of(outline.holders(user.state.shop))
+  for columns in [80, 60 + Int(extra_columns)] {
+    user.session.resize((columns, 24))
+    expect name_ends(user.press("1"), filler) == "30" + "004" + "40" + "00503" + "504"
+    models = name_ends(user.press("2"), filler)
+    expect models == "01212" or (columns < 80 and models == "0112")
+  }
+}
+
+test "at any width, the selected fit is shown whole" (
+  length: u8,
+  extra_columns: u8,
+  is_wide: Bool,
+) {
+  filler = (if is_wide { "箱x" } else { "xx " }).repeat(length % 40)
+  var user = Typist.new(cart_of_long_names(filler))
+  user.session.resize((40 + Int(extra_columns), 24))
+  _ = user.press("2{down}{down}f")
+  for at, label in typist.listed(user) {
+    screen = user.press(if at == 0 { "" } else { down })
+    inside = screen.lines().filter_map(line => line.split_text("│").get(1)).join("")
+    expect inside.replace("┃", "").replace(" ", "").contains(label.replace(" ", ""))
+  }
 }
