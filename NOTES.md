@@ -110,6 +110,9 @@ Correcting a model can clash with rule 2, and the ticket doesn't say what then. 
 - When what's typed in a menu is the whole name of a machine, bin or model there, in any case, its lines
   come first and the first is selected. The other matches keep their order. "the Spares bin" is a line
   for Spares, a part is one for its model, a fit for the other model, and "Give up on CB-1" for CB-1.
+- On the Cart and Models screens, a tag, a bin's name or a model's name that's too long for its column
+  loses its middle to "…", and keeps at least as much of its end as of its start. The names under "Also
+  fits" share that column, down to 11 columns each. If more are left, the list ends in ", …".
 - `p` is refused whenever the sheet and the cart name the same file in the same folder, whether or not
   that file exists.
 - `S`, and `s` on a machine, save the cart before they search. If that fails, the warning is drawn

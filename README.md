@@ -58,6 +58,9 @@ Planned moves carry on, except any that no longer fit, which are dropped and nam
 holds another model's part that doesn't fit the new one, the correction is refused. List that fit on
 the Models screen, or record the part as taken out, and try again.
 
+On the Cart and Models screens, a name that's too long for its column loses its middle to "…". Names
+that differ only in the middle may then still look alike, until you widen the window.
+
 ## Limits of the suggestions
 - A suggestion never takes a part from a machine that it mends. Say that a1 needs a battery and b1 a
   screen, and the only spare screen fits a1 but not b1, while a1's fits b1. Only a1 is mended, and you
@@ -183,4 +186,4 @@ Many of these tests draw carts from a random history of changes, with long plans
 | donors, suggestion, search, matching, vetting | Which parts are free, the search for repairs, and the check of its answer |
 | record, to_record, from_record, storage | The saved file |
 | app, dialog, outline, recording, modeling, planning, ticking, renaming | The interface's state and actions |
-| view, cart_screen, model_screen, bench_screen, dialog_view, look | The screens and keys |
+| view, cart_screen, model_screen, bench_screen, dialog_view, look, shortening | The screens and keys |

@@ -10,6 +10,7 @@ import ./outline { Row }
 import ./planning
 import ./recording
 import ./renaming
+import ./shortening { shorten }
 import ./ticking
 import ./workshop { Stage, Workshop }
 
@@ -24,7 +25,9 @@ const columns = [
 pub fn show(edit state: App) -> Row {
   rows = state.cart_rows()
   state.cart_row = ui.table_list("cart", columns, rows.size, state.cart_row, (at, column) => {
-    ui.styled_text([cells(state, rows[at])[column]], wraps: false)
+    ui.with_size(height: :fixed(1), (width, _) => {
+      ui.styled_text([cells(state, rows[at], width)[column]], wraps: false)
+    })
   })
 
   row = rows[state.cart_row]
@@ -122,12 +125,13 @@ fn record_keys(edit state: App, row: Row) {
   }
 }
 
-fn cells(state: App, row: Row) -> [Run; 4] {
+// Each name is shortened to suit a column of this width.
+fn cells(state: App, row: Row, width: Size) -> [Run; 4] {
   arrow = if state.unfolded.has(row.holder(state.shop)) { "▾" } else { "▸" }
   match row {
     :heading(:machine(tag)) => [
-      strong("{arrow} {tag}"),
-      plain(state.shop.model_name(tag)),
+      strong(marked(arrow, tag, width)),
+      plain(shorten(state.shop.model_name(tag), width)),
       health(state.shop, tag),
       outcome(state.shop, tag),
     ]
@@ -135,16 +139,18 @@ fn cells(state: App, row: Row) -> [Run; 4] {
       today = state.shop.bin_contents(name, :today).size
       planned = state.shop.bin_contents(name, :planned).size
       [
-        strong("{arrow} {name}"),
+        strong(marked(arrow, name, width)),
         muted("bin"),
         plain(today.with_noun("part", "parts")),
         moving(if planned == today { "" } else { planned.with_noun("part", "parts") }),
       ]
     }
-    :part(id, stage) => part_cells(state.shop, id, stage)
+    :part(id, stage) => part_cells(state.shop, id, stage, width)
     :gap(spot) => [plain("    {spot.kind}"), plain(""), bad("missing"), plain("")]
   }
 }
+
+fn marked(arrow: Str, name: Str, width: Size) -> Text { "{arrow} {shorten(name, width - 2)}" }
 
 fn health(shop: Workshop, tag: Str) -> Run {
   faults = shop.faults(tag, :today)
@@ -164,21 +170,24 @@ fn outcome(shop: Workshop, tag: Str) -> Run {
   }
 }
 
-fn part_cells(shop: Workshop, id: PartId, stage: Stage) -> [Run; 4] {
+fn part_cells(shop: Workshop, id: PartId, stage: Stage, width: Size) -> [Run; 4] {
   part = shop.part(id)
   condition = if part.condition is :good { good("good") } else { bad("bad") }
+  model = muted(shorten(part.design.model, width))
   match stage {
     :today => [
       plain("    {part.design.kind}"),
-      muted(part.design.model),
+      model,
       condition,
-      moving(if shop.is_moving(id) { "→ {shop.place(id, :planned)}" } else { "" }),
+      moving(
+        if shop.is_moving(id) { marked("→", "{shop.place(id, :planned)}", width) } else { "" }
+      ),
     ]
     :planned => [
       moving("  + {part.design.kind}"),
-      muted(part.design.model),
+      model,
       condition,
-      moving("← {shop.place(id, :today)}"),
+      moving(marked("←", "{shop.place(id, :today)}", width)),
     ]
   }
 }

@@ -6,6 +6,7 @@ import ./catalog { Design }
 import ./look { muted, plain, strong }
 import ./modeling { Row }
 import ./renaming
+import ./shortening { shorten, shorten_list }
 import ./workshop { Workshop }
 
 const columns = [
@@ -24,7 +25,9 @@ pub fn show(edit state: App) {
     ui.spacer()
   } else {
     state.model_row = ui.table_list("models", columns, rows.size, state.model_row, (at, column) => {
-      ui.styled_text([cells(state.shop, rows[at])[column]], wraps: false)
+      ui.with_size(height: :fixed(1), (width, _) => {
+        ui.styled_text([cells(state.shop, rows[at], width)[column]], wraps: false)
+      })
     })
 
     row_keys(edit state, rows[state.model_row])
@@ -63,11 +66,17 @@ fn slot_keys(edit state: App, design: Design) {
   if ui.is_pressed(:char('f'), help: "fits") { modeling.choose_fits(edit state, design) }
 }
 
-fn cells(shop: Workshop, row: Row) -> [Run; 4] {
+// Each name is shortened to suit a column of this width.
+fn cells(shop: Workshop, row: Row, width: Size) -> [Run; 4] {
   match row {
     :model(name) => {
       count = shop.machines.count((_, other) => other == name)
-      [strong(name), plain(""), plain(""), muted("({count.with_noun("machine", "machines")})")]
+      [
+        strong(shorten(name, width)),
+        plain(""),
+        plain(""),
+        muted("({count.with_noun("machine", "machines")})"),
+      ]
     }
     :slot(design) => {
       slot = modeling.slot_of(shop, design)
@@ -75,7 +84,7 @@ fn cells(shop: Workshop, row: Row) -> [Run; 4] {
         plain("    {slot.kind}"),
         plain("{slot.minutes} min"),
         plain(slot.under.join(", ")),
-        plain(shop.catalog.also_fits(design).join(", ")),
+        plain(shorten_list(shop.catalog.also_fits(design), width)),
       ]
     }
   }
