@@ -59,7 +59,8 @@ holds another model's part that doesn't fit the new one, the correction is refus
 the Models screen, or record the part as taken out, and try again.
 
 On the Cart and Models screens, a name that's too long for its column loses its middle to "…". Names
-that differ only in the middle may then still look alike, until you widen the window.
+that differ only in the middle may then still look alike, until you widen the window. The list of fits
+shows both models' names whole, on more than one row if need be.
 
 ## Limits of the suggestions
 - A suggestion never takes a part from a machine that it mends. Say that a1 needs a battery and b1 a
@@ -165,6 +166,7 @@ Many of these tests draw carts from a random history of changes, with long plans
 - That renaming changes one name and nothing else. That renaming, or undoing or redoing it, leaves each
   screen's rows, what's unfolded and what's selected as they were.
 - That typing a whole name puts its lines first, in each menu of machines, bins or models.
+- That a long name keeps its end in each column, and that a fit is shown whole.
 - That a save never overwrites a file that can't be read, or a version that you haven't seen, and
   leaves a whole file after a disk fault or a power cut.
 - That a change is either saved, or else warned of on the screen and printed at the end. That it's

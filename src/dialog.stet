@@ -31,6 +31,8 @@ pub data Choice {
   label: Text,
   name: Text?,  // of the machine, bin or model that it offers
   detail: Text = "",
+  // A label that has to be seen whole is shown as these rows, if it's too long for one.
+  rows: List<Text> = [],
   action: Action,
 }
 

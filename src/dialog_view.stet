@@ -2,7 +2,7 @@
 import unicode
 import extra/term_ui as ui
 import ./app { App }
-import ./dialog { Action, Batch, Menu, Proposal, Purpose, Question }
+import ./dialog { Action, Batch, Choice, Menu, Proposal, Purpose, Question }
 import ./look { bad, muted, plain }
 import ./modeling
 import ./planning
@@ -60,18 +60,22 @@ fn show_menu(edit state: App, menu: Menu) {
     is_entered = ui.text_input("filter", edit open.filter, placeholder: "Type to narrow the list")
     if ui.has_changed("filter text", open.filter) { open.selected = 0 }
     matches = open.matches()
-    height = ui.Length.fixed(min(open.choices.size, menu_rows))
-    open.selected = ui.list(
-      "choices",
-      matches.size,
-      open.selected,
-      takes_focus: false,
-      height: height,
-      at => {
-        choice = open.choices[matches[at]]
-        ui.styled_text([plain(choice.label.pad_end(26)), plain("  {choice.detail}")], wraps: false)
-      },
-    )
+    ui.with_size(height: :fit, (width, _) => {
+      height: ui.Length = if open.choices.any(choice => needs_rows(choice, width)) {
+        :at_most(menu_rows)
+      } else {
+        :fixed(min(open.choices.size, menu_rows))
+      }
+
+      open.selected = ui.list(
+        "choices",
+        matches.size,
+        open.selected,
+        takes_focus: false,
+        height: height,
+        at => show_choice(open.choices[matches[at]], width),
+      )
+    })
 
     ui.styled_text([muted("Enter chooses, and Esc cancels.")])
     state.dialog = :menu(open)
@@ -86,6 +90,17 @@ fn show_menu(edit state: App, menu: Menu) {
       }
     }
   })
+}
+
+// The list's scrollbar may take the last column.
+fn needs_rows(choice: Choice, width: Size) -> Bool {
+  not choice.rows.is_empty() and unicode.display_width(choice.label) >= width
+}
+
+fn show_choice(choice: Choice, width: Size) {
+  if needs_rows(choice, width) { return ui.text(choice.rows.join("\n")) }
+  if choice.detail.is_empty() { return ui.label(choice.label) }
+  ui.styled_text([plain(choice.label.pad_end(26)), plain("  {choice.detail}")], wraps: false)
 }
 
 fn act(edit state: App, action: Action) {

@@ -101,8 +101,13 @@ pub fn choose_fits(edit state: App, design: Design) {
   for other in state.shop.catalog.designs() {
     if other.kind != design.kind or other == design { continue }
     for (part, host) in [(design, other.model), (other, design.model)] {
-      label = ticked(state.shop.catalog.fits(part, host), "{part} fits {host}")
-      choices.push(Choice { label, name: other.model, action: :toggle_fit(part, host, design) })
+      start = ticked(state.shop.catalog.fits(part, host), "{part}")
+      choices.push(Choice {
+        label: "{start} fits {host}",
+        name: other.model,
+        rows: [start, "    fits {host}"],
+        action: :toggle_fit(part, host, design),
+      })
     }
   }
 
