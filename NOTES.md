@@ -1,11 +1,8 @@
 # Notes
 
 ## Open questions
-Correcting a model can clash with rule 2, and the ticket doesn't say what then. Rule 2 is kept.
-- Should a planned move that no longer fits stop the correction? For now just that move is dropped,
-  and the message names it.
-- What should become of another model's part that's in the machine today, and doesn't fit the new
-  model? It has to stay what it is, and no bin may gain it, so for now the correction is refused.
+- In the menu of other donors for CB-1, is "Give up on CB-1" that machine's line? For now it is, so
+  typing "CB-1" and Enter gives up, and doesn't take a part from CB-10.
 
 ## Rules that must always hold
 1. Every part is in exactly one machine or bin, today and in the plan. Moving parts never loses or
