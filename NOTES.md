@@ -1,9 +1,5 @@
 # Notes
 
-## Open questions
-- In the menu of other donors for CB-1, is "Give up on CB-1" that machine's line? For now it is, so
-  typing "CB-1" and Enter gives up, and doesn't take a part from CB-10.
-
 ## Rules that must always hold
 1. Every part is in exactly one machine or bin, today and in the plan. Moving parts never loses or
    copies one, and a slot never holds two.
