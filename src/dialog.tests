@@ -1,7 +1,7 @@
 import random
 import ./helpers { part_in, sample_cart, slot_of }
 import ./model { Model, typical_slots }
-import ./typist { Typist, down, listed }
+import ./typist { Typist, down, has_line, listed, moves_and_minutes }
 import ./workshop { Part, Workshop }
 
 fn with_cb_10_and_cb_1() -> Typist {
@@ -30,6 +30,19 @@ test "a whole tag ticks off its own machine, and the other matches keep their or
   _ = user.press("3tcb-1")
   expect listed(user) == ["CB-1", "CB-10", "CB-103", "CB-104", "CB-105"]
   expect user.press("\r").contains("Ticked off CB-1.") and user.state.totals.minutes == 123
+}
+
+test "giving up on a machine is that machine's line, and can be undone and redone" {
+  var user = Typist.new(sample_cart())
+  _ = user.press("/CB-102\rrCB-1\r/CB-104\r{down.repeat(6)}mCB-1\r CB-1")
+  expect listed(user) == ["Give up on CB-1", "CB-105", "CB-103"]
+  expect has_line(user.press("\r"), "Gave up on CB-1. No part goes into it.")
+  expect moves_and_minutes(user) == (0, 0)
+
+  _ = user.press("u")
+  expect moves_and_minutes(user) == (2, 20)
+  expect has_line(user.press("U"), "Redone.") and moves_and_minutes(user) == (0, 0)
+  expect has_line(user.press("U"), "There's nothing to redo.")
 }
 
 // Each of these is a machine, a bin and a model, in an order of the seed's. Most are part of

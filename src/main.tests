@@ -301,6 +301,21 @@ test "p writes the instructions to a file, but never over the cart" with scenari
   })
 }
 
+test "p says so if the sheet's folder is missing, and doesn't make it" with scenarios {
+  scenarios.run(main, autostart: false, () => {
+    write_file("cart.json", sample)
+    program = start_command("--sheet nowhere/out.txt cart.json", has_terminal: true)
+    press(program, "", "Spares")
+    press(program, "/CB-104\r{down.repeat(6)}mCB-102\r3p", "\nCan't write the instructions:")
+    expect screen(program).contains("2 moves, 20 min")
+    program.type_text("q")
+    expect program.wait_for_exit(5s) == 0
+    main_host().edit_disk(disk => with Fs, Disk, FileInfo, FileControl = edit disk {
+      expect io.exists("cart.json") and not io.exists("nowhere")
+    })
+  })
+}
+
 test "p doesn't give the instructions the name of a cart that has been deleted" with scenarios {
   scenarios.run(main, autostart: false, () => {
     write_file("cart.json", record.encode(cart(["a1 battery", "a2 board", "a3 board", "a4 board"])))

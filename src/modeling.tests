@@ -1,9 +1,9 @@
 import random
 import ./catalog { Catalog }
-import ./helpers { cart, inventory, part_in }
+import ./helpers { cart, inventory, part_in, sample_cart }
 import ./history { used_cart }
 import ./planning
-import ./typist { Typist, down, escape, has_line }
+import ./typist { Typist, down, escape, has_line, listed }
 
 // Starts on the Models screen, at model A's part in this row.
 fn at_row(shop: Workshop, row: Size) -> Typist {
@@ -49,6 +49,23 @@ test "a fit is listed one way at a time" {
   screen = user.press("f\r")
   expect screen.contains("[x] A board fits B") and screen.contains("[ ] B board fits A")
   expect has_line(user.press(escape), "board 8 min battery B")
+}
+
+test "after a tick, the list of fits is still narrowed, with the same line selected" {
+  var user = at_row(sample_cart(), 3)
+  first = "[ ] Dell 3100 keyboard fits Lenovo 100e"
+  expect user.press("fLenovo{down}\r").contains("[x] Lenovo 100e keyboard fits Dell 3100")
+  expect listed(user) == [first, "[x] Lenovo 100e keyboard fits Dell 3100"]
+  _ = user.press("\r")
+  expect listed(user) == [first, "[ ] Lenovo 100e keyboard fits Dell 3100"]
+}
+
+test "a refused cover leaves its list open, and a part that no other model has gets no list" {
+  var user = at_row(sample_cart(), 1)
+  expect has_line(user.press("cboard\r"), "That would put a part underneath itself.")
+  expect listed(user) == ["[ ] board", "[ ] keyboard"]
+  _ = user.press(escape)
+  expect has_line(user.press("nFan\rf"), "No other model has a fan.") and user.state.dialog is none
 }
 
 test "a model stays while it has machines" {

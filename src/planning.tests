@@ -1,6 +1,6 @@
 import json
 import random
-import ./helpers { cart, four_dells_planned, on_tray, part_in, slot_of }
+import ./helpers { cart, four_dells_planned, on_tray, part_in, sample_cart, slot_of }
 import ./history { used_cart }
 import ./record
 import ./recording
@@ -76,6 +76,15 @@ test "s on a machine proposes all that it needs, and changes nothing until Enter
   _ = user.press(escape)
   expect user.state.revision == 0
   expect user.press("s\r").contains("1 of 3 work → 2 after 4 moves, 48 min")
+}
+
+test "s on a machine says so if only some of what it needs can be spared" {
+  var shop = sample_cart()
+  for tag in ["LN-301", "LN-303"] { shop.set_condition(part_in(shop, tag, "board"), :bad) }
+  var user = Typist.new(shop)
+  screen = user.press("/LN-302\rs")
+  expect has_line(screen, "The bins and the broken machines can't spare all that LN-302 needs.")
+  expect user.state.dialog is none and moves_and_minutes(user) == (0, 0)
 }
 
 test "the cart can't change under a proposal, even if the keys come all at once" {

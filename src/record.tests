@@ -1,5 +1,6 @@
 import ./helpers { cart, expect_same, part_in, slot_of }
 import ./history { used_cart }
+import ./typist { Typist, moves_and_minutes }
 
 const small_file = """
   \{
@@ -105,6 +106,27 @@ test "a file's kinds of part are put in lower case, as typed ones are" {
 
   twice = small_file.replace(`"minutes": 5}`, `"minutes": 5}, {"kind": "Screen", "minutes": 5}`)
   expect decode(twice) fails Refusal.taken("screen")
+}
+
+test "an older file can need its kinds, its tray and a push repaired, all at once" {
+  var saved = json.decode_saved<Record>(sample)
+  spare = PartRecord {
+    kind: "SCREEN",
+    model: "Dell 3100",
+    condition: :good,
+    move_to: :machine("CB-102"),
+  }
+
+  saved.bins.push(BinRecord { name: "TRAY", parts: [spare] })
+  saved.machines[1].parts[5].kind = "Screen"
+  saved.machines[1].parts[5].move_to = :bin("Spares")
+
+  var user = Typist.new(decode(json.encode(saved)))
+  expect user.state.sheet.has("1 machine to open, once each. 12 min of screwdriver time.")
+  expect user.state.sheet.has("  [ ] Take out the bad screen and put it in the Scrap bin (4 min)")
+  expect user.state.sheet.has("  [ ] Fit a good Dell 3100 screen from the Tray bin (4 min)")
+  _ = user.press("/CB-102\rc")
+  expect moves_and_minutes(user) == (0, 0)
 }
 
 fn with_bins(names: [Str]) -> Text {

@@ -1,4 +1,4 @@
-import ./helpers { dells, four_dells, four_dells_planned, part_in, slot_of }
+import ./helpers { dells, four_dells, four_dells_planned, part_in, sample_cart, slot_of }
 import ./record
 import ./typist { Typist, choices, down, escape, has_line, moves_and_minutes, restart }
 
@@ -35,6 +35,19 @@ test "a machine that waits for a donor is asked about, and the two are one step 
   expect has_line(user.press("t\r"), "▾ D Dell 3100 works") and moves_and_minutes(user) == (4, 20)
   expect helpers.on_tray(user.state.shop) == ["good battery", "good screen"]
   expect has_line(user.press("u"), "▸ Tray bin 0 parts") and moves_and_minutes(user) == (6, 55)
+}
+
+test "a donor can't be removed, and each tick's message says what it recorded" {
+  var user = Typist.new(sample_cart())
+  refused = user.press("/CB-104\r{down.repeat(6)}mCB-102\r/CB-104\rx")
+  expect has_line(refused, "The plan moves parts for CB-104. Cancel those moves first.")
+
+  machines = user.press("/CB-102\rt\r")
+  expect has_line(machines, "Ticked off CB-102 and CB-104. u takes that back.")
+  expect machines.contains("2 of 12 work")
+
+  bin = user.press("/Spares\r{down}mScrap\r/Spares\rt")
+  expect has_line(bin, "Ticked off 1 move from the Spares bin. u takes that back.")
 }
 
 // Returns the machines that the question on the screen names.
