@@ -15,24 +15,22 @@ pub fn Record.to_workshop(self) -> Workshop {
     if not is_built_in(bin.name) { shop.add_bin(bin.name) }
   }
 
-  add_parts(edit shop, @entries())
-  @add_pushes(edit shop)
+  add_parts(edit shop, @entries(), @pushed_from())
   shop
 }
 
-// Unless the file says that it was chosen, a move counts as a push if it could be one.
-fn Record.add_pushes(self, edit shop: Workshop) {
-  claim identical(shop.parts, old shop.parts)
-    and identical(shop.today, old shop.today)
-    and identical(shop.planned, old shop.planned)
-
+// Returns the slots whose parts are listed as pushed out.
+fn Record.pushed_from(self) -> Set<Place> {
+  var slots = Set<Place>()
   for machine in @machines {
     for listed in machine.parts {
-      if listed.move_to is none or listed.why is some(:chosen) { continue }
-      id = shop.occupant(machine.tag, listed.kind, :today) else panic("every part has been added")
-      shop.count_as_pushed(id)
+      if listed.why is some(:pushed) {
+        _ = slots.add(:slot(Spot { machine: machine.tag, kind: listed.kind }))
+      }
     }
   }
+
+  slots
 }
 
 fn Record.entries(self) -> List<Entry> {
@@ -86,7 +84,7 @@ fn Record.add_models(self, edit shop: Workshop) {
   })
 }
 
-fn add_parts(edit shop: Workshop, entries: [Entry]) {
+fn add_parts(edit shop: Workshop, entries: [Entry], pushed_from: Set<Place>) {
   proved require shop.parts.is_empty()
   claim if succeeds {
     every entry: Entry { count_in(shop, entry) == entries.count_of(entry) }
@@ -102,8 +100,11 @@ fn add_parts(edit shop: Workshop, entries: [Entry]) {
     ids.push(shop.add_part(entry.part, entry.today))
   }
 
-  for at, id in ids {
-    if entries[at].planned != entries[at].today { shop.plan_move(id, entries[at].planned) }
+  // The pushes follow from the technician's own moves.
+  for at, entry in entries {
+    if entry.planned != entry.today and not pushed_from.has(entry.today) {
+      shop.plan_move(ids[at], entry.planned)
+    }
   }
 
   // If two parts were meant for one slot, the later one has taken it from the earlier.

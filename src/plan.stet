@@ -144,7 +144,7 @@ spec fn is_replaced(id: PartId, today: Layout, planned: Layout) -> Bool {
 
 // Counts a part's move as a push, if it's to the bin for its condition and another part is to take
 // its slot.
-pub fn Workshop.count_as_pushed(edit self, id: PartId) {
+fn Workshop.count_as_pushed(edit self, id: PartId) {
   claim identical(self, Workshop { ..old self, pushed: @pushed })
   claim every other: PartId {
     @pushed.has(other) == ((old @pushed).has(other) or (other == id and @could_be_pushed(id)))

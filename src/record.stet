@@ -46,7 +46,7 @@ pub fn decode(contents: [u8]) -> Workshop {
   })
 
   saved.adopt_tray()
-  saved.redirect_pushes()
+  saved.settle_pushes()
   saved.to_workshop()
 }
 
@@ -60,17 +60,19 @@ fn Record.adopt_tray(edit self) {
   })
 }
 
-// An older file may have a push to Spares of a part that's bad, or to Scrap of one that's good.
-fn Record.redirect_pushes(edit self) {
+// Decides which moves are pushes. An older file doesn't say, and may push a bad part to Spares or a
+// good one to Scrap. So unless it says that a move was chosen, that's a push if it could be one.
+fn Record.settle_pushes(edit self) {
   filled = Set.of(@entries().filter(one => one.planned != one.today).map(one => one.planned))
   for edit machine in @machines {
     for edit listed in machine.parts {
-      if listed.why is not some(:chosen)
-          and listed.move_to is some(:bin(name))
-          and (name == spares or name == scrap)
-          and filled.has(:slot(Spot { machine: machine.tag, kind: listed.kind })) {
-        listed.move_to = :bin(bin_for(listed.condition))
-      }
+      if listed.move_to is none or listed.why is some(:chosen) { continue }
+      is_push = listed.move_to is some(:bin(name))
+        and (name == spares or name == scrap)
+        and filled.has(:slot(Spot { machine: machine.tag, kind: listed.kind }))
+
+      listed.why = if is_push { :pushed } else { :chosen }
+      if is_push { listed.move_to = :bin(bin_for(listed.condition)) }
     }
   }
 }
