@@ -3,7 +3,7 @@
 import unicode
 import ./catalog { Design }
 import ./layout { Holder, PartId, Place }
-import ./record { Subject }
+import ./names { Subject }
 import ./suggestion { Move }
 
 pub type Dialog =

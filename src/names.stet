@@ -2,6 +2,9 @@
 import unicode
 import ./refusal { Refusal }
 
+// What a name is the name of.
+pub type Subject = machine | bin | model | kind
+
 // The names that are taken by machines, by bins or by models. Loading a cart adds thousands, so
 // they're looked up by a key that ignores case.
 pub type Names { by_key: Map<Text, Text> }

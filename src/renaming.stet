@@ -4,8 +4,7 @@ import ./app { App }
 import ./catalog { Catalog, Design }
 import ./layout { Place, Spot }
 import ./model { Model, Slot }
-import ./names { Names, kind_named }
-import ./record { Subject }
+import ./names { Names, Subject, kind_named }
 import ./refusal { Refusal }
 import ./workshop { Part, Workshop, is_built_in }
 

@@ -5,6 +5,7 @@ import ./history { used_cart }
 import ./layout { Holder, PartId, Place }
 import ./modeling
 import ./outline
+import ./record
 import ./typist { Typist, down, has_line }
 
 fn planned_cart() -> Workshop {
