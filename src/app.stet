@@ -1,10 +1,10 @@
 // The state of the interface. There are no ports here.
 import ./dialog { Choice, Dialog, Menu, Purpose, Question }
 import ./layout { Holder }
-import ./modeling
 import ./opening { plan_minutes }
 import ./outline { Row }
 import ./refusal { Refusal }
+import ./selection { Origin, Selection }
 import ./sheet
 import ./workshop { Workshop }
 
@@ -36,14 +36,8 @@ pub table Screen | key: Char | title: Str {
   bench          | '3'       | "Bench"
 }
 
-// How one version of the workshop came from another, which says how their rows match up.
-pub type Change =
-  | edited    // Each part has kept its id, and each machine, bin and model its name.
-  | renamed   // Each row has kept its position.
-  | replaced  // It's from someone else's file, so its ids say nothing.
-
-// A version to go back or forward to, and the change that's undone or redone on the way.
-data Step { shop: Frozen<Workshop>, change: Change }
+// A version to go back or forward to, and how the later of the two came from the earlier.
+data Step { shop: Frozen<Workshop>, origin: Origin }
 
 // Asks for donors for these machines. With none to suggest, the screen says `otherwise`.
 pub data Search { machines: List<Text>, otherwise: Text }
@@ -60,10 +54,8 @@ pub type App {
   pub save_warning: Text? = none,     // stays until a save succeeds
   pub wants_printing: Bool = false,   // for main, which has the files
   pub wanted_search: Search? = none,  // for main, which saves first
-  pub unfolded: Set<Holder> = Set(),
   pub screen: Screen,
-  pub cart_row: Size = 0,
-  pub model_row: Size = 0,
+  pub selection: Selection = Selection {},
 }
   // The totals and the instructions on the screen are never out of date.
   claim @totals == Totals.of(@shop)
@@ -85,7 +77,7 @@ pub fn App.change(
   edit self,
   done: Str,
   make: fn(edit Workshop) fails Refusal,
-  change: Change = :edited,
+  origin: Origin = :edited,
 ) -> Bool {
   claim result or identical(@shop, old @shop)
 
@@ -95,7 +87,7 @@ pub fn App.change(
     return false
   }
 
-  @adopt(changed, change)
+  @adopt(changed, origin)
   @notice = :done(done)
   true
 }
@@ -109,56 +101,35 @@ pub fn App.give_way_to(edit self, take theirs: Workshop) {
   @save_warning = "Not saved: this is someone else's version. u brings back yours."
 }
 
-fn App.adopt(edit self, take shop: Workshop, change: Change) {
+fn App.adopt(edit self, take shop: Workshop, origin: Origin) {
   if @past.size == max_undo_steps { _ = @past.remove(0) }
-  @past.push(Step { shop: @shop, change })
+  @past.push(Step { shop: @shop, origin })
   @undone.clear()
-  @set_shop(Frozen.of(shop), change)
+  @set_shop(Frozen.of(shop), origin)
 }
 
 pub fn App.undo(edit self) {
   earlier = @past.pop() else return @refuse("There's nothing to undo.")
   @undone.push(Step { ..earlier, shop: @shop })
-  @set_shop(earlier.shop, earlier.change)
+  @set_shop(earlier.shop, earlier.origin)
   @notice = :done("Undone. U redoes it.")
 }
 
 pub fn App.redo(edit self) {
   later = @undone.pop() else return @refuse("There's nothing to redo.")
   @past.push(Step { ..later, shop: @shop })
-  @set_shop(later.shop, later.change)
+  @set_shop(later.shop, later.origin)
   @notice = :done("Redone.")
 }
 
 pub fn App.refuse(edit self, reason: Str) { @notice = :refused(reason) }
 
-fn App.set_shop(edit self, take shop: Frozen<Workshop>, change: Change) {
-  if change is :renamed { @keep_unfolded(shop) } else { @keep_selection(shop, change is :edited) }
+fn App.set_shop(edit self, take shop: Frozen<Workshop>, origin: Origin) {
+  @selection.follow(@shop, shop, origin)
   @totals = Totals.of(shop)
   @sheet = Frozen.of(sheet.lines(shop))
   @shop = shop
   @revision += 1
-}
-
-// Rows come and go above the selection, and the next key mustn't act on a different one.
-fn App.keep_selection(edit self, next: Workshop, shares_ids: Bool) {
-  @cart_row = outline.follow_row(@cart_row, @shop, next, @unfolded, shares_ids)
-  if modeling.rows(@shop).get(@model_row) is some(row)
-      and modeling.rows(next).find(row) is some(at) {
-    @model_row = at
-  }
-}
-
-// The two names trade places, since the new one may be that of something that undo can bring back.
-fn App.keep_unfolded(edit self, renamed: Workshop) {
-  holders = outline.holders(renamed)
-  for at, was in outline.holders(@shop) {
-    now = holders[at]
-    if @unfolded.has(was) == @unfolded.has(now) { continue }
-    for holder in [was, now] {
-      if not @unfolded.add(holder) { _ = @unfolded.swap_remove(holder) }
-    }
-  }
 }
 
 pub fn App.ask(edit self, title: Str, purpose: Purpose) {
@@ -171,10 +142,10 @@ pub fn App.offer(edit self, title: Str, take choices: List<Choice>, otherwise: S
   @dialog = :menu(Menu { title, choices: Frozen.of(choices) })
 }
 
-pub fn App.cart_rows(self) -> List<Row> { outline.rows(@shop, @unfolded) }
+pub fn App.cart_rows(self) -> List<Row> { outline.rows(@shop, @selection.unfolded) }
 
 // Unfolds or folds a machine or a bin, and selects it.
 pub fn App.go_to(edit self, holder: Holder, is_unfolded: Bool) {
-  if is_unfolded { _ = @unfolded.add(holder) } else { _ = @unfolded.swap_remove(holder) }
-  @cart_row = @cart_rows().find(:heading(holder)) else panic("every holder has a heading")
+  @selection.set_unfolded(holder, is_unfolded)
+  @selection.cart_row = @cart_rows().find(:heading(holder)) else panic("every holder has a heading")
 }

@@ -3,6 +3,7 @@ import ./helpers { cart }
 import ./history { used_cart }
 import ./record
 import ./workshop { Part }
+import ./modeling
 
 fn add_bins(edit state: App, count: Size) {
   for number in 0..count {
@@ -50,7 +51,8 @@ fn change_plan(edit shop: Workshop, change: PlanChange, seed: Size) {
 
 // The selection keeps to its machine or bin and its slot, and to its part if that's still there.
 fn expect_kept_selection(before: App, after: App) {
-  (was, now) = (before.cart_rows()[before.cart_row], after.cart_rows()[after.cart_row])
+  (was, now) =
+    (before.cart_rows()[before.selection.cart_row], after.cart_rows()[after.selection.cart_row])
   holder = was.holder(before.shop)
   expect now.holder(after.shop) == holder and now.spot(after.shop) == was.spot(before.shop)
   if after.cart_rows().has(was) and was.holder(after.shop) == holder { expect now == was }
@@ -61,9 +63,9 @@ test "whichever row is selected, a change of plan or its undoing leaves the sele
   change: PlanChange,
 ) {
   var start = App.new(used_cart(seed, 2))
-  start.unfolded = Set.of(outline.holders(start.shop))
+  start.selection.unfolded = Set.of(outline.holders(start.shop))
   for at in 0..start.cart_rows().size {
-    start.cart_row = at
+    start.selection.cart_row = at
     var changed = copy start
     expect changed.change("", (edit shop) => change_plan(edit shop, change, seed))
     expect_kept_selection(start, changed)
@@ -77,14 +79,14 @@ test "whichever row is selected, a change of plan or its undoing leaves the sele
 test "on the Models screen too, the selection keeps to its row as others come and go" {
   var state = App.new(cart([]))
   expect state.change("", (edit shop) => shop.change_catalog((edit all) => all.remove_model("A")))
-  state.model_row = each(0..modeling.rows(state.shop).size)
-  selected = modeling.rows(state.shop)[state.model_row]
+  state.selection.model_row = each(0..modeling.rows(state.shop).size)
+  selected = modeling.rows(state.shop)[state.selection.model_row]
   state.undo()
-  expect modeling.rows(state.shop)[state.model_row] == selected
+  expect modeling.rows(state.shop)[state.selection.model_row] == selected
 }
 
 fn selected_kind(state: App) -> Text {
-  :part(id, _) = state.cart_rows()[state.cart_row] else panic("no part is selected")
+  :part(id, _) = state.cart_rows()[state.selection.cart_row] else panic("no part is selected")
   state.shop.part(id).design.kind
 }
 
@@ -97,7 +99,7 @@ test "someone else's version, or undoing it, leaves the selection on its part in
   var state = App.new(shop), theirs = record.decode(record.encode(shop))
   if each(false, true) { theirs.add_machine("a1", "A") }
   state.go_to(:bin("Spares"), true)
-  state.cart_row = 1
+  state.selection.cart_row = 1
   state.give_way_to(theirs)
   expect selected_kind(state) == "battery"
   state.undo()
@@ -105,8 +107,8 @@ test "someone else's version, or undoing it, leaves the selection on its part in
 }
 
 // Says all that the screen shows of the selected row, and nothing of a part's id.
-fn selection(state: App) -> Text {
-  row = state.cart_rows()[state.cart_row]
+fn selected_row(state: App) -> Text {
+  row = state.cart_rows()[state.selection.cart_row]
   :part(id, stage) = row else return "{row}"
   "{stage} {state.shop.part(id)} {state.shop.place(id, :today)} {state.shop.place(id, :planned)}"
 }
@@ -115,14 +117,14 @@ test "whichever row is selected, it still is in someone else's version, and in m
   seed: Size,
 ) {
   var start = App.new(used_cart(seed, 2))
-  start.unfolded = Set.of(outline.holders(start.shop))
+  start.selection.unfolded = Set.of(outline.holders(start.shop))
   theirs = record.decode(record.encode(start.shop))
   for at in 0..start.cart_rows().size {
-    start.cart_row = at
+    start.selection.cart_row = at
     var state = copy start
     state.give_way_to(theirs)
-    expect selection(state) == selection(start)
+    expect selected_row(state) == selected_row(start)
     state.undo()
-    expect selection(state) == selection(start)
+    expect selected_row(state) == selected_row(start)
   }
 }

@@ -24,13 +24,19 @@ const columns = [
 // Returns the row that's selected.
 pub fn show(edit state: App) -> Row {
   rows = state.cart_rows()
-  state.cart_row = ui.table_list("cart", columns, rows.size, state.cart_row, (at, column) => {
-    ui.with_size(height: :fixed(1), (width, _) => {
-      ui.styled_text([cells(state, rows[at], width)[column]], wraps: false)
-    })
-  })
+  state.selection.cart_row = ui.table_list(
+    "cart",
+    columns,
+    rows.size,
+    state.selection.cart_row,
+    (at, column) => {
+      ui.with_size(height: :fixed(1), (width, _) => {
+        ui.styled_text([cells(state, rows[at], width)[column]], wraps: false)
+      })
+    },
+  )
 
-  row = rows[state.cart_row]
+  row = rows[state.selection.cart_row]
   fold_keys(edit state, row.holder(state.shop))
   plan_keys(edit state, row)
   record_keys(edit state, row)
@@ -41,12 +47,12 @@ pub fn show(edit state: App) -> Row {
 }
 
 fn fold_keys(edit state: App, holder: Holder) {
-  is_unfolded = state.unfolded.has(holder)
+  is_unfolded = state.selection.unfolded.has(holder)
   if ui.is_pressed(:enter, help: if is_unfolded { "fold" } else { "unfold" }) {
     state.go_to(holder, not is_unfolded)
   }
 
-  if ui.is_pressed(:right) { _ = state.unfolded.add(holder) }
+  if ui.is_pressed(:right) { state.selection.set_unfolded(holder, true) }
   if ui.is_pressed(:left) { state.go_to(holder, false) }
 }
 
@@ -127,7 +133,7 @@ fn record_keys(edit state: App, row: Row) {
 
 // Each name is shortened to suit a column of this width.
 fn cells(state: App, row: Row, width: Size) -> [Run; 4] {
-  arrow = if state.unfolded.has(row.holder(state.shop)) { "▾" } else { "▸" }
+  arrow = if state.selection.unfolded.has(row.holder(state.shop)) { "▾" } else { "▸" }
   match row {
     :heading(:machine(tag)) => [
       strong(marked(arrow, tag, width)),

@@ -14,7 +14,8 @@ test "a machine unfolds into its parts, and folds from any of them" {
   var user = Typist.new(shop)
   screen = user.press(each("\r", right))
   expect has_line(screen, "screen A bad") and has_line(screen, "battery missing")
-  expect not user.press("{down}{down}{left}").contains("bezel") and user.state.cart_row == 0
+  expect not user.press("{down}{down}{left}").contains("bezel")
+    and user.state.selection.cart_row == 0
 }
 
 test "a planned move shows at both ends, with the machine that becomes whole" {

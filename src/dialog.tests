@@ -13,7 +13,7 @@ fn with_cb_10_and_cb_1() -> Typist {
 test "a whole tag finds its own machine, and not one whose tag is longer" {
   var user = with_cb_10_and_cb_1()
   _ = user.press("/CB-1\r")
-  expect user.state.cart_rows()[user.state.cart_row] == :heading(:machine("CB-1"))
+  expect user.state.cart_rows()[user.state.selection.cart_row] == :heading(:machine("CB-1"))
 }
 
 test "a whole tag sends a part to its own machine" {

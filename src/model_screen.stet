@@ -24,13 +24,19 @@ pub fn show(edit state: App) {
     )
     ui.spacer()
   } else {
-    state.model_row = ui.table_list("models", columns, rows.size, state.model_row, (at, column) => {
-      ui.with_size(height: :fixed(1), (width, _) => {
-        ui.styled_text([cells(state.shop, rows[at], width)[column]], wraps: false)
-      })
-    })
+    state.selection.model_row = ui.table_list(
+      "models",
+      columns,
+      rows.size,
+      state.selection.model_row,
+      (at, column) => {
+        ui.with_size(height: :fixed(1), (width, _) => {
+          ui.styled_text([cells(state.shop, rows[at], width)[column]], wraps: false)
+        })
+      },
+    )
 
-    row_keys(edit state, rows[state.model_row])
+    row_keys(edit state, rows[state.selection.model_row])
   }
 
   if ui.is_pressed(:char('a')) { state.ask("Name the new model", :model_name) }

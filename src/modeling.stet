@@ -26,7 +26,7 @@ pub fn slot_of(shop: Workshop, design: Design) -> Slot {
 }
 
 fn select(edit state: App, row: Row) {
-  if rows(state.shop).find(row) is some(at) { state.model_row = at }
+  if rows(state.shop).find(row) is some(at) { state.selection.model_row = at }
 }
 
 pub fn add_model(edit state: App, name: Str) {

@@ -14,46 +14,9 @@ pub fn rows(shop: Workshop, unfolded: Set<Holder>) -> List<Row> {
   holders(shop).flat_map(holder => section(shop, unfolded, holder))
 }
 
-fn section(shop: Workshop, unfolded: Set<Holder>, holder: Holder) -> List<Row> {
+// Returns the heading of a machine or a bin, and the rows under it.
+pub fn section(shop: Workshop, unfolded: Set<Holder>, holder: Holder) -> List<Row> {
   [Row.heading(holder)] + if unfolded.has(holder) { contents(shop, holder) } else { List<Row>() }
-}
-
-// Returns the position after a change of the row that was at `at`. If that row is gone, its slot
-// stands in for it, or else the nearest row of its machine or bin. Unless the two workshops share
-// their ids, a part's row is taken to be the nearest that looks the same.
-pub fn follow_row(
-  at: Size,
-  before: Workshop,
-  after: Workshop,
-  unfolded: Set<Holder>,
-  shares_ids: Bool,
-) -> Size {
-  earlier = rows(before, unfolded)
-  row = earlier.get(at) else return at
-  (holder, spot) = (row.holder(before), row.spot(before))
-  start = rows(after, unfolded).find(:heading(holder)) else return at
-  old_start = earlier.find(:heading(holder)) else panic("every holder has a heading")
-
-  nearby = section(after, unfolded, holder)
-  same_row = if shares_ids or row is not :part(_, _) {
-    nearby.find_where(other => other == row and other.spot(after) == spot)
-  } else {
-    var alike = List<Size>()
-    for position, other in nearby {
-      if other.looks(after) == row.looks(before) { alike.push(position) }
-    }
-
-    alike.min_by(position => (old_start + position - at).abs())
-  }
-
-  same_slot = nearby.find_where(other => spot is not none and other.spot(after) == spot)
-  start + (same_row else same_slot else min(at - old_start, nearby.size - 1))
-}
-
-// All that the screen shows of a part's row.
-fn Row.looks(self, shop: Workshop) -> (Stage, Part, Place, Place)? {
-  :part(id, stage) = self else return none
-  (stage, shop.part(id), shop.place(id, :today), shop.place(id, :planned))
 }
 
 fn contents(shop: Workshop, holder: Holder) -> List<Row> {

@@ -82,7 +82,7 @@ pub fn choose_design(edit state: App, place: Place) {
 }
 
 pub fn add_part(edit state: App, design: Design, place: Place) {
-  _ = state.unfolded.add(place.holder())
+  state.selection.set_unfolded(place.holder(), true)
   _ = state.change("Recorded a good {design} in {place}.", (edit shop) => {
     _ = shop.add_part(Part { design, condition: :good }, place)
   })

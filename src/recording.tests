@@ -59,7 +59,7 @@ test "an empty slot is offered only the parts that fit it" {
 
 test "/ finds a machine by part of its tag" {
   var user = Typist.new(cart(["a1", "a22", "b1"]))
-  expect has_line(user.press("/A2\r"), "▾ a22 A works") and user.state.cart_row == 1
+  expect has_line(user.press("/A2\r"), "▾ a22 A works") and user.state.selection.cart_row == 1
   expect user.press("/zz\r").contains("Find a machine")
 }
 
@@ -131,7 +131,7 @@ test "M offers the other models, and the machine keeps its place, its faults and
   expect user.state.dialog is none and user.state.revision == 0
 
   expect has_line(user.press("M{down}\r"), "Corrected CB-103 to Lenovo 100e.")
-  expect user.state.cart_row == 2
+  expect user.state.selection.cart_row == 2
   if each(false, true) { restart(edit user) }
   expect has_line(user.press("/CB-103\r"), "▾ CB-103 Lenovo 100e needs keyboard")
   expect user.state.shop.machines.keys() == sample_cart().machines.keys()

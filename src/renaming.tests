@@ -86,8 +86,9 @@ test "renaming anything keeps every part and planned move" (seed: Size, subject:
 // Lists the rows of both outlines, what's unfolded, and which rows are selected.
 fn outlines(state: App, named: fn(Subject, Str) -> Text) -> List<Text> {
   cart_rows = state.cart_rows().map(row => match row {
-    :heading(:machine(tag)) => "{named(:machine, tag)} {state.unfolded.has(:machine(tag))}"
-    :heading(:bin(name)) => "bin {named(:bin, name)} {state.unfolded.has(:bin(name))}"
+    :heading(:machine(tag)) =>
+      "{named(:machine, tag)} {state.selection.unfolded.has(:machine(tag))}"
+    :heading(:bin(name)) => "bin {named(:bin, name)} {state.selection.unfolded.has(:bin(name))}"
     :part(id, stage) => "{stage} {part_named(state.shop, id, named)}"
     :gap(spot) => "gap {place_named(:slot(spot), named)}"
   })
@@ -97,15 +98,15 @@ fn outlines(state: App, named: fn(Subject, Str) -> Text) -> List<Text> {
     :slot(design) => design_named(design, named)
   })
 
-  cart_rows + model_rows + ["rows {state.cart_row} and {state.model_row}"]
+  cart_rows + model_rows + ["rows {state.selection.cart_row} and {state.selection.model_row}"]
 }
 
 // The new name may be that of something that was unfolded when it was removed.
 fn look_around(edit state: App, edit rng: random.Rng) {
   holders = outline.holders(state.shop) + [Holder.machine("new"), :bin("new")]
-  state.unfolded = Set.of(holders.filter(_ => rng.below(3) > 0))
-  state.cart_row = rng.below(state.cart_rows().size)
-  state.model_row = rng.below(modeling.rows(state.shop).size)
+  state.selection.unfolded = Set.of(holders.filter(_ => rng.below(3) > 0))
+  state.selection.cart_row = rng.below(state.cart_rows().size)
+  state.selection.model_row = rng.below(modeling.rows(state.shop).size)
 }
 
 test "renaming, undoing and redoing change no row's place, nor what's unfolded or selected" (

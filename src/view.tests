@@ -90,7 +90,7 @@ test "at any width, each name in an outline is whole, or has lost only its middl
 ) {
   filler = (if is_wide { "箱" } else { "x" }).repeat(length % 64)
   var user = Typist.new(cart_of_long_names(filler))
-  user.state.unfolded = Set.of(outline.holders(user.state.shop))
+  user.state.selection.unfolded = Set.of(outline.holders(user.state.shop))
   for columns in [80, 60 + Int(extra_columns)] {
     user.session.resize((columns, 24))
     expect name_ends(user.press("1"), filler) == "30" + "004" + "40" + "00503" + "504"
