@@ -1,5 +1,5 @@
 // The machines, bins and parts: where each part is today, and where the plan puts it.
-part plan, progress, corrections, remodeling
+part plan, progress, removal, model_edits, correction
 
 import ./catalog { Catalog, Design, Listing }
 import ./layout { Layout, PartId, Place, Spot }
@@ -146,6 +146,14 @@ pub fn Workshop.place(self, id: PartId, stage: Stage) -> read Place {
 
 pub fn Workshop.occupant(self, machine: Str, kind: Str, stage: Stage) -> PartId? {
   @layout(stage).occupants.get(Spot { machine, kind })
+}
+
+pub spec fn lies_in(parts: Layout, id: PartId, machine: Str) -> Bool {
+  parts.places.get(id) is some(:slot(spot)) and spot.machine == machine
+}
+
+fn Workshop.is_in(self, id: PartId, machine: Str, stage: Stage) -> Bool {
+  @layout(stage).places.get(id) is some(:slot(spot)) and spot.machine == machine
 }
 
 pub fn Workshop.bin_contents(self, name: Str, stage: Stage) -> List<PartId> {
