@@ -1,5 +1,5 @@
 // The models, and which of them share parts.
-import ./model { Model }
+import ./model { Model, Slot }
 import ./names { Names, are_alike }
 import ./refusal { Refusal, check_name }
 
@@ -32,6 +32,15 @@ pub fn Catalog.has(self, design: Design) -> Bool { @has_slot(design.model, desig
 
 fn Catalog.has_slot(self, model: Str, kind: Str) -> Bool {
   @models.get(model) is some(found) and found.has(kind)
+}
+
+pub fn Catalog.slots(self, model: Str) -> [Slot] {
+  (@models.get(model) else panic("a model's name comes from the catalog")).slots
+}
+
+pub fn Catalog.slot(self, design: Design) -> Slot {
+  @slots(design.model).first_where(slot => slot.kind == design.kind)
+    else panic("a design comes from the catalog")
 }
 
 pub fn Catalog.fits(self, design: Design, model: Str) -> Bool {

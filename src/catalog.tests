@@ -34,7 +34,7 @@ test "a model or a slot that comes back isn't listed any more" {
   catalog.remove_model("B")
   catalog.add_model("B", Model.new(typical_slots))
   catalog.change_model("C", found => found.without_slot("screen"))
-  catalog.change_model("C", found => found.with_slot(Slot { kind: "screen", minutes: 1 }))
+  catalog.change_model("C", found => found.with_new_slot(Slot { kind: "screen", minutes: 1 }))
   expect catalog.also_fits(screen("A")).is_empty()
 }
 

@@ -111,7 +111,7 @@ fn place_for(shop: Workshop, design: Design, edit rng: random.Rng) -> Place {
 
 fn change_slot(edit shop: Workshop, design: Design, change: fn(Slot) -> Slot) {
   shop.change_catalog((edit models) => models.change_model(design.model, found => {
-    found.with_slot(change(found.slot(design.kind) else panic("a design has a slot")))
+    found.with_changed_slot(change(found.slot(design.kind) else panic("a design has a slot")))
   }))
 }
 

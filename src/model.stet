@@ -71,9 +71,12 @@ pub fn Model.to_clear(self, wanted: Set<Text>) -> Set<Text> {
   cleared
 }
 
-// Returns this model with one more slot, or with a new version of one that it has.
-pub fn Model.with_slot(self, slot: Slot) -> Model {
-  if not @has(slot.kind) { return Model.new(@slots + [slot]) }
+pub fn Model.with_new_slot(self, slot: Slot) -> Model { Model.new(@slots + [slot]) }
+
+// Returns this model with a new version of one of its slots.
+pub fn Model.with_changed_slot(self, slot: Slot) -> Model {
+  require @has(slot.kind)
+
   Model.new(@slots.map(other => if other.kind == slot.kind { slot } else { other }))
 }
 

@@ -23,7 +23,8 @@ test "reaching a part clears its covers, and theirs" {
 }
 
 test "a slot can be added or changed" {
-  model = Model.new([slot("fan")]).with_slot(slot("lid")).with_slot(slot("fan", ["lid"]))
+  model =
+    Model.new([slot("fan")]).with_new_slot(slot("lid")).with_changed_slot(slot("fan", ["lid"]))
   expect model.slots == [slot("lid"), slot("fan", ["lid"])]
 }
 

@@ -15,7 +15,7 @@ pub fn Workshop.add_slot(edit self, model_name: Str, slot: Slot) {
   claim every id, _ in old @parts { @keeps(old self, id) }
 
   @change_catalog((edit changed) => {
-    changed.change_model(model_name, found => Model.new(found.slots + [slot]))
+    changed.change_model(model_name, found => found.with_new_slot(slot))
   })
 
   for tag, name in copy @machines {

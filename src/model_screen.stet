@@ -85,7 +85,7 @@ fn cells(shop: Workshop, row: Row, width: Size) -> [Run; 4] {
       ]
     }
     :slot(design) => {
-      slot = modeling.slot_of(shop, design)
+      slot = shop.catalog.slot(design)
       [
         plain("    {slot.kind}"),
         plain("{slot.minutes} min"),

@@ -12,17 +12,8 @@ pub type Row = model(Text) | slot(Design)
 pub fn rows(shop: Workshop) -> List<Row> {
   shop.catalog.models.keys().flat_map(name => {
     [Row.model(name)]
-      + slots_of(shop, name).map(slot => Row.slot(Design { model: name, kind: slot.kind }))
+      + shop.catalog.slots(name).map(slot => Row.slot(Design { model: name, kind: slot.kind }))
   })
-}
-
-fn slots_of(shop: Workshop, name: Str) -> [Slot] {
-  (shop.catalog.models.get(name) else panic("a model's name comes from the catalog")).slots
-}
-
-pub fn slot_of(shop: Workshop, design: Design) -> Slot {
-  slots_of(shop, design.model).first_where(slot => slot.kind == design.kind)
-    else panic("a design comes from the catalog")
 }
 
 fn select(edit state: App, row: Row) {
@@ -57,7 +48,7 @@ pub fn remove(edit state: App, row: Row) {
 
 fn change_slot(edit state: App, design: Design, done: Str, slot: Slot) {
   _ = state.change(done, (edit shop) => shop.change_catalog((edit models) => {
-    models.change_model(design.model, found => found.with_slot(slot))
+    models.change_model(design.model, found => found.with_changed_slot(slot))
   }))
 }
 
@@ -65,16 +56,17 @@ pub fn set_minutes(edit state: App, design: Design, typed: Str) {
   problem = "Enter whole minutes, from 0 to 999."
   number = typed.to_int() else return state.refuse(problem)
   minutes = Minutes.of(number) else return state.refuse(problem)
-  slot = Slot { ..slot_of(state.shop, design), minutes }
+  slot = Slot { ..state.shop.catalog.slot(design), minutes }
   change_slot(edit state, design, "The {design} takes {minutes} min.", slot)
 }
 
 fn ticked(is_ticked: Bool, text: Str) -> Text { "[{if is_ticked { "x" } else { " " }}] {text}" }
 
 pub fn choose_covers(edit state: App, design: Design) {
-  under = slot_of(state.shop, design).under
-  others =
-    slots_of(state.shop, design.model).map(slot => slot.kind).filter(kind => kind != design.kind)
+  under = state.shop.catalog.slot(design).under
+  others = state.shop.catalog.slots(design.model)
+    .map(slot => slot.kind)
+    .filter(kind => kind != design.kind)
 
   // By name, so that the list holds still when a tick reorders the slots.
   choices = others.sorted().map(kind => {
@@ -85,7 +77,7 @@ pub fn choose_covers(edit state: App, design: Design) {
 }
 
 pub fn toggle_cover(edit state: App, design: Design, cover: Text) {
-  var slot = slot_of(state.shop, design)
+  var slot = state.shop.catalog.slot(design)
   if slot.under.has(cover) {
     slot.under.retain(kind => kind != cover)
   } else {

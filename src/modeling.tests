@@ -115,7 +115,7 @@ fn edit_one_fact(edit state: App, edit rng: random.Rng) -> List<Fact> {
   design = copy designs[rng.below(designs.size)]
   match rng.below(4) {
     0 => {
-      (was, minutes) = (slot_of(state.shop, design).minutes, rng.below(1000))
+      (was, minutes) = (state.shop.catalog.slot(design).minutes, rng.below(1000))
       set_minutes(edit state, design, "{minutes}")
       expect state.notice is some(:done(_))
       if was == minutes { [] } else { [:takes(design, was), :takes(design, minutes)] }

@@ -74,7 +74,7 @@ fn strip_lines(shop: Workshop, work: Opening) -> List<Text> {
         } else if target is :bin(_) {
           "Take out the {shop.part(id).condition.name} {kind} and put it in {target}"
         } else {
-          "Take out the {tray_name(shop, id)} and put it on the tray, marked for {target}"
+          "Take out the {transit_name(shop, id)} and put it on the tray, marked for {target}"
         },
       )
     )
@@ -100,7 +100,7 @@ fn rebuild_lines(shop: Workshop, work: Opening) -> List<Text> {
         } else if source is :bin(_) {
           "Fit a {loose_name(shop, id)} from {source}"
         } else {
-          "Fit the {tray_name(shop, id)} from {source}, which is on the tray"
+          "Fit the {transit_name(shop, id)} from {source}, which is on the tray"
         },
       )
     )
@@ -108,7 +108,7 @@ fn rebuild_lines(shop: Workshop, work: Opening) -> List<Text> {
 }
 
 // A part on its way between machines is taken to be good, unless it's called bad.
-fn tray_name(shop: Workshop, id: PartId) -> Text {
+fn transit_name(shop: Workshop, id: PartId) -> Text {
   part = shop.part(id)
   if part.condition is :bad { "bad {part.design.kind}" } else { part.design.kind }
 }
