@@ -9,7 +9,7 @@ import ./opening { Opening }
 import ./outline { Row }
 import ./planning
 import ./recording
-import ./renaming
+import ./rename_actions
 import ./shortening { shorten }
 import ./ticking
 import ./workshop { Stage, Workshop }
@@ -114,8 +114,8 @@ fn record_keys(edit state: App, row: Row) {
 
   if row is :heading(holder) and ui.is_pressed(:char('r'), help: "rename") {
     match holder {
-      :machine(tag) => renaming.ask(edit state, :machine, tag)
-      :bin(name) => renaming.ask(edit state, :bin, name)
+      :machine(tag) => rename_actions.ask(edit state, :machine, tag)
+      :bin(name) => rename_actions.ask(edit state, :bin, name)
     }
   }
 

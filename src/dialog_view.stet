@@ -7,7 +7,7 @@ import ./look { bad, muted, plain }
 import ./modeling
 import ./planning
 import ./recording
-import ./renaming
+import ./rename_actions
 import ./ticking
 
 const menu_rows = 12
@@ -50,7 +50,7 @@ fn answer(edit state: App, purpose: Purpose, text: Str) {
     :model_name => modeling.add_model(edit state, text)
     :slot_kind(model) => modeling.add_slot(edit state, model, text)
     :minutes(design) => modeling.set_minutes(edit state, design, text)
-    :rename(subject, name) => renaming.rename(edit state, subject, name, text)
+    :rename(subject, name) => rename_actions.rename(edit state, subject, name, text)
   }
 }
 

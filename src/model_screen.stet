@@ -5,7 +5,7 @@ import ./app { App }
 import ./catalog { Design }
 import ./look { muted, plain, strong }
 import ./modeling { Row }
-import ./renaming
+import ./rename_actions
 import ./shortening { shorten, shorten_list }
 import ./workshop { Workshop }
 
@@ -55,8 +55,8 @@ fn row_keys(edit state: App, row: Row) {
 
   if ui.is_pressed(:char('r'), help: "rename") {
     match row {
-      :model(name) => renaming.ask(edit state, :model, name)
-      :slot(design) => renaming.ask(edit state, :kind, design.kind)
+      :model(name) => rename_actions.ask(edit state, :model, name)
+      :slot(design) => rename_actions.ask(edit state, :kind, design.kind)
     }
   }
 

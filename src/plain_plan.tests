@@ -7,7 +7,7 @@ import ./layout { PartId, Place }
 import ./planning
 import ./record
 import ./recording
-import ./renaming
+import ./rename_actions
 import ./suggestion
 import ./workshop { Condition, Workshop }
 
@@ -70,7 +70,7 @@ fn take_step(edit state: App, edit wishes: Wishes, edit rng: random.Rng) {
       }
     }
     5 => state = App.new(record.decode(record.encode(shop)))
-    6 => renaming.rename(edit state, :model, "C", "C")
+    6 => rename_actions.rename(edit state, :model, "C", "C")
     7 => {
       tag = shop.machines.keys()[rng.below(shop.machines.size)]
       planning.give_up(edit state, tag)

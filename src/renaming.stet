@@ -1,28 +1,16 @@
 // Names are what tie a workshop together, so one is changed by building the workshop again.
 // Everything is added in the order that it was in, so that no row of an outline moves.
-import ./app { App }
 import ./catalog { Catalog, Design }
 import ./layout { Place, Spot }
 import ./model { Model, Slot }
-import ./names { Names, Subject, kind_named }
+import ./names { Names, Subject }
 import ./refusal { Refusal }
 import ./workshop { Part, Workshop, is_built_in }
 
 // A kind is renamed in every model, since that's how models know which slots correspond.
-data Renaming { subject: Subject, from: Text, to: Text }
+pub data Renaming { subject: Subject, from: Text, to: Text }
 
-pub fn ask(edit state: App, subject: Subject, name: Str) {
-  scope = if subject is :kind { ", in every model" } else { "" }
-  state.ask("New name for {name}{scope}", :rename(subject, name))
-}
-
-pub fn rename(edit state: App, subject: Subject, from: Str, typed: Str) {
-  to: Text = if subject is :kind { kind_named(typed) } else { typed }
-  renaming = Renaming { subject, from, to }
-  _ = state.change("{from} is now {to}.", (edit shop) => shop = renaming.apply(shop), :renamed)
-}
-
-fn Renaming.apply(self, shop: Workshop) -> Workshop {
+pub fn Renaming.apply(self, shop: Workshop) -> Workshop {
   if @subject is :bin and is_built_in(@from) { fail Refusal.built_in(@from) }
   names = match @subject {
     :machine => shop.machines.keys()
