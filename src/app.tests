@@ -1,9 +1,9 @@
 import ./catalog { Design }
 import ./helpers { cart }
 import ./history { used_cart }
+import ./model_outline
 import ./record
 import ./workshop { Part }
-import ./modeling
 
 fn add_bins(edit state: App, count: Size) {
   for number in 0..count {
@@ -79,10 +79,10 @@ test "whichever row is selected, a change of plan or its undoing leaves the sele
 test "on the Models screen too, the selection keeps to its row as others come and go" {
   var state = App.new(cart([]))
   expect state.change("", (edit shop) => shop.change_catalog((edit all) => all.remove_model("A")))
-  state.selection.model_row = each(0..modeling.rows(state.shop).size)
-  selected = modeling.rows(state.shop)[state.selection.model_row]
+  state.selection.model_row = each(0..model_outline.rows(state.shop).size)
+  selected = model_outline.rows(state.shop)[state.selection.model_row]
   state.undo()
-  expect modeling.rows(state.shop)[state.selection.model_row] == selected
+  expect model_outline.rows(state.shop)[state.selection.model_row] == selected
 }
 
 fn selected_kind(state: App) -> Text {

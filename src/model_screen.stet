@@ -4,7 +4,8 @@ import extra/tui { Run }
 import ./app { App }
 import ./catalog { Design }
 import ./look { muted, plain, strong }
-import ./modeling { Row }
+import ./model_outline { Row }
+import ./modeling
 import ./rename_actions
 import ./shortening { shorten, shorten_list }
 import ./workshop { Workshop }
@@ -17,7 +18,7 @@ const columns = [
 ]
 
 pub fn show(edit state: App) {
-  rows = modeling.rows(state.shop)
+  rows = model_outline.rows(state.shop)
   if rows.is_empty() {
     ui.text(
       "Start here: press a to add a model of laptop. Then press 1, and a to add each machine."

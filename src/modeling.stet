@@ -3,21 +3,12 @@ import ./app { App }
 import ./catalog { Design }
 import ./dialog { Choice }
 import ./model { Minutes, Model, Slot, typical_slots }
+import ./model_outline { Row }
 import ./names { kind_named }
 import ./workshop { Workshop }
 
-// The Models screen's outline, which is always unfolded.
-pub type Row = model(Text) | slot(Design)
-
-pub fn rows(shop: Workshop) -> List<Row> {
-  shop.catalog.models.keys().flat_map(name => {
-    [Row.model(name)]
-      + shop.catalog.slots(name).map(slot => Row.slot(Design { model: name, kind: slot.kind }))
-  })
-}
-
 fn select(edit state: App, row: Row) {
-  if rows(state.shop).find(row) is some(at) { state.selection.model_row = at }
+  if model_outline.rows(state.shop).find(row) is some(at) { state.selection.model_row = at }
 }
 
 pub fn add_model(edit state: App, name: Str) {

@@ -2,7 +2,7 @@ import random
 import ./helpers { cart, sample_cart }
 import ./history { used_cart }
 import ./layout { Holder }
-import ./modeling
+import ./model_outline
 import ./naming { design_named, names_to_change, part_named, place_named }
 import ./outline
 import ./typist { Typist, down, has_line }
@@ -17,7 +17,7 @@ fn outlines(state: App, named: fn(Subject, Str) -> Text) -> List<Text> {
     :gap(spot) => "gap {place_named(:slot(spot), named)}"
   })
 
-  model_rows = modeling.rows(state.shop).map(row => match row {
+  model_rows = model_outline.rows(state.shop).map(row => match row {
     :model(name) => named(:model, name)
     :slot(design) => design_named(design, named)
   })
@@ -30,7 +30,7 @@ fn look_around(edit state: App, edit rng: random.Rng) {
   holders = outline.holders(state.shop) + [Holder.machine("new"), :bin("new")]
   state.selection.unfolded = Set.of(holders.filter(_ => rng.below(3) > 0))
   state.selection.cart_row = rng.below(state.cart_rows().size)
-  state.selection.model_row = rng.below(modeling.rows(state.shop).size)
+  state.selection.model_row = rng.below(model_outline.rows(state.shop).size)
 }
 
 test "renaming, undoing and redoing change no row's place, nor what's unfolded or selected" (

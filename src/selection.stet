@@ -1,7 +1,7 @@
 // Where the technician is in the two outlines. Rows come and go above the selected one, and his
 // next key mustn't act on a different one.
 import ./layout { Holder, Place }
-import ./modeling
+import ./model_outline
 import ./outline { Row }
 import ./workshop { Part, Stage, Workshop }
 
@@ -67,8 +67,8 @@ fn look_of(row: Row, shop: Workshop) -> Look {
 }
 
 fn Selection.follow_model_row(edit self, before: Workshop, after: Workshop) {
-  row = modeling.rows(before).get(@model_row) else return
-  if modeling.rows(after).find(row) is some(at) { @model_row = at }
+  row = model_outline.rows(before).get(@model_row) else return
+  if model_outline.rows(after).find(row) is some(at) { @model_row = at }
 }
 
 // The two names trade places, since the new one may be that of something that undo can bring back.
