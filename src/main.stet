@@ -8,13 +8,13 @@ import screen_io { ScreenIo }
 import system
 import terminal
 import extra/term_ui as ui
-import ./app { App }
-import ./planning
+import ./interface/app { App }
+import ./interface/plan_actions
+import ./interface/view
 import ./record
 import ./sheet
 import ./storage { Storage }
 import ./suggestion
-import ./view
 import ./workshop { Workshop }
 
 // Plans which broken laptops give parts to which. The cart is saved in FILE as it changes.
@@ -63,7 +63,7 @@ fn autosave(edit state: State) {
 fn save_and_search(edit state: State) {
   if state.app.wanted_search is none or state.has_unseen_warning { return }
   if state.is_unsaved() { save(edit state) }
-  if not state.has_unseen_warning { planning.run_search(edit state.app) }
+  if not state.has_unseen_warning { plan_actions.run_search(edit state.app) }
 }
 
 // After a failure the work goes on, with a warning, and the save is tried again.

@@ -6,7 +6,7 @@ import server/scenarios {
   write_file,
 }
 import ./helpers { cart, expect_same, part_in, slot_of }
-import ./typist { down, escape }
+import ./interface/typist { down, escape }
 
 fn screen(program: HostProcess) -> Text {
   var pane = tui.Pane.new(80, 24, 0)

@@ -1,13 +1,13 @@
 // Compares the plan with a slow model, which only remembers the moves that were asked for and works
 // out the rest afresh. A part is known by where it is today, since ids aren't saved.
 import random
-import ./app { App }
 import ./helpers { cart, part_in, slot_of }
+import ./interface/app { App }
+import ./interface/cart_actions
+import ./interface/plan_actions
+import ./interface/rename_actions
 import ./layout { PartId, Place }
-import ./planning
 import ./record
-import ./recording
-import ./rename_actions
 import ./suggestion
 import ./workshop { Condition, Workshop }
 
@@ -55,16 +55,16 @@ fn take_step(edit state: App, edit wishes: Wishes, edit rng: random.Rng) {
   from = shop.place(id, :today)
   match rng.below(20) {
     0 => {
-      recording.remove(edit state, :part(id, :today))
+      cart_actions.remove(edit state, :part(id, :today))
       _ = wishes.swap_remove(from)
     }
     1..=3 => {
-      planning.cancel_move(edit state, id)
+      plan_actions.cancel_move(edit state, id)
       cancel(edit wishes, from)
     }
     4 => {
       moves = suggestion.suggest(shop, ["a1"])
-      planning.accept(edit state, moves)
+      plan_actions.accept(edit state, moves)
       for move in moves {
         send(edit wishes, shop.place(move.part, :today), :slot(move.to))
       }
@@ -73,15 +73,15 @@ fn take_step(edit state: App, edit wishes: Wishes, edit rng: random.Rng) {
     6 => rename_actions.rename(edit state, :model, "C", "C")
     7 => {
       tag = shop.machines.keys()[rng.below(shop.machines.size)]
-      planning.give_up(edit state, tag)
+      plan_actions.give_up(edit state, tag)
       if sent_to(wishes, slot_of(tag, "screen")) is some(donated) { cancel(edit wishes, donated) }
     }
-    8..=10 => recording.toggle_condition(edit state, id)
+    8..=10 => cart_actions.toggle_condition(edit state, id)
     else => {
       places = shop.machines.keys().map(tag => slot_of(tag, "screen"))
         + shop.bins.keys().map(name => Place.bin(name))
       to = places[rng.below(places.size)]
-      planning.move(edit state, id, to)
+      plan_actions.move(edit state, id, to)
       send(edit wishes, from, to)
     }
   }

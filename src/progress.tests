@@ -1,8 +1,8 @@
 import random
 import ./helpers { cart, expect_same, part_in, slot_of }
 import ./history { used_cart }
+import ./interface/outline
 import ./opening { Opening, plan_minutes }
-import ./outline
 import ./reader { follow, follow_only }
 import ./record
 import ./sheet

@@ -1,6 +1,6 @@
 import ./helpers { cart, expect_same, part_in, slot_of }
 import ./history { used_cart }
-import ./typist { Typist, moves_and_minutes }
+import ./interface/typist { Typist, moves_and_minutes }
 
 const small_file = """
   \{

@@ -1,9 +1,9 @@
-import ./catalog { Design }
-import ./helpers { cart }
-import ./history { used_cart }
+import ../catalog { Design }
+import ../helpers { cart }
+import ../history { used_cart }
+import ../record
+import ../workshop { Part }
 import ./model_outline
-import ./record
-import ./workshop { Part }
 
 fn add_bins(edit state: App, count: Size) {
   for number in 0..count {

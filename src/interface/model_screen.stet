@@ -1,14 +1,14 @@
 // The outline of models and their parts, and its keys.
 import extra/term_ui as ui
 import extra/tui { Run }
+import ../catalog { Design }
+import ../workshop { Workshop }
 import ./app { App }
-import ./catalog { Design }
 import ./look { muted, plain, strong }
+import ./model_actions
 import ./model_outline { Row }
-import ./modeling
 import ./rename_actions
 import ./shortening { shorten, shorten_list }
-import ./workshop { Workshop }
 
 const columns = [
   ui.TableColumn { title: "Model and parts", width: :weighted(20) },
@@ -61,7 +61,7 @@ fn row_keys(edit state: App, row: Row) {
     }
   }
 
-  if ui.is_pressed(:char('x'), help: "remove") { modeling.remove(edit state, row) }
+  if ui.is_pressed(:char('x'), help: "remove") { model_actions.remove(edit state, row) }
 }
 
 fn slot_keys(edit state: App, design: Design) {
@@ -69,8 +69,8 @@ fn slot_keys(edit state: App, design: Design) {
     state.ask("Minutes to take out the {design}", :minutes(design))
   }
 
-  if ui.is_pressed(:char('c'), help: "covers") { modeling.choose_covers(edit state, design) }
-  if ui.is_pressed(:char('f'), help: "fits") { modeling.choose_fits(edit state, design) }
+  if ui.is_pressed(:char('c'), help: "covers") { model_actions.choose_covers(edit state, design) }
+  if ui.is_pressed(:char('f'), help: "fits") { model_actions.choose_fits(edit state, design) }
 }
 
 // Each name is shortened to suit a column of this width.

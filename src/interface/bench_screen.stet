@@ -2,8 +2,8 @@
 import extra/term_ui as ui
 import ./app { App }
 import ./look { plain, strong }
-import ./planning
-import ./ticking
+import ./plan_actions
+import ./tick_actions
 
 pub fn show(edit state: App) {
   ui.scroll_list("sheet", state.sheet.size, at => {
@@ -11,9 +11,9 @@ pub fn show(edit state: App) {
     ui.styled_text([if line.starts_with(" ") { plain(line) } else { strong(line) }])
   })
 
-  if ui.is_pressed(:char('t'), help: "tick off") { ticking.choose_machine(edit state) }
+  if ui.is_pressed(:char('t'), help: "tick off") { tick_actions.choose_machine(edit state) }
   if state.totals.moves == 0 { return }
   if ui.is_pressed(:char('p'), help: "print") { state.wants_printing = true }
-  if ui.is_pressed(:char('d'), help: "all done") { planning.finish(edit state) }
-  if ui.is_pressed(:char('x'), help: "clear plan") { planning.clear(edit state) }
+  if ui.is_pressed(:char('d'), help: "all done") { plan_actions.finish(edit state) }
+  if ui.is_pressed(:char('x'), help: "clear plan") { plan_actions.clear(edit state) }
 }

@@ -1,8 +1,8 @@
 import random
-import ./catalog { Catalog }
-import ./helpers { cart, inventory, part_in, sample_cart }
-import ./history { used_cart }
-import ./planning
+import ../catalog { Catalog }
+import ../helpers { cart, inventory, part_in, sample_cart }
+import ../history { used_cart }
+import ./plan_actions
 import ./typist { Typist, down, escape, has_line, listed }
 
 // Starts on the Models screen, at model A's part in this row.
@@ -76,7 +76,7 @@ test "a model stays while it has machines" {
 }
 
 fn minutes_to_take_out(edit user: Typist, kind: Str) -> Int {
-  planning.move(edit user.state, part_in(user.state.shop, "a1", kind), :bin("Spares"))
+  plan_actions.move(edit user.state, part_in(user.state.shop, "a1", kind), :bin("Spares"))
   user.state.totals.minutes
 }
 

@@ -1,7 +1,7 @@
 // What the technician does to change a name, on either screen.
+import ../names { Subject, kind_named }
+import ../renaming { Renaming }
 import ./app { App }
-import ./names { Subject, kind_named }
-import ./renaming { Renaming }
 
 pub fn ask(edit state: App, subject: Subject, name: Str) {
   scope = if subject is :kind { ", in every model" } else { "" }

@@ -2,13 +2,13 @@
 import unicode
 import extra/term_ui as ui
 import ./app { App }
+import ./cart_actions
 import ./dialog { Action, Batch, Choice, Menu, Proposal, Purpose, Question }
 import ./look { bad, muted, plain }
-import ./modeling
-import ./planning
-import ./recording
+import ./model_actions
+import ./plan_actions
 import ./rename_actions
-import ./ticking
+import ./tick_actions
 
 const menu_rows = 12
 
@@ -45,11 +45,11 @@ fn show_question(edit state: App, question: Question) {
 
 fn answer(edit state: App, purpose: Purpose, text: Str) {
   match purpose {
-    :machine_tag(model) => recording.add_machine(edit state, text, model)
-    :bin_name => recording.add_bin(edit state, text)
-    :model_name => modeling.add_model(edit state, text)
-    :slot_kind(model) => modeling.add_slot(edit state, model, text)
-    :minutes(design) => modeling.set_minutes(edit state, design, text)
+    :machine_tag(model) => cart_actions.add_machine(edit state, text, model)
+    :bin_name => cart_actions.add_bin(edit state, text)
+    :model_name => model_actions.add_model(edit state, text)
+    :slot_kind(model) => model_actions.add_slot(edit state, model, text)
+    :minutes(design) => model_actions.set_minutes(edit state, design, text)
     :rename(subject, name) => rename_actions.rename(edit state, subject, name, text)
   }
 }
@@ -106,19 +106,19 @@ fn show_choice(choice: Choice, width: Size) {
 fn act(edit state: App, action: Action) {
   match action {
     :go_to(holder) => state.go_to(holder, true)
-    :add_machine(model) => recording.ask_for_tag(edit state, model)
-    :correct_model(tag, model) => recording.correct_model(edit state, tag, model)
-    :add_part(design, place) => recording.add_part(edit state, design, place)
-    :move(id, place) => planning.move(edit state, id, place)
-    :give_up(machine) => planning.give_up(edit state, machine)
-    :tick_off(holder) => ticking.tick_off(edit state, holder)
+    :add_machine(model) => cart_actions.ask_for_tag(edit state, model)
+    :correct_model(tag, model) => cart_actions.correct_model(edit state, tag, model)
+    :add_part(design, place) => cart_actions.add_part(edit state, design, place)
+    :move(id, place) => plan_actions.move(edit state, id, place)
+    :give_up(machine) => plan_actions.give_up(edit state, machine)
+    :tick_off(holder) => tick_actions.tick_off(edit state, holder)
     :toggle_cover(design, cover) => {
-      modeling.toggle_cover(edit state, design, cover)
-      modeling.choose_covers(edit state, design)
+      model_actions.toggle_cover(edit state, design, cover)
+      model_actions.choose_covers(edit state, design)
     }
     :toggle_fit(design, host, listed_for) => {
-      modeling.toggle_fit(edit state, design, host)
-      modeling.choose_fits(edit state, listed_for)
+      model_actions.toggle_fit(edit state, design, host)
+      model_actions.choose_fits(edit state, listed_for)
     }
   }
 }
@@ -136,7 +136,7 @@ fn show_proposal(edit state: App, proposal: Proposal) {
     if ui.is_pressed(:escape) { state.dialog = none }
     if ui.is_pressed(:enter) {
       state.dialog = none
-      planning.accept(edit state, proposal.moves)
+      plan_actions.accept(edit state, proposal.moves)
     }
   })
 }
@@ -152,7 +152,7 @@ fn show_batch(edit state: App, batch: Batch) {
     if ui.is_pressed(:escape) { state.dialog = none }
     if ui.is_pressed(:enter) {
       state.dialog = none
-      ticking.record_batch(edit state, batch)
+      tick_actions.record_batch(edit state, batch)
     }
   })
 }

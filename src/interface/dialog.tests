@@ -1,8 +1,8 @@
 import random
-import ./helpers { part_in, sample_cart, slot_of }
-import ./model { Model, typical_slots }
+import ../helpers { part_in, sample_cart, slot_of }
+import ../model { Model, typical_slots }
+import ../workshop { Part, Workshop }
 import ./typist { Typist, down, has_line, listed, moves_and_minutes }
-import ./workshop { Part, Workshop }
 
 fn with_cb_10_and_cb_1() -> Typist {
   var user = Typist.new(sample_cart())

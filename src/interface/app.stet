@@ -1,12 +1,12 @@
 // The state of the interface. There are no ports here.
+import ../layout { Holder }
+import ../opening { plan_minutes }
+import ../refusal { Refusal }
+import ../sheet
+import ../workshop { Workshop }
 import ./dialog { Choice, Dialog, Menu, Purpose, Question }
-import ./layout { Holder }
-import ./opening { plan_minutes }
 import ./outline { Row }
-import ./refusal { Refusal }
 import ./selection { Origin, Selection }
-import ./sheet
-import ./workshop { Workshop }
 
 // Each step keeps a whole workshop in memory.
 const max_undo_steps = 100

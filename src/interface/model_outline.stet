@@ -1,6 +1,6 @@
 // The models as an outline, which is always unfolded.
-import ./catalog { Design }
-import ./workshop { Workshop }
+import ../catalog { Design }
+import ../workshop { Workshop }
 
 pub type Row = model(Text) | slot(Design)
 

@@ -1,10 +1,10 @@
 // Types into the view, with no terminal.
 import extra/term_ui as ui
+import ../record
+import ../workshop { Workshop }
 import ./app { App }
-import ./planning
-import ./record
+import ./plan_actions
 import ./view
-import ./workshop { Workshop }
 
 pub const up = "\x1b[A"
 pub const down = "\x1b[B"
@@ -24,7 +24,7 @@ pub fn Typist.press(edit self, keys: Str) -> Text {
   @session
     .render((edit provider) => with ui.View = edit provider {
       view.show(edit @state)
-      planning.run_search(edit @state)
+      plan_actions.run_search(edit @state)
     })
     .text()
 }

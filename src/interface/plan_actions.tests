@@ -1,9 +1,9 @@
 import json
 import random
-import ./helpers { cart, four_dells_planned, on_tray, part_in, sample_cart, slot_of }
-import ./history { used_cart }
-import ./record
-import ./recording
+import ../helpers { cart, four_dells_planned, on_tray, part_in, sample_cart, slot_of }
+import ../history { used_cart }
+import ../record
+import ./cart_actions
 import ./typist { Typist, down, escape, has_line, moves_and_minutes, restart }
 
 // Opens the menu of places for the first machine's screen.
@@ -198,7 +198,7 @@ test "a part only goes where it was sent, or to Spares or Scrap to make way" (se
     id = rng.choice(screens) else break
     match rng.below(9) {
       0 => {
-        recording.remove(edit state, :part(id, :today))
+        cart_actions.remove(edit state, :part(id, :today))
         screens.retain(other => other != id)
       }
       1 | 2 => cancel_move(edit state, id)

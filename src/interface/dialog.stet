@@ -1,10 +1,10 @@
 // What a dialog asks, and what its answer leads to. These are data, since a closure can't be
 // stored.
 import unicode
-import ./catalog { Design }
-import ./layout { Holder, PartId, Place }
-import ./names { Subject }
-import ./suggestion { Move }
+import ../catalog { Design }
+import ../layout { Holder, PartId, Place }
+import ../names { Subject }
+import ../suggestion { Move }
 
 pub type Dialog =
   | question(Question)

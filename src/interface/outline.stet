@@ -1,6 +1,6 @@
 // The cart as an outline: machines and bins, with the parts of those that are unfolded.
-import ./layout { Holder, PartId, Place, Spot }
-import ./workshop { Part, Stage, Workshop }
+import ../layout { Holder, PartId, Place, Spot }
+import ../workshop { Part, Stage, Workshop }
 
 // A part that moves has two rows: one where it is today, and one where it's planned to be.
 pub type Row = heading(Holder) | part(PartId, Stage) | gap(Spot)

@@ -1,5 +1,5 @@
-import ./helpers { dells, four_dells, four_dells_planned, part_in, sample_cart, slot_of }
-import ./record
+import ../helpers { dells, four_dells, four_dells_planned, part_in, sample_cart, slot_of }
+import ../record
 import ./typist { Typist, choices, down, escape, has_line, moves_and_minutes, restart }
 
 test "a donor is ticked off with no question, and then each machine that it helps" {

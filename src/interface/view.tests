@@ -1,11 +1,11 @@
 import unicode
-import ./catalog { Design }
-import ./helpers { cart, expect_same, part_in, random_cart, slot_of }
-import ./model { Model, typical_slots }
+import ../catalog { Design }
+import ../helpers { cart, expect_same, part_in, random_cart, slot_of }
+import ../model { Model, typical_slots }
+import ../record
+import ../workshop { Workshop }
 import ./outline
-import ./record
 import ./typist { Typist, down, escape, has_line, up }
-import ./workshop { Workshop }
 
 test "the keys for the selected row are listed above those that always work" {
   var user = Typist.new(cart(["a1 screen"]))

@@ -1,4 +1,4 @@
-import ./helpers { cart, part_in, slot_of }
+import ../helpers { cart, part_in, slot_of }
 import ./typist { Typist, down, has_line, left, right }
 
 test "the outline shows what works, and what each broken machine needs" {

@@ -1,9 +1,9 @@
 // What the technician does to record his work as he goes.
+import ../layout { Holder }
+import ../opening { Opening }
+import ../schedule { closing_order }
 import ./app { App }
 import ./dialog { Batch, Choice }
-import ./layout { Holder }
-import ./opening { Opening }
-import ./schedule { closing_order }
 
 pub fn choose_machine(edit state: App) {
   choices = closing_order(state.shop).map(work => Choice {

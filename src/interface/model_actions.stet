@@ -1,11 +1,11 @@
 // What the technician does to describe models: their parts, what covers what, and what fits where.
+import ../catalog { Design }
+import ../model { Minutes, Model, Slot, typical_slots }
+import ../names { kind_named }
+import ../workshop { Workshop }
 import ./app { App }
-import ./catalog { Design }
 import ./dialog { Choice }
-import ./model { Minutes, Model, Slot, typical_slots }
 import ./model_outline { Row }
-import ./names { kind_named }
-import ./workshop { Workshop }
 
 fn select(edit state: App, row: Row) {
   if model_outline.rows(state.shop).find(row) is some(at) { state.selection.model_row = at }

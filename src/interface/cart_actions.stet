@@ -1,11 +1,11 @@
 // What the technician does to record the cart as it is today.
+import ../catalog { Design }
+import ../layout { PartId, Place }
+import ../workshop { Condition, Part, Workshop }
 import ./app { App }
-import ./catalog { Design }
 import ./dialog { Choice }
-import ./layout { PartId, Place }
 import ./outline { Row }
-import ./planning
-import ./workshop { Condition, Part, Workshop }
+import ./plan_actions
 
 pub fn choose_model(edit state: App) {
   choices = state.shop.catalog.models.keys()
@@ -98,7 +98,7 @@ pub fn toggle_condition(edit state: App, id: PartId) {
   if condition is :bad
       and state.shop.is_moving(id)
       and state.shop.place(id, :planned) is :slot(spot) {
-    planning.replace_or_give_up(edit state, spot)
+    plan_actions.replace_or_give_up(edit state, spot)
   }
 }
 

@@ -1,18 +1,18 @@
 // The outline of machines and bins, and its keys.
 import extra/term_ui as ui
 import extra/tui { Run }
+import ../layout { Holder, PartId }
+import ../opening { Opening }
+import ../workshop { Stage, Workshop }
 import ./app { App }
+import ./cart_actions
 import ./dialog { Choice }
-import ./layout { Holder, PartId }
 import ./look { good, bad, moving, muted, plain, strong }
-import ./opening { Opening }
 import ./outline { Row }
-import ./planning
-import ./recording
+import ./plan_actions
 import ./rename_actions
 import ./shortening { shorten }
-import ./ticking
-import ./workshop { Stage, Workshop }
+import ./tick_actions
 
 const columns = [
   ui.TableColumn { title: "Machine or bin", width: :weighted(17) },
@@ -40,7 +40,7 @@ pub fn show(edit state: App) -> Row {
   fold_keys(edit state, row.holder(state.shop))
   plan_keys(edit state, row)
   record_keys(edit state, row)
-  if ui.is_pressed(:char('a')) { recording.choose_model(edit state) }
+  if ui.is_pressed(:char('a')) { cart_actions.choose_model(edit state) }
   if ui.is_pressed(:char('b')) { state.ask("Name the new bin", :bin_name) }
   if ui.is_pressed(:char('/')) { find(edit state) }
   row
@@ -71,45 +71,45 @@ fn find(edit state: App) {
 }
 
 fn plan_keys(edit state: App, row: Row) {
-  if ui.is_pressed(:char('S')) { planning.suggest_for_cart(edit state) }
+  if ui.is_pressed(:char('S')) { plan_actions.suggest_for_cart(edit state) }
   if row is :heading(:machine(tag))
       and not state.shop.is_whole(tag, :planned)
       and ui.is_pressed(:char('s'), help: "suggest donors") {
-    planning.suggest_for_machine(edit state, tag)
+    plan_actions.suggest_for_machine(edit state, tag)
   }
 
   if row.spot(state.shop) is some(spot)
       and not state.shop.has_good(spot.machine, spot.kind, :planned)
       and ui.is_pressed(:char('s'), help: "suggest donors") {
-    planning.choose_donor(edit state, spot)
+    plan_actions.choose_donor(edit state, spot)
   }
 
   if row is :heading(:machine(tag)) and ui.is_pressed(:char('c'), help: "give up") {
-    planning.give_up(edit state, tag)
+    plan_actions.give_up(edit state, tag)
   }
 
   :part(id, _) = row else return
-  if ui.is_pressed(:char('m'), help: "move") { planning.choose_destination(edit state, id) }
+  if ui.is_pressed(:char('m'), help: "move") { plan_actions.choose_destination(edit state, id) }
   if state.shop.is_moving(id) and ui.is_pressed(:char('c'), help: "cancel move") {
-    planning.cancel_move(edit state, id)
+    plan_actions.cancel_move(edit state, id)
   }
 }
 
 fn record_keys(edit state: App, row: Row) {
   if row is :heading(holder) and ui.is_pressed(:char('t'), help: "tick off") {
-    ticking.tick_off(edit state, holder)
+    tick_actions.tick_off(edit state, holder)
   }
 
   if row is :gap(spot) and ui.is_pressed(:char('n'), help: "it's there") {
-    recording.choose_design(edit state, :slot(spot))
+    cart_actions.choose_design(edit state, :slot(spot))
   }
 
   if row.holder(state.shop) is :bin(name) and ui.is_pressed(:char('n'), help: "new part") {
-    recording.choose_design(edit state, :bin(name))
+    cart_actions.choose_design(edit state, :bin(name))
   }
 
   if row is :part(id, _) and ui.is_pressed(:char(' '), help: "good/bad") {
-    recording.toggle_condition(edit state, id)
+    cart_actions.toggle_condition(edit state, id)
   }
 
   if row is :heading(holder) and ui.is_pressed(:char('r'), help: "rename") {
@@ -121,13 +121,13 @@ fn record_keys(edit state: App, row: Row) {
 
   // The view lists this key, since a broken machine's line of keys is full at 80 columns.
   if row is :heading(:machine(tag)) and ui.is_pressed(:char('M')) {
-    recording.choose_other_model(edit state, tag)
+    cart_actions.choose_other_model(edit state, tag)
   }
 
   // A part is removed from the row where it is today.
   if row is :part(_, :planned) | :gap(_) { return }
   if ui.is_pressed(:char('x'), help: if row is :part(_, _) { "missing" } else { "remove" }) {
-    recording.remove(edit state, row)
+    cart_actions.remove(edit state, row)
   }
 }
 

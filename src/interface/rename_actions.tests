@@ -1,9 +1,9 @@
 import random
-import ./helpers { cart, sample_cart }
-import ./history { used_cart }
-import ./layout { Holder }
+import ../helpers { cart, sample_cart }
+import ../history { used_cart }
+import ../layout { Holder }
+import ../naming { design_named, names_to_change, part_named, place_named }
 import ./model_outline
-import ./naming { design_named, names_to_change, part_named, place_named }
 import ./outline
 import ./typist { Typist, down, has_line }
 

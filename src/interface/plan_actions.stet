@@ -1,12 +1,12 @@
 // What the technician does to the plan.
 import cores
+import ../donors
+import ../layout { PartId, Place, Spot }
+import ../opening { plan_minutes }
+import ../suggestion { Move }
+import ../workshop { Workshop }
 import ./app { App, Search }
 import ./dialog { Choice, Menu, Proposal }
-import ./donors
-import ./layout { PartId, Place, Spot }
-import ./opening { plan_minutes }
-import ./suggestion { Move }
-import ./workshop { Workshop }
 
 // Offers every place that the part fits: first the machines that lack one, then the bins, and then
 // the machines that have a good one already. A part that's pushed out is also offered the bin that

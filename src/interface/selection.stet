@@ -1,9 +1,9 @@
 // Where the technician is in the two outlines. Rows come and go above the selected one, and his
 // next key mustn't act on a different one.
-import ./layout { Holder, Place }
+import ../layout { Holder, Place }
+import ../workshop { Part, Stage, Workshop }
 import ./model_outline
 import ./outline { Row }
-import ./workshop { Part, Stage, Workshop }
 
 pub data Selection { cart_row: Size = 0, model_row: Size = 0, unfolded: Set<Holder> = Set() }
 

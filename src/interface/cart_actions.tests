@@ -1,4 +1,4 @@
-import ./helpers {
+import ../helpers {
   cart, dells, expect_same, four_dells_planned, on_tray, part_in, sample_cart, slot_of,
 }
 import ./typist { Typist, choices, down, escape, has_line, moves_and_minutes, restart }
