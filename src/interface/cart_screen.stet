@@ -7,6 +7,7 @@ import ../workshop { Stage, Workshop }
 import ./app { App }
 import ./cart_actions
 import ./dialog { Choice }
+import ./key_help { KeyHelp, on_every_screen }
 import ./look { good, bad, moving, muted, plain, strong }
 import ./outline { Row }
 import ./plan_actions
@@ -21,8 +22,8 @@ const columns = [
   ui.TableColumn { title: "Plan", width: :weighted(22) },
 ]
 
-// Returns the row that's selected.
-pub fn show(edit state: App) -> Row {
+// Returns the keys for the last line of help.
+pub fn show(edit state: App) -> List<KeyHelp> {
   rows = state.cart_rows()
   state.selection.cart_row = ui.table_list(
     "cart",
@@ -43,7 +44,20 @@ pub fn show(edit state: App) -> Row {
   if ui.is_pressed(:char('a')) { cart_actions.choose_model(edit state) }
   if ui.is_pressed(:char('b')) { state.ask("Name the new bin", :bin_name) }
   if ui.is_pressed(:char('/')) { find(edit state) }
-  row
+  standing_keys(row)
+}
+
+// M goes at the end of this line, since a broken machine's own line of keys is full at 80 columns.
+fn standing_keys(row: Row) -> List<KeyHelp> {
+  var keys = [
+    KeyHelp('S', "suggest for all"),
+    KeyHelp('a', "add machine"),
+    KeyHelp('b', "add bin"),
+    KeyHelp('/', "find"),
+  ] + on_every_screen
+
+  if row is :heading(:machine(_)) { keys.push(KeyHelp('M', "model")) }
+  keys
 }
 
 fn fold_keys(edit state: App, holder: Holder) {
@@ -119,7 +133,7 @@ fn record_keys(edit state: App, row: Row) {
     }
   }
 
-  // The view lists this key, since a broken machine's line of keys is full at 80 columns.
+  // Its help is in `standing_keys`.
   if row is :heading(:machine(tag)) and ui.is_pressed(:char('M')) {
     cart_actions.choose_other_model(edit state, tag)
   }

@@ -4,6 +4,7 @@ import extra/tui { Run }
 import ../catalog { Design }
 import ../workshop { Workshop }
 import ./app { App }
+import ./key_help { KeyHelp, on_every_screen }
 import ./look { muted, plain, strong }
 import ./model_actions
 import ./model_outline { Row }
@@ -17,7 +18,8 @@ const columns = [
   ui.TableColumn { title: "Also fits", width: :weighted(26) },
 ]
 
-pub fn show(edit state: App) {
+// Returns the keys for the last line of help.
+pub fn show(edit state: App) -> List<KeyHelp> {
   rows = model_outline.rows(state.shop)
   if rows.is_empty() {
     ui.text(
@@ -41,6 +43,7 @@ pub fn show(edit state: App) {
   }
 
   if ui.is_pressed(:char('a')) { state.ask("Name the new model", :model_name) }
+  [KeyHelp('a', "add model")] + on_every_screen
 }
 
 fn row_keys(edit state: App, row: Row) {

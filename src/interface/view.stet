@@ -5,6 +5,7 @@ import ./app { App, Screen }
 import ./bench_screen
 import ./cart_screen
 import ./dialog_view
+import ./key_help
 import ./look
 import ./model_screen
 
@@ -22,9 +23,8 @@ pub fn show(edit state: App) {
 
   header(edit state)
   ui.separator()
-  var is_on_machine = false
-  match state.screen {
-    :cart => is_on_machine = cart_screen.show(edit state) is :heading(:machine(_))
+  standing_keys = match state.screen {
+    :cart => cart_screen.show(edit state)
     :models => model_screen.show(edit state)
     :bench => bench_screen.show(edit state)
   }
@@ -35,7 +35,7 @@ pub fn show(edit state: App) {
   if ui.is_pressed(:char('q')) { ui.quit() }
   notice_line(state)
   ui.column(height: :fixed(1), () => ui.key_help())
-  standing_help(state, is_on_machine)
+  if state.dialog is none { key_help.show(standing_keys) } else { ui.label("") }
   dialog_view.show(edit state)
 }
 
@@ -48,24 +48,6 @@ fn header(edit state: App) {
 
     ui.label(summary(state), align: :right, width: :fill)
   })
-}
-
-// The keys that work on any row have a line of their own, which holds still as the selection moves.
-table standing_keys(screen: Screen) -> List<(Str, Str)> {
-  :cart   => [("S", "suggest for all"), ("a", "add machine"), ("b", "add bin"), ("/", "find")]
-  :models => [("a", "add model")]
-  :bench  => []
-}
-
-// A machine's heading has one key more than its own line has room for, which goes at the end here.
-fn standing_help(state: App, is_on_machine: Bool) {
-  if state.dialog is not none { return ui.label("") }
-  var keys = standing_keys(state.screen) + [("u", "undo"), ("q", "quit")]
-  if is_on_machine { keys.push(("M", "model")) }
-  ui.styled_text(
-    keys.flat_map(((key, help)) => [look.strong(key), look.muted(" {help}  ")]),
-    wraps: false,
-  )
 }
 
 fn notice_line(state: App) {
