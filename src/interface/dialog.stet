@@ -31,8 +31,8 @@ pub data Choice {
   label: Text,
   name: Text?,  // of the machine, bin or model that it offers
   detail: Text = "",
-  // A label that has to be seen whole is shown as these rows, if it's too long for one.
-  rows: List<Text> = [],
+  // A label that has to be seen whole is broken at this byte, if it's too long for one row.
+  break_at: Size? = none,
   action: Action,
 }
 

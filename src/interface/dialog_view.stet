@@ -61,7 +61,7 @@ fn show_menu(edit state: App, menu: Menu) {
     if ui.has_changed("filter text", open.filter) { open.selected = 0 }
     matches = open.matches()
     ui.with_size(height: :fit, (width, _) => {
-      height: ui.Length = if open.choices.any(choice => needs_rows(choice, width)) {
+      height: ui.Length = if open.choices.any(choice => line_break(choice, width) is not none) {
         :at_most(menu_rows)
       } else {
         :fixed(min(open.choices.size, menu_rows))
@@ -82,28 +82,28 @@ fn show_menu(edit state: App, menu: Menu) {
     if ui.is_pressed(:escape) { state.dialog = none }
     if is_entered and matches.get(open.selected) is some(at) {
       state.dialog = none
-      act(edit state, open.choices[at].action)
-
-      // A checklist opens again after each tick, and keeps its place.
-      if state.dialog is some(:menu(again)) and again.title == open.title {
-        state.dialog = :menu(Menu { ..open, choices: again.choices })
-      }
+      act(edit state, open, open.choices[at].action)
     }
   })
 }
 
-// The list's scrollbar may take the last column.
-fn needs_rows(choice: Choice, width: Size) -> Bool {
-  not choice.rows.is_empty() and unicode.display_width(choice.label) >= width
+// Returns where to break the label, if it needs that. The list's scrollbar may take the last
+// column.
+fn line_break(choice: Choice, width: Size) -> Size? {
+  at = try choice.break_at
+  if unicode.display_width(choice.label) >= width { at } else { none }
 }
 
 fn show_choice(choice: Choice, width: Size) {
-  if needs_rows(choice, width) { return ui.text(choice.rows.join("\n")) }
+  if line_break(choice, width) is some(at) {
+    return ui.text("{choice.label[..at]}\n    {choice.label[at..].trim_start()}")
+  }
+
   if choice.detail.is_empty() { return ui.label(choice.label) }
   ui.styled_text([plain(choice.label.pad_end(26)), plain("  {choice.detail}")], wraps: false)
 }
 
-fn act(edit state: App, action: Action) {
+fn act(edit state: App, menu: Menu, action: Action) {
   match action {
     :go_to(holder) => state.go_to(holder, true)
     :add_machine(model) => cart_actions.ask_for_tag(edit state, model)
@@ -114,13 +114,18 @@ fn act(edit state: App, action: Action) {
     :tick_off(holder) => tick_actions.tick_off(edit state, holder)
     :toggle_cover(design, cover) => {
       model_actions.toggle_cover(edit state, design, cover)
-      model_actions.choose_covers(edit state, design)
+      keep_open(edit state, menu, model_actions.cover_choices(state.shop, design))
     }
     :toggle_fit(design, host, listed_for) => {
       model_actions.toggle_fit(edit state, design, host)
-      model_actions.choose_fits(edit state, listed_for)
+      keep_open(edit state, menu, model_actions.fit_choices(state.shop, listed_for))
     }
   }
+}
+
+// A checklist stays open after each tick, with what was typed and the line that was selected.
+fn keep_open(edit state: App, checklist: Menu, take choices: List<Choice>) {
+  state.dialog = :menu(Menu { ..checklist, choices: Frozen.of(choices) })
 }
 
 fn show_proposal(edit state: App, proposal: Proposal) {

@@ -54,17 +54,18 @@ pub fn set_minutes(edit state: App, design: Design, typed: Str) {
 fn ticked(is_ticked: Bool, text: Str) -> Text { "[{if is_ticked { "x" } else { " " }}] {text}" }
 
 pub fn choose_covers(edit state: App, design: Design) {
-  under = state.shop.catalog.slot(design).under
-  others = state.shop.catalog.slots(design.model)
-    .map(slot => slot.kind)
-    .filter(kind => kind != design.kind)
+  title = "What has to come out to reach the {design}?"
+  state.offer(title, cover_choices(state.shop, design), "It has no other parts.")
+}
+
+pub fn cover_choices(shop: Workshop, design: Design) -> List<Choice> {
+  under = shop.catalog.slot(design).under
+  kinds = shop.catalog.slots(design.model).map(slot => slot.kind)
 
   // By name, so that the list holds still when a tick reorders the slots.
-  choices = others.sorted().map(kind => {
+  kinds.filter(kind => kind != design.kind).sorted().map(kind => {
     Choice { label: ticked(under.has(kind), kind), name: none, action: :toggle_cover(design, kind) }
   })
-
-  state.offer("What has to come out to reach the {design}?", choices, "It has no other parts.")
 }
 
 pub fn toggle_cover(edit state: App, design: Design, cover: Text) {
@@ -78,27 +79,28 @@ pub fn toggle_cover(edit state: App, design: Design, cover: Text) {
   change_slot(edit state, design, "Press Esc when the list is right.", slot)
 }
 
-// Each direction has its own line, since a part may fit a model whose own part doesn't fit back.
 pub fn choose_fits(edit state: App, design: Design) {
+  title = "Which models share the {design.kind}?"
+  state.offer(title, fit_choices(state.shop, design), "No other model has a {design.kind}.")
+}
+
+// Each direction has its own line, since a part may fit a model whose own part doesn't fit back.
+pub fn fit_choices(shop: Workshop, design: Design) -> List<Choice> {
   var choices = List<Choice>()
-  for other in state.shop.catalog.designs() {
+  for other in shop.catalog.designs() {
     if other.kind != design.kind or other == design { continue }
     for (part, host) in [(design, other.model), (other, design.model)] {
-      start = ticked(state.shop.catalog.fits(part, host), "{part}")
+      start = ticked(shop.catalog.fits(part, host), "{part}")
       choices.push(Choice {
         label: "{start} fits {host}",
         name: other.model,
-        rows: [start, "    fits {host}"],
+        break_at: start.size,
         action: :toggle_fit(part, host, design),
       })
     }
   }
 
-  state.offer(
-    "Which models share the {design.kind}?",
-    choices,
-    "No other model has a {design.kind}.",
-  )
+  choices
 }
 
 pub fn toggle_fit(edit state: App, design: Design, host: Str) {
