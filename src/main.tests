@@ -231,6 +231,37 @@ test "no search begins until every change is in the file, or the screen has said
   })
 }
 
+test "a key calls off a search that's waiting for its warning to be drawn, and no other"
+    with scenarios {
+  scenarios.run(main, autostart: false, () => {
+    write_file("cart.json", record.encode(cart(["a1 screen", "a2 board"])))
+    program = start()
+    main_host().edit_disk(disk => disk.free_bytes = 0)
+    press(program, "bShelf\rS{down}", "Not saved")
+    _ = tasks.sleep(1s)
+    expect not program.terminal_output().contains("turns it down")
+
+    press(program, "S\r", "Added to the plan.")
+    program.signal(:kill)
+  })
+}
+
+test "a search that met someone else's version is dropped, and can be asked for again"
+    with scenarios {
+  scenarios.run(main, autostart: false, () => {
+    write_cart()
+    program = start()
+    write_file("cart.json", record.encode(cart(["b1 screen", "b2 board"])))
+    press(program, "xS", "Someone else changed the file")
+    program.type_text(escape)
+    _ = tasks.sleep(1s)
+    expect not program.terminal_output().contains("turns it down")
+
+    press(program, "S", "b1: screen from b2")
+    program.signal(:kill)
+  })
+}
+
 test "on a full disk the screen warns, the file stays, and the cart is printed at the end"
     with scenarios {
   scenarios.run(main, autostart: false, () => {
