@@ -7,6 +7,7 @@ import server/scenarios {
 }
 import ./helpers { cart, expect_same, part_in, slot_of }
 import ./interface/typist { down, escape }
+import ./workshop { Workshop }
 
 fn screen(program: HostProcess) -> Text {
   var pane = tui.Pane.new(80, 24, 0)

@@ -53,7 +53,7 @@ pub type App {
   pub notice: Notice? = none,
   pub save_warning: Text? = none,     // stays until a save succeeds
   pub wants_printing: Bool = false,   // for main, which has the files
-  pub wanted_search: Search? = none,  // for main, which saves first
+  pub wanted_search: Search? = none,  // used only by search_actions
   pub screen: Screen,
   pub selection: Selection = Selection {},
 }
@@ -96,7 +96,6 @@ pub fn App.change(
 pub fn App.give_way_to(edit self, take theirs: Workshop) {
   @adopt(theirs, :replaced)
   @dialog = :changed_elsewhere
-  @wanted_search = none
   @notice = none
   @save_warning = "Not saved: this is someone else's version. u brings back yours."
 }

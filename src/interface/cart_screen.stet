@@ -12,6 +12,7 @@ import ./look { good, bad, moving, muted, plain, strong }
 import ./outline { Row }
 import ./plan_actions
 import ./rename_actions
+import ./search_actions
 import ./shortening { shorten }
 import ./tick_actions
 
@@ -85,11 +86,11 @@ fn find(edit state: App) {
 }
 
 fn plan_keys(edit state: App, row: Row) {
-  if ui.is_pressed(:char('S')) { plan_actions.suggest_for_cart(edit state) }
+  if ui.is_pressed(:char('S')) { search_actions.suggest_for_cart(edit state) }
   if row is :heading(:machine(tag))
       and not state.shop.is_whole(tag, :planned)
       and ui.is_pressed(:char('s'), help: "suggest donors") {
-    plan_actions.suggest_for_machine(edit state, tag)
+    search_actions.suggest_for_machine(edit state, tag)
   }
 
   if row.spot(state.shop) is some(spot)

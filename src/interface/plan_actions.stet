@@ -1,12 +1,10 @@
 // What the technician does to the plan.
-import cores
 import ../donors
 import ../layout { PartId, Place, Spot }
-import ../opening { plan_minutes }
 import ../suggestion { Move }
 import ../workshop { Workshop }
-import ./app { App, Search }
-import ./dialog { Choice, Menu, Proposal }
+import ./app { App }
+import ./dialog { Choice, Menu }
 
 // Offers every place that the part fits: first the machines that lack one, then the bins, and then
 // the machines that have a good one already. A part that's pushed out is also offered the bin that
@@ -89,37 +87,6 @@ fn donor_choices(shop: Workshop, spot: Spot) -> List<Choice> {
       action: :move(candidate.part, :slot(spot)),
     }
   })
-}
-
-pub fn suggest_for_machine(edit state: App, tag: Text) {
-  otherwise = "The bins and the broken machines can't spare all that {tag} needs."
-  state.wanted_search = Search { machines: [tag], otherwise }
-}
-
-pub fn suggest_for_cart(edit state: App) {
-  otherwise = "No more machines can be made whole from the parts that are free."
-  state.wanted_search = Search { machines: state.shop.machines.keys(), otherwise }
-}
-
-// Runs the search that's wanted, if any, and proposes its moves. It runs on another thread, so that
-// a signal ends the wait, and leaves time to save or print the cart.
-pub fn run_search(edit state: App) {
-  search = state.wanted_search.take() else return
-  shop = state.shop
-  moves = cores.compute(() => suggestion.suggest(shop, search.machines)) else return
-  if moves.is_empty() { return state.refuse(search.otherwise) }
-
-  var after: Workshop = copy state.shop
-  suggestion.plan_moves(edit after, moves) catch _ { panic("a suggested part fits") }
-  gained = after.count_whole(:planned) - state.totals.whole_planned
-  minutes = plan_minutes(after) - state.totals.minutes
-  title = "{gained.with_noun("more working machine", "more working machines")} for {minutes} min"
-  lines = moves.group_by(one => one.to.machine).map((tag, group) => {
-    sources = group.map(one => "{one.to.kind} from {state.shop.place(one.part, :today)}")
-    "{tag}: {sources.join(", ")}"
-  })
-
-  state.dialog = :proposal(Frozen.of(Proposal { title, lines, moves }))
 }
 
 pub fn accept(edit state: App, moves: [Move]) {

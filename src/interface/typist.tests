@@ -3,7 +3,7 @@ import extra/term_ui as ui
 import ../record
 import ../workshop { Workshop }
 import ./app { App }
-import ./plan_actions
+import ./search_actions
 import ./view
 
 pub const up = "\x1b[A"
@@ -24,7 +24,7 @@ pub fn Typist.press(edit self, keys: Str) -> Text {
   @session
     .render((edit provider) => with ui.View = edit provider {
       view.show(edit @state)
-      plan_actions.run_search(edit @state)
+      search_actions.run_search(edit @state)
     })
     .text()
 }

@@ -13,11 +13,7 @@ import ./model_screen
 // `if ui.is_pressed(…)` or `if ui.every(…)`.
 pub fn show(edit state: App) {
   ui.intercept_keys(event => {
-    if event is :key(_, _) {
-      state.notice = none
-      state.wanted_search = none
-    }
-
+    if event is :key(_, _) { state.notice = none }
     false
   })
 
