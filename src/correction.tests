@@ -1,5 +1,5 @@
 import random
-import ./helpers { cart, expect_same, part_in, slot_of }
+import ./helpers { cart, expect_same, part_in, send_part, slot_of, swap_parts }
 import ./history { used_cart }
 import ./reader { follow }
 import ./record
@@ -11,16 +11,10 @@ fn with_model_d(take shop: Workshop) -> Workshop {
   shop
 }
 
-fn plan_screens(edit shop: Workshop, moves: [(Str, Str)]) {
-  for (from, to) in moves {
-    shop.plan_move(part_in(shop, from, "screen"), slot_of(to, "screen"))
-  }
-}
-
 test "a part of the old model is corrected wherever it came from, but not once it has left" {
   var shop = cart(["a1 screen", "a2 board"])
   (cracked, donated) = (part_in(shop, "a1", "screen"), part_in(shop, "a2", "screen"))
-  plan_screens(edit shop, [("a2", "a1")])
+  send_part(edit shop, "screen", "a2", "a1")
   shop.finish_plan()
   shop.correct_model("a1", "C")
   expect shop.part(donated).design.model == "C" and shop.part(cracked).design.model == "A"
@@ -28,9 +22,9 @@ test "a part of the old model is corrected wherever it came from, but not once i
 
 test "another model's part that wouldn't fit, or have a slot, stops the correction" {
   var shop = with_model_d(cart(["a1 screen", "b1 board"]))
-  plan_screens(edit shop, [("b1", "a1")])
+  send_part(edit shop, "screen", "b1", "a1")
   shop.finish_plan()
-  if each(false, true) { plan_screens(edit shop, [("a1", "b1")]) }
+  if each(false, true) { send_part(edit shop, "screen", "a1", "b1") }
   before = shop
   expect shop.correct_model("a1", each("C", "D")) fails :stranded("B screen", "a1", _)
   expect shop.correct_model("a1", "Z") fails :unknown("Z")
@@ -39,7 +33,7 @@ test "another model's part that wouldn't fit, or have a slot, stops the correcti
 
 test "a move that no longer fits is dropped at either end, and what it pushed out stays" {
   var shop = with_model_d(cart(["a1 screen", "a2 board"]))
-  plan_screens(edit shop, [("a2", "a1")])
+  send_part(edit shop, "screen", "a2", "a1")
   shop.correct_model(each("a1", "a2"), each("C", "D"))
   expect shop.moving_parts().is_empty()
 }
@@ -48,7 +42,7 @@ test "my own move to a bin stands when the move that was to fill its slot is dro
   var shop = cart(["a1 screen", "a2 board"])
   cracked = part_in(shop, "a1", "screen")
   shop.plan_move(cracked, :bin(scrap))
-  plan_screens(edit shop, [("a2", "a1")])
+  send_part(edit shop, "screen", "a2", "a1")
   shop.correct_model("a1", "C")
   expect shop.moving_parts() == [cracked] and shop.pushed.is_empty()
 }
@@ -56,7 +50,7 @@ test "my own move to a bin stands when the move that was to fill its slot is dro
 test "the half of a trade that still fits carries on, and pushes the other part out" {
   var shop = cart(["a1 screen", "a2 board"])
   shop.change_catalog((edit all) => all.set_fit(Design { model: "A", kind: "screen" }, "C", true))
-  plan_screens(edit shop, [("a1", "a2"), ("a2", "a1")])
+  swap_parts(edit shop, "screen", "a1", "a2")
   shop.correct_model("a1", "C")
   cracked = part_in(shop, "a1", "screen")
   expect shop.is_whole("a1", :planned)
@@ -66,7 +60,7 @@ test "the half of a trade that still fits carries on, and pushes the other part 
 test "a push carries on, to Scrap if its part has been marked bad since" {
   var shop = cart(["a1", "a2 board"])
   screen = part_in(shop, "a1", "screen")
-  plan_screens(edit shop, [("a2", "a1")])
+  send_part(edit shop, "screen", "a2", "a1")
   shop.set_condition(screen, :bad)
   wanted = plainly_corrected(shop, "a1", "B")
   shop.correct_model("a1", "B")

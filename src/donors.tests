@@ -1,5 +1,5 @@
 import ./catalog { Design }
-import ./helpers { cart, part_in, random_cart, slot_of, with_bad_parts_moved }
+import ./helpers { cart, part_in, random_cart, send_part, slot_of, with_bad_parts_moved }
 import ./history { used_cart }
 import ./opening { plan_minutes }
 import ./workshop { Part }
@@ -17,13 +17,13 @@ test "only good parts that fit are offered, and none from a working machine" {
 
 test "a machine that the plan mends isn't a donor, and nor is one that the plan breaks" {
   var shop = cart(["a1 screen", "a2 board", "a3"])
-  shop.plan_move(part_in(shop, "a3", "board"), slot_of("a2", "board"))
+  send_part(edit shop, "board", "a3", "a2")
   expect offers(shop, "a1", "screen").is_empty()
 }
 
 test "a part that's promised elsewhere isn't offered again" {
   var shop = cart(["a1 screen board", "a2 screen board", "a3 board"])
-  shop.plan_move(part_in(shop, "a3", "screen"), slot_of("a2", "screen"))
+  send_part(edit shop, "screen", "a3", "a2")
   expect offers(shop, "a1", "screen").is_empty()
 }
 

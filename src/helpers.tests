@@ -51,7 +51,7 @@ pub fn four_dells() -> Workshop {
 pub fn four_dells_planned() -> Workshop {
   var shop = four_dells()
   for (kind, to) in [("battery", "A"), ("screen", "A"), ("keyboard", "D")] {
-    shop.plan_move(part_in(shop, "B", kind), slot_of(to, kind))
+    send_part(edit shop, kind, "B", to)
   }
 
   shop
@@ -70,6 +70,16 @@ pub fn part_in(shop: Workshop, machine: Str, kind: Str) -> PartId {
 }
 
 pub fn slot_of(machine: Str, kind: Str) -> Place { :slot(Spot { machine, kind }) }
+
+// Plans for one machine's part to go into another.
+pub fn send_part(edit shop: Workshop, kind: Str, from: Str, to: Str) {
+  shop.plan_move(part_in(shop, from, kind), slot_of(to, kind))
+}
+
+pub fn swap_parts(edit shop: Workshop, kind: Str, one: Str, other: Str) {
+  send_part(edit shop, kind, one, other)
+  send_part(edit shop, kind, other, one)
+}
 
 // Builds a cart with bad and missing parts, a spare or two and some moves already planned. Besides
 // the usual sharing, A's keyboard fits C, and C's screen fits A, and neither fits the other way.

@@ -5,7 +5,7 @@ import server/scenarios {
   HostProcess, becomes_true, main_host, read_file, remove_file, run_command, start_command,
   write_file,
 }
-import ./helpers { cart, expect_same, part_in, slot_of }
+import ./helpers { cart, expect_same, send_part }
 import ./interface/typist { down, escape }
 import ./workshop { Workshop }
 
@@ -305,7 +305,7 @@ test "it says so if there's no terminal" with scenarios {
 // Saves a cart with a plan, and returns its instructions.
 fn write_plan() -> Text {
   var shop = cart(["a1 screen", "a2 board"])
-  shop.plan_move(part_in(shop, "a2", "screen"), slot_of("a1", "screen"))
+  send_part(edit shop, "screen", "a2", "a1")
   write_file("cart.json", record.encode(shop))
   sheet.text(shop)
 }

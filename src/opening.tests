@@ -1,4 +1,4 @@
-import ./helpers { cart, part_in, slot_of }
+import ./helpers { cart, part_in, send_part }
 
 fn minutes_on(shop: Workshop, machine: Str) -> Int { Opening.new(shop, machine).minutes() }
 
@@ -6,11 +6,11 @@ test "with no plan, nothing is opened" { expect openings(cart(["a1 screen", "a2"
 
 test "covers are charged once, however many parts lie under them" {
   var shop = cart(["a1 keyboard board", "a2 screen"])
-  shop.plan_move(part_in(shop, "a2", "keyboard"), slot_of("a1", "keyboard"))
+  send_part(edit shop, "keyboard", "a2", "a1")
   expect minutes_on(shop, "a1") == 2 * (3 + 1 + 4)
   expect minutes_on(shop, "a2") == 2 * (3 + 1) + 4
 
-  shop.plan_move(part_in(shop, "a2", "board"), slot_of("a1", "board"))
+  send_part(edit shop, "board", "a2", "a1")
   expect minutes_on(shop, "a1") == 2 * (3 + 1 + 4 + 8)
   expect minutes_on(shop, "a2") == 2 * (3 + 1) + 4 + 8
   expect plan_minutes(shop) == 32 + 20

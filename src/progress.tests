@@ -1,5 +1,5 @@
 import random
-import ./helpers { cart, expect_same, part_in, slot_of }
+import ./helpers { cart, expect_same, part_in, send_part, slot_of }
 import ./history { used_cart }
 import ./interface/outline
 import ./opening { Opening, plan_minutes }
@@ -10,7 +10,7 @@ import ./sheet
 test "a machine is ticked off with those that it waits for, and not with those that wait for it" {
   var shop = cart(["a1", "a2", "a3", "a4", "a5"])
   for (from, to) in [("a1", "a2"), ("a2", "a3"), ("a3", "a4")] {
-    shop.plan_move(part_in(shop, from, "screen"), slot_of(to, "screen"))
+    send_part(edit shop, "screen", from, to)
   }
 
   (board, screen) = (part_in(shop, "a1", "board"), part_in(shop, "a3", "screen"))
@@ -51,7 +51,7 @@ fn check_machine_tick(before: Workshop, after: Workshop, machine: Text) {
 test "of two parts in Tray that look alike, either may be the one that's fitted" {
   var shop = cart(["a1", "a2", "a3", "a4"])
   for (from, to) in [("a1", "a3"), ("a2", "a4")] {
-    shop.plan_move(part_in(shop, from, "screen"), slot_of(to, "screen"))
+    send_part(edit shop, "screen", from, to)
     shop.tick_off(from)
   }
 

@@ -1,4 +1,4 @@
-import ./helpers { cart, expect_same, part_in, slot_of }
+import ./helpers { cart, expect_same, part_in, send_part }
 import ./history { used_cart }
 import ./interface/typist { Typist, moves_and_minutes }
 
@@ -138,7 +138,7 @@ test "a workshop reads back as it was saved" {
   var shop = cart(["a1 screen", "b1 board", "c1"])
   shop.add_bin("Shelf")
   shop.remove_part(part_in(shop, "c1", "battery"))
-  shop.plan_move(part_in(shop, "b1", "screen"), slot_of("a1", "screen"))
+  send_part(edit shop, "screen", "b1", "a1")
   shop.plan_move(part_in(shop, "c1", "bezel"), :bin("Shelf"))
   if each(true, false) { shop.finish_plan() }
 

@@ -1,4 +1,4 @@
-import ./helpers { cart, part_in, slot_of }
+import ./helpers { cart, part_in, send_part }
 import ./history { used_cart }
 import ./naming { design_named, names_to_change, part_named }
 import ./record
@@ -6,7 +6,7 @@ import ./record
 fn planned_cart() -> Workshop {
   var shop = cart(["a1 screen", "b1 board"])
   shop.add_bin("Shelf")
-  shop.plan_move(part_in(shop, "b1", "screen"), slot_of("a1", "screen"))
+  send_part(edit shop, "screen", "b1", "a1")
   shop.plan_move(part_in(shop, "b1", "bezel"), :bin("Shelf"))
   shop
 }

@@ -1,5 +1,5 @@
 import random
-import ./helpers { cart, part_in, random_cart, slot_of }
+import ./helpers { cart, part_in, random_cart, send_part, slot_of }
 import ./layout { PartId, Place }
 import ./model { typical_slots }
 import ./record
@@ -15,8 +15,8 @@ fn outline(steps: [Step]) -> Text {
 
 test "donors come just before the machine that they help, and one machine is open at a time" {
   var shop = cart(["a1 board", "a2 board", "a3 screen", "a4 screen"])
-  shop.plan_move(part_in(shop, "a2", "screen"), slot_of("a3", "screen"))
-  shop.plan_move(part_in(shop, "a1", "screen"), slot_of("a4", "screen"))
+  send_part(edit shop, "screen", "a2", "a3")
+  send_part(edit shop, "screen", "a1", "a4")
   expect outline(schedule(shop))
     == "open a2, close a2, open a3, close a3, open a1, close a1, open a4, close a4"
 }
@@ -24,7 +24,7 @@ test "donors come just before the machine that they help, and one machine is ope
 test "in a circle, one machine lies open and none is opened twice" {
   var shop = cart(["a1", "a2", "a3"])
   for (from, to) in [("a1", "a2"), ("a2", "a3"), ("a3", "a1")] {
-    shop.plan_move(part_in(shop, from, "screen"), slot_of(to, "screen"))
+    send_part(edit shop, "screen", from, to)
   }
 
   expect outline(schedule(shop)) == "open a1, open a2, close a2, open a3, close a3, close a1"
@@ -38,16 +38,16 @@ test "a donor that gets a part itself still comes just before the machine that i
   source = Place.bin(each("Spares", "Tray"))
   spare = shop.add_part(shop.part(part_in(shop, "a1", "board")), source)
   shop.plan_move(spare, slot_of("a1", "board"))
-  shop.plan_move(part_in(shop, "a1", "screen"), slot_of("a4", "screen"))
-  shop.plan_move(part_in(shop, "a2", "screen"), slot_of("a3", "screen"))
+  send_part(edit shop, "screen", "a1", "a4")
+  send_part(edit shop, "screen", "a2", "a3")
   expect closing_tags(shop) == ["a2", "a3", "a1", "a4"]
 }
 
 test "a donor's part doesn't wait on the tray while a whole chain is done" {
   var shop = cart(["a1", "a2", "a3", "a4", "a5"])
-  shop.plan_move(part_in(shop, "a1", "battery"), slot_of("a5", "battery"))
+  send_part(edit shop, "battery", "a1", "a5")
   for (from, to) in [("a2", "a3"), ("a3", "a4"), ("a4", "a5")] {
-    shop.plan_move(part_in(shop, from, "screen"), slot_of(to, "screen"))
+    send_part(edit shop, "screen", from, to)
   }
 
   expect closing_tags(shop) == ["a2", "a3", "a4", "a1", "a5"]

@@ -1,6 +1,6 @@
 import random
 import ./catalog { Design }
-import ./helpers { cart, dells, part_in, random_cart, slot_of }
+import ./helpers { cart, dells, random_cart, send_part, slot_of, swap_parts }
 import ./history { used_cart }
 import ./reader { follow }
 import ./workshop { Part }
@@ -9,7 +9,7 @@ test "an empty plan says so" { expect text(cart(["a1"])) == "No moves are planne
 
 test "a screen moves from one machine to another" {
   var shop = cart(["a1 screen", "b1 board"])
-  shop.plan_move(part_in(shop, "b1", "screen"), slot_of("a1", "screen"))
+  send_part(edit shop, "screen", "b1", "a1")
   expect text(shop) == """
     BENCH INSTRUCTIONS
     2 machines to open, once each. 20 min of screwdriver time.
@@ -33,8 +33,7 @@ test "a screen moves from one machine to another" {
 
 test "a swap leaves one machine open, and breaking a working machine gets a warning" {
   var shop = cart(["a1 bezel", "a2"])
-  shop.plan_move(part_in(shop, "a1", "bezel"), slot_of("a2", "bezel"))
-  shop.plan_move(part_in(shop, "a2", "bezel"), slot_of("a1", "bezel"))
+  swap_parts(edit shop, "bezel", "a1", "a2")
   expect text(shop) == """
     BENCH INSTRUCTIONS
     2 machines to open, once each. 8 min of screwdriver time.
@@ -69,15 +68,10 @@ test "a part from a bin is named by its condition and model" {
   expect lines(shop).has("  [ ] Move a bad B screen from the Spares bin to the Scrap bin")
 }
 
-fn plan_swap(edit shop: Workshop, kind: Str, one: Str, other: Str) {
-  shop.plan_move(part_in(shop, one, kind), slot_of(other, kind))
-  shop.plan_move(part_in(shop, other, kind), slot_of(one, kind))
-}
-
 test "a machine that swaps with two others has its steps under its own heading" {
   var shop = dells(["CB-1 board", "CB-2 keyboard screen", "CB-3 board"])
-  plan_swap(edit shop, "screen", "CB-1", "CB-2")
-  plan_swap(edit shop, "keyboard", "CB-3", "CB-2")
+  swap_parts(edit shop, "screen", "CB-1", "CB-2")
+  swap_parts(edit shop, "keyboard", "CB-3", "CB-2")
   expect text(shop) == """
     BENCH INSTRUCTIONS
     3 machines to open, once each. 56 min of screwdriver time.
@@ -125,8 +119,8 @@ test "a machine that swaps with two others has its steps under its own heading" 
 test "two swaps take the same time and mend the same machine, in whatever order they were added" {
   every_order = orders(["CB-1 board", "CB-2 keyboard screen", "CB-3 board"])
   var shop = dells(every_order[each(0..6)].map(line => line[..]))
-  plan_swap(edit shop, "screen", "CB-1", "CB-2")
-  plan_swap(edit shop, "keyboard", "CB-3", "CB-2")
+  swap_parts(edit shop, "screen", "CB-1", "CB-2")
+  swap_parts(edit shop, "keyboard", "CB-3", "CB-2")
   expect lines(shop)[1] == "3 machines to open, once each. 56 min of screwdriver time."
   expect lines(shop)[2] == "Working machines: 0 today, 1 afterward."
   expect follow(text(shop), shop).minutes
@@ -135,8 +129,8 @@ test "two swaps take the same time and mend the same machine, in whatever order 
 
 test "one dead machine takes the bad parts of two others" {
   var shop = dells(["CB-1 screen", "CB-2 board", "CB-3 keyboard"])
-  plan_swap(edit shop, "screen", "CB-1", "CB-2")
-  plan_swap(edit shop, "keyboard", "CB-3", "CB-2")
+  swap_parts(edit shop, "screen", "CB-1", "CB-2")
+  swap_parts(edit shop, "keyboard", "CB-3", "CB-2")
   done = follow(text(shop), shop)
   expect done.minutes.values().sum() == 56
   expect done.faults("CB-1").is_empty() and done.faults("CB-3").is_empty()
@@ -146,7 +140,7 @@ test "one dead machine takes the bad parts of two others" {
 test "a machine swaps with three others" {
   var shop = dells(["CB-1 board", "CB-2 battery keyboard screen", "CB-3 board", "CB-4 board"])
   for (kind, other) in [("screen", "CB-1"), ("keyboard", "CB-3"), ("battery", "CB-4")] {
-    plan_swap(edit shop, kind, "CB-2", other)
+    swap_parts(edit shop, kind, "CB-2", other)
   }
 
   done = follow(text(shop), shop)
@@ -157,7 +151,7 @@ test "a machine swaps with three others" {
 
 test "a single swap needs room for two machines, and one return" {
   var shop = dells(["CB-1 board", "CB-2 screen"])
-  plan_swap(edit shop, "screen", "CB-1", "CB-2")
+  swap_parts(edit shop, "screen", "CB-1", "CB-2")
   expect follow(text(shop), shop).minutes.values().sum() == 24
   expect lines(shop).has("Make room for 2 open machines.")
   expect text(shop).count("  Leave ") == 1 and text(shop).count("Go back to ") == 1
@@ -165,8 +159,8 @@ test "a single swap needs room for two machines, and one return" {
 
 test "with the bad parts going to Scrap, no machine is left open" {
   var shop = dells(["CB-1 board", "CB-2 keyboard screen", "CB-3 board"])
-  shop.plan_move(part_in(shop, "CB-1", "screen"), slot_of("CB-2", "screen"))
-  shop.plan_move(part_in(shop, "CB-3", "keyboard"), slot_of("CB-2", "keyboard"))
+  send_part(edit shop, "screen", "CB-1", "CB-2")
+  send_part(edit shop, "keyboard", "CB-3", "CB-2")
   done = follow(text(shop), shop)
   expect done.minutes.keys() == ["CB-3", "CB-1", "CB-2"] and done.minutes.values().sum() == 48
   expect not text(shop).contains(each("Make room", "Leave", "Go back to"))
@@ -222,8 +216,8 @@ test "the sheet can be followed, however four machines trade their screens and k
     for keyboards in orders(tags) {
       var shop = copy unplanned
       for at, tag in tags {
-        shop.plan_move(part_in(shop, screens[at], "screen"), slot_of(tag, "screen"))
-        shop.plan_move(part_in(shop, keyboards[at], "keyboard"), slot_of(tag, "keyboard"))
+        send_part(edit shop, "screen", screens[at], tag)
+        send_part(edit shop, "keyboard", keyboards[at], tag)
       }
 
       _ = follow(text(shop), shop)

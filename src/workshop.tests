@@ -1,4 +1,4 @@
-import ./helpers { cart, expect_same, part_in, slot_of }
+import ./helpers { cart, expect_same, part_in, send_part, slot_of }
 import ./history { used_cart }
 
 fn good(name: Str, kind: Str) -> Part {
@@ -67,25 +67,25 @@ test "the catalog can't drop what's in use" {
 
 test "a move changes the plan and not today, and the part in the way goes to a bin" {
   var shop = cart(["a1 screen", "a2", "b1 board"])
-  shop.plan_move(part_in(shop, "b1", "screen"), slot_of("a1", "screen"))
+  send_part(edit shop, "screen", "b1", "a1")
   expect shop.is_whole("a1", :planned) and not shop.is_whole("a1", :today)
   expect shop.faults("b1", :planned) == ["board", "screen"]
   expect shop.place(part_in(shop, "a1", "screen"), :planned) == :bin(scrap)
 
-  shop.plan_move(part_in(shop, "a1", "bezel"), slot_of("a2", "bezel"))
+  send_part(edit shop, "bezel", "a1", "a2")
   expect shop.place(part_in(shop, "a2", "bezel"), :planned) == :bin(spares)
 }
 
 test "a part can't be moved into a model that isn't listed for it" {
   var shop = cart(["a1", "b1", "c1"])
-  expect shop.plan_move(part_in(shop, "a1", "screen"), slot_of("c1", "screen")) fails :misfit(_, _)
-  expect shop.plan_move(part_in(shop, "a1", "board"), slot_of("b1", "board")) fails :misfit(_, _)
+  expect send_part(edit shop, "screen", "a1", "c1") fails :misfit(_, _)
+  expect send_part(edit shop, "board", "a1", "b1") fails :misfit(_, _)
   expect shop.moving_parts().is_empty()
 }
 
 test "canceling a move leaves the part that it pushed out in place" {
   var shop = cart(["a1 screen", "a2 board"])
-  shop.plan_move(part_in(shop, "a2", "screen"), slot_of("a1", "screen"))
+  send_part(edit shop, "screen", "a2", "a1")
   shop.cancel_move(part_in(shop, each("a1", "a2"), "screen"))
   expect shop.moving_parts().is_empty()
 }
@@ -103,7 +103,7 @@ test "canceling a move doesn't take back the technician's own move to a shelf" {
 test "canceling one move of a circle cancels the circle" {
   var shop = cart(["a1", "a2", "a3"])
   for (from, to) in [("a1", "a2"), ("a2", "a3"), ("a3", "a1")] {
-    shop.plan_move(part_in(shop, from, "screen"), slot_of(to, "screen"))
+    send_part(edit shop, "screen", from, to)
   }
 
   expect shop.moving_parts().size == 3
@@ -114,7 +114,7 @@ test "canceling one move of a circle cancels the circle" {
 test "canceling a move in a chain cancels those behind it, and no others" {
   var shop = cart(["a1", "a2", "a3", "a4"])
   for (from, to) in [("a2", "a1"), ("a3", "a2"), ("a4", "a3")] {
-    shop.plan_move(part_in(shop, from, "screen"), slot_of(to, "screen"))
+    send_part(edit shop, "screen", from, to)
   }
 
   shop.cancel_move(part_in(shop, "a3", "screen"))
@@ -124,7 +124,7 @@ test "canceling a move in a chain cancels those behind it, and no others" {
 
 test "a plan is finished or cleared as a whole" {
   var shop = cart(["a1 screen", "a2 board"])
-  shop.plan_move(part_in(shop, "a2", "screen"), slot_of("a1", "screen"))
+  send_part(edit shop, "screen", "a2", "a1")
   is_finished = each(true, false)
   if is_finished { shop.finish_plan() } else { shop.clear_plan() }
   expect shop.moving_parts().is_empty() and shop.is_whole("a1", :today) == is_finished
@@ -133,13 +133,13 @@ test "a plan is finished or cleared as a whole" {
 test "a part can't be recorded in a slot that the plan fills" {
   var shop = cart(["a1"])
   shop.add_empty_machine("a2", "A")
-  shop.plan_move(part_in(shop, "a1", "screen"), slot_of("a2", "screen"))
+  send_part(edit shop, "screen", "a1", "a2")
   expect shop.add_part(good("A", "screen"), slot_of("a2", "screen")) fails :in_plan("a2")
 }
 
 test "a machine is removed with its parts, unless the plan needs it" {
   var shop = cart(["a1 screen", "a2 board", "a3"])
-  shop.plan_move(part_in(shop, "a2", "screen"), slot_of("a1", "screen"))
+  send_part(edit shop, "screen", "a2", "a1")
   expect shop.remove_machine(each("a1", "a2")) fails :in_plan(_)
   shop.remove_machine("a3")
   expect shop.machines.keys() == ["a1", "a2"] and shop.parts.size == 12
@@ -184,7 +184,7 @@ test "a new slot changes no machine's faults, and removing it again undoes it" (
 
 test "removing a slot doesn't take a spare or another model's part with it" {
   var shop = cart(["a1", "b1"])
-  shop.plan_move(part_in(shop, "a1", "screen"), slot_of("b1", "screen"))
+  send_part(edit shop, "screen", "a1", "b1")
   if each(true, false) { shop.finish_plan() }
   before = shop
   expect shop.remove_slot(Design { model: each("A", "B"), kind: "screen" }) fails :in_use(_, _)

@@ -1,5 +1,5 @@
 import ../helpers {
-  cart, dells, expect_same, four_dells_planned, on_tray, part_in, sample_cart, slot_of,
+  cart, dells, expect_same, four_dells_planned, on_tray, part_in, sample_cart, send_part,
 }
 import ./typist { Typist, choices, down, escape, has_line, moves_and_minutes, restart }
 
@@ -116,7 +116,7 @@ fn part_models(user: Typist, tag: Str) -> List<Text> {
 
 fn sample_with_move(kind: Str, from: Str, to: Str) -> Typist {
   var shop = sample_cart()
-  shop.plan_move(part_in(shop, from, kind), slot_of(to, kind))
+  send_part(edit shop, kind, from, to)
   Typist.new(shop)
 }
 
@@ -207,8 +207,8 @@ test "M does nothing on a part or a bin" {
 test "the message names each move that's dropped, and u brings them back" {
   var shop = sample_cart()
   shop.plan_move(part_in(shop, "CB-103", "bottom cover"), :bin("Spares"))
-  shop.plan_move(part_in(shop, "CB-103", "screen"), slot_of("CB-102", "screen"))
-  shop.plan_move(part_in(shop, "CB-104", "keyboard"), slot_of("CB-103", "keyboard"))
+  send_part(edit shop, "screen", "CB-103", "CB-102")
+  send_part(edit shop, "keyboard", "CB-104", "CB-103")
   var user = Typist.new(shop)
   expect words(user.press("{down}{down}MHP\r")).contains(
     "Dropped 2 moves that can't be made now: bottom cover from CB-103 to the Spares bin, "

@@ -1,4 +1,4 @@
-import ../helpers { cart, part_in, slot_of }
+import ../helpers { cart, part_in, send_part }
 import ./typist { Typist, down, has_line, left, right }
 
 test "the outline shows what works, and what each broken machine needs" {
@@ -20,7 +20,7 @@ test "a machine unfolds into its parts, and folds from any of them" {
 
 test "a planned move shows at both ends, with the machine that becomes whole" {
   var shop = cart(["a1 screen", "b1 board"])
-  shop.plan_move(part_in(shop, "b1", "screen"), slot_of("a1", "screen"))
+  send_part(edit shop, "screen", "b1", "a1")
   var user = Typist.new(shop)
   screen = user.press("{down}\r{typist.up}\r")
   expect has_line(screen, "▾ a1 A needs screen becomes whole, 12 min")
@@ -39,7 +39,7 @@ test "the selection stays on a part that's moved to a machine above it" {
 
 test "the selection stays at a slot whose new part is canceled" {
   var shop = cart(["a1 screen", "a2 board"])
-  shop.plan_move(part_in(shop, "a2", "screen"), slot_of("a1", "screen"))
+  send_part(edit shop, "screen", "a2", "a1")
   var user = Typist.new(shop)
   _ = user.press("\r{down.repeat(7)}c")
   expect has_line(user.press("x"), "screen missing") and user.state.shop.machines.size == 2

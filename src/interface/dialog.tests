@@ -1,5 +1,5 @@
 import random
-import ../helpers { part_in, sample_cart, slot_of }
+import ../helpers { part_in, sample_cart, send_part, slot_of }
 import ../model { Model, typical_slots }
 import ../workshop { Part, Workshop }
 import ./typist { Typist, down, has_line, listed, moves_and_minutes }
@@ -71,7 +71,7 @@ fn cart_of_nested_names(seed: Size) -> Workshop {
     _ = shop.add_part(Part { design: screens[at], condition: :good }, :bin(name))
   }
 
-  shop.plan_move(part_in(shop, names[1], "screen"), slot_of(names[0], "screen"))
+  send_part(edit shop, "screen", names[1], names[0])
   shop.set_condition(part_in(shop, names[2], "screen"), :bad)
   shop
 }

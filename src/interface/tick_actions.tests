@@ -1,4 +1,4 @@
-import ../helpers { dells, four_dells, four_dells_planned, part_in, sample_cart, slot_of }
+import ../helpers { dells, four_dells, four_dells_planned, sample_cart, send_part, swap_parts }
 import ../record
 import ./typist { Typist, choices, down, escape, has_line, moves_and_minutes, restart }
 
@@ -59,8 +59,7 @@ fn named(screen: Str) -> List<Text> {
 
 fn trading_screens() -> Typist {
   var shop = four_dells()
-  shop.plan_move(part_in(shop, "C", "screen"), slot_of("A", "screen"))
-  shop.plan_move(part_in(shop, "A", "screen"), slot_of("C", "screen"))
+  swap_parts(edit shop, "screen", "C", "A")
   Typist.new(shop)
 }
 
@@ -79,9 +78,7 @@ test "machines that trade in a circle are ticked off together" {
 // Each machine gives its screen to the one before it.
 fn chain(tags: [Text]) -> Typist {
   var shop = dells(tags.map(tag => tag[..]))
-  for at in 1..tags.size {
-    shop.plan_move(part_in(shop, tags[at], "screen"), slot_of(tags[at - 1], "screen"))
-  }
+  for at in 1..tags.size { send_part(edit shop, "screen", tags[at], tags[at - 1]) }
 
   Typist.new(shop)
 }

@@ -1,6 +1,6 @@
 import unicode
 import ../catalog { Design }
-import ../helpers { cart, expect_same, part_in, random_cart, slot_of }
+import ../helpers { cart, expect_same, part_in, random_cart, send_part }
 import ../model { Model, typical_slots }
 import ../record
 import ../workshop { Workshop }
@@ -64,7 +64,7 @@ fn cart_of_long_names(filler: Str) -> Workshop {
   for tag in names[3..5] { shop.add_machine(tag, names[0]) }
   shop.add_bin(names[5])
   shop.plan_move(part_in(shop, names[4], "battery"), :bin(names[5]))
-  shop.plan_move(part_in(shop, names[3], "battery"), slot_of(names[4], "battery"))
+  send_part(edit shop, "battery", names[3], names[4])
   shop
 }
 
