@@ -17,29 +17,26 @@ pub fn cart(lines: [Str]) -> Workshop {
   catalog.set_fit(Design { model: "A", kind: "screen" }, "B", true)
   catalog.set_fit(Design { model: "B", kind: "screen" }, "A", true)
   shop.set_catalog(catalog)
-  for line in lines {
-    words = line.words().list()
-    shop.add_machine(words[0], words[0][..1].upper_ascii())
-    for kind in words[1..] { shop.set_condition(part_in(shop, words[0], kind), :bad) }
-  }
-
+  for line in lines { add_with_faults(edit shop, line, line[..1].upper_ascii()) }
   shop
 }
 
-const sample: [u8] = embed "../sample/cart.json"
+// The line is the machine's tag, and then the kinds of its bad parts.
+fn add_with_faults(edit shop: Workshop, line: Str, model: Str) {
+  words = line.words().list()
+  shop.add_machine(words[0], model)
+  for kind in words[1..] { shop.set_condition(part_in(shop, words[0], kind), :bad) }
+}
 
-pub fn sample_cart() -> Workshop { record.decode(sample) }
+pub const sample_file: [u8] = embed "../sample/cart.json"
+
+pub fn sample_cart() -> Workshop { record.decode(sample_file) }
 
 // Builds a cart of Dell 3100s from lines such as "CB-2 keyboard screen", which name the bad parts.
 pub fn dells(machines: [Str]) -> Workshop {
   var shop = Workshop.new()
   shop.change_catalog((edit models) => models.add_model("Dell 3100", Model.new(typical_slots)))
-  for line in machines {
-    words = line.words().list()
-    shop.add_machine(words[0], "Dell 3100")
-    for kind in words[1..] { shop.set_condition(part_in(shop, words[0], kind), :bad) }
-  }
-
+  for line in machines { add_with_faults(edit shop, line, "Dell 3100") }
   shop
 }
 

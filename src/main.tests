@@ -5,7 +5,7 @@ import server/scenarios {
   HostProcess, becomes_true, main_host, read_file, remove_file, run_command, start_command,
   write_file,
 }
-import ./helpers { cart, expect_same, send_part }
+import ./helpers { cart, expect_same, sample_file, send_part }
 import ./interface/typist { down, escape }
 import ./workshop { Workshop }
 
@@ -335,7 +335,7 @@ test "p writes the instructions to a file, but never over the cart" with scenari
 
 test "p says so if the sheet's folder is missing, and doesn't make it" with scenarios {
   scenarios.run(main, autostart: false, () => {
-    write_file("cart.json", sample)
+    write_file("cart.json", sample_file)
     program = start_command("--sheet nowhere/out.txt cart.json", has_terminal: true)
     press(program, "", "Spares")
     press(program, "/CB-104\r{down.repeat(6)}mCB-102\r3p", "\nCan't write the instructions:")
@@ -403,12 +403,10 @@ test "p doesn't write through a link to a cart that has been deleted" with scena
   })
 }
 
-const sample: [u8] = embed "../sample/cart.json"
-
 test "the sample cart is ticked off down its printed sheet, with a restart on the way"
     with scenarios {
   scenarios.run(main, autostart: false, () => {
-    write_file("cart.json", sample)
+    write_file("cart.json", sample_file)
     var program = start()
     press(program, "S\r3p", "ready to print")
     paper = (read_file("bench-sheet.txt") else panic("nothing was printed")).lines()

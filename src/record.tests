@@ -1,4 +1,4 @@
-import ./helpers { cart, expect_same, part_in, send_part }
+import ./helpers { cart, expect_same, part_in, sample_file, send_part }
 import ./history { used_cart }
 import ./interface/typist { Typist, moves_and_minutes }
 
@@ -55,10 +55,8 @@ test "a file's push goes to the bin for its part's condition, and a chosen move 
   expect alone.place(part_in(alone, "b1", "screen"), :planned) == :bin(saved_bin)
 }
 
-const sample: [u8] = embed "../sample/cart.json"
-
 test "the sample cart is read, and reads back the same once it's saved" {
-  shop = decode(sample)
+  shop = decode(sample_file)
   expect shop.catalog.models.keys() == ["Dell 3100", "HP 11 G8", "Lenovo 100e"]
   expect shop.is_whole("CB-101", :today) and shop.faults("CB-102", :today) == ["screen"]
   expect_same(decode(encode(shop)), shop)
@@ -109,7 +107,7 @@ test "a file's kinds of part are put in lower case, as typed ones are" {
 }
 
 test "an older file can need its kinds, its tray and a push repaired, all at once" {
-  var saved = json.decode_saved<Record>(sample)
+  var saved = json.decode_saved<Record>(sample_file)
   spare = PartRecord {
     kind: "SCREEN",
     model: "Dell 3100",

@@ -3,7 +3,7 @@ import ../catalog { Catalog }
 import ../helpers { cart, inventory, part_in, sample_cart }
 import ../history { used_cart }
 import ./plan_actions
-import ./typist { Typist, down, escape, has_line, listed }
+import ./typist { Typist, dialog_rows, down, escape, has_line, listed }
 
 // Starts on the Models screen, at model A's part in this row.
 fn at_row(shop: Workshop, row: Size) -> Typist {
@@ -158,7 +158,7 @@ fn with_three_lenovos() -> Typist {
 test "the list of fits shows both models' long names whole" {
   var user = with_three_lenovos()
   screen = user.press("{down.repeat(6)}f")
-  rows = screen.lines().filter_map(line => line.split_text("│").get(1)).map(row => "{row.trim()}")
+  rows = dialog_rows(screen)
   expect rows[1..9] == [
     "[ ] {lenovo} Intel screen",
     "fits {lenovo} MTK",

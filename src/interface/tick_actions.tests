@@ -1,6 +1,6 @@
 import ../helpers { dells, four_dells, four_dells_planned, sample_cart, send_part, swap_parts }
 import ../record
-import ./typist { Typist, choices, down, escape, has_line, moves_and_minutes, restart }
+import ./typist { Typist, choices, dialog_rows, down, escape, has_line, moves_and_minutes, restart }
 
 test "a donor is ticked off with no question, and then each machine that it helps" {
   var user = Typist.new(four_dells_planned())
@@ -52,7 +52,7 @@ test "a donor can't be removed, and each tick's message says what it recorded" {
 
 // Returns the machines that the question on the screen names.
 fn named(screen: Str) -> List<Text> {
-  inside = screen.lines().filter_map(line => line.split_text("│").get(1)).join(" ")
+  inside = dialog_rows(screen).join(" ")
   (_, some(rest)) = inside.cut_text("waits for ") else panic("nothing is asked: {screen}")
   rest.cut('.').0.split(',').map(tag => "{tag.trim()}")
 }

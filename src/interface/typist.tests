@@ -45,6 +45,11 @@ pub fn listed(user: Typist) -> List<Text> {
   menu.matches().map(at => menu.choices[at].label)
 }
 
+// Returns the text between the borders of the dialog that's on the screen.
+pub fn dialog_rows(screen: Str) -> List<Text> {
+  screen.lines().filter_map(line => line.split_text("│").get(1)).map(row => "{row.trim()}")
+}
+
 // Quits, and starts again from the file.
 pub fn restart(edit user: Typist) {
   user = Typist.new(record.decode(record.encode(user.state.shop)))

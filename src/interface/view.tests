@@ -5,7 +5,7 @@ import ../model { Model, typical_slots }
 import ../record
 import ../workshop { Workshop }
 import ./outline
-import ./typist { Typist, down, escape, has_line, up }
+import ./typist { Typist, dialog_rows, down, escape, has_line, up }
 
 test "the keys for the selected row are listed above those that always work" {
   var user = Typist.new(cart(["a1 screen"]))
@@ -110,7 +110,7 @@ test "at any width, the selected fit is shown whole" (
   _ = user.press("2{down}{down}f")
   for at, label in typist.listed(user) {
     screen = user.press(if at == 0 { "" } else { down })
-    inside = screen.lines().filter_map(line => line.split_text("│").get(1)).join("")
+    inside = dialog_rows(screen).join("")
     expect inside.replace("┃", "").replace(" ", "").contains(label.replace(" ", ""))
   }
 }
