@@ -99,9 +99,9 @@ test "the plan has the moves that I asked for, and only pushes out what's in the
       if rng.below(2) == 0 { state.redo() } else { wishes = earlier }
     }
 
-    for id in screens(state.shop) {
+    for id, part in state.shop.parts {
       from = state.shop.place(id, :today)
-      wanted = destination(wishes, from, state.shop.part(id).condition)
+      wanted = destination(wishes, from, part.condition)
       expect (from, state.shop.place(id, :planned)) == (from, wanted)
     }
   }

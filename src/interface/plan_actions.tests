@@ -3,7 +3,6 @@ import random
 import ../helpers { cart, four_dells_planned, on_tray, part_in, sample_cart, slot_of }
 import ../history { used_cart }
 import ../record
-import ./cart_actions
 import ./typist { Typist, down, escape, has_line, moves_and_minutes, restart }
 
 // Opens the menu of places for the first machine's screen.
@@ -186,42 +185,6 @@ test "in a file that doesn't say, a move to Scrap is a push just if another part
   if not was_replaced { send_battery(edit user, "a2", "a1") }
   at_battery(edit user, "a2", "c")
   expect moves_and_minutes(user) == if was_replaced { (0, 0) } else { (1, 7) }
-}
-
-test "a part only goes where it was sent, or to Spares or Scrap to make way" (seed: Size) {
-  shop = cart(["a1 screen", "a2", "a3 board", "a4 screen board", "a5 board"])
-  tags = shop.machines.keys()
-  places = tags.map(tag => slot_of(tag, "screen")) + [Place.bin("Spares"), :bin("Scrap")]
-  var state = App.new(shop), rng = random.new(u64(seed))
-  var screens = tags.map(tag => part_in(shop, tag, "screen")), sent = Map<PartId, Place>()
-  for _ in 0..12 {
-    id = rng.choice(screens) else break
-    match rng.below(9) {
-      0 => {
-        cart_actions.remove(edit state, :part(id, :today))
-        screens.retain(other => other != id)
-      }
-      1 | 2 => cancel_move(edit state, id)
-      3 => {
-        moves = suggestion.suggest(state.shop, ["a1"])
-        accept(edit state, moves)
-        for one in moves { sent[one.part] = :slot(one.to) }
-      }
-      else => {
-        place = places[rng.below(places.size)]
-        move(edit state, id, place)
-        sent[id] = place
-      }
-    }
-
-    moving = state.shop.moving_parts()
-    sent.retain((part, _) => moving.has(part))
-    for part in moving {
-      target = state.shop.place(part, :planned)
-      is_replaced = state.shop.planned.occupant(state.shop.place(part, :today)) is not none
-      expect sent.get(part) == target or (is_replaced and target is :bin("Spares" | "Scrap"))
-    }
-  }
 }
 
 test "c on a machine gives up on it, and its parts stay in Tray, to be suggested again" {
