@@ -4,18 +4,15 @@
 Then it does the same with a plan that was made by hand, and trades parts in circles. Some of
 each plan is then ticked off. Last, it corrects the model of a machine in those circles.
 """
-import fcntl
 import json
 import os
-import pty
 import random
 import re
-import select
-import struct
 import subprocess
 import sys
-import termios
 import time
+
+from terminal import read, start_program
 
 MACHINES = int(sys.argv[1]) if len(sys.argv) > 1 else 1000
 # Each kind has its minutes, its cover and its chance of being bad.
@@ -82,22 +79,14 @@ def most_possible(models, parts):
 
 def type_on_terminal(*turns):
     """Starts the program, types each turn's keys and waits for its text, and then quits."""
-    keyboard, terminal = pty.openpty()
-    fcntl.ioctl(terminal, termios.TIOCSWINSZ, struct.pack("4H", 24, 80, 0, 0))
-    program = subprocess.Popen([os.environ["PROGRAM"], "cart.json"], stdin=terminal, stdout=terminal)
-    os.close(terminal)
-    try:
+    with start_program() as (program, keyboard):
         for keys, expected in [(b"", b"M0"), *turns]:
-            start, screen = time.monotonic(), b""
+            start = time.monotonic()
             os.write(keyboard, keys)
-            while expected not in screen:
-                assert select.select([keyboard], [], [], 120)[0], f"no {expected} in {screen}"
-                screen += os.read(keyboard, 65536)
+            read(keyboard, 120, expected)
             print(f"{keys}: {time.monotonic() - start:.2f} s")
         os.write(keyboard, b"q")
         assert program.wait(60) == 0
-    finally:
-        program.kill()
 
 
 def print_sheet():

@@ -1,16 +1,11 @@
 #!/usr/bin/env python3
 """Tells the built program, $PROGRAM, to end during a long search that follows a change."""
-import fcntl
 import json
 import os
-import pty
 import random
-import select
 import signal
-import struct
-import subprocess
-import termios
-import time
+
+from terminal import read, start_program
 
 
 def slow_cart():
@@ -35,29 +30,11 @@ def slow_cart():
     return {"models": models, "machines": machines, "bins": []}
 
 
-def read(keyboard, seconds, until=None):
-    """Returns what the program writes in this time, or until it writes that text or ends."""
-    deadline, output = time.monotonic() + seconds, b""
-    while not (until and until in output):
-        if not select.select([keyboard], [], [], max(deadline - time.monotonic(), 0))[0]:
-            break
-        try:
-            output += os.read(keyboard, 65536)
-        except OSError:
-            break
-    assert not until or until in output, f"no {until} in {output}"
-    return output
-
-
 def end_during_search(ending, is_damaged):
     """Adds a bin and presses S. Returns what's written before the signal, and after it."""
     with open("cart.json", "w") as file:
         json.dump(slow_cart(), file)
-    keyboard, terminal = pty.openpty()
-    fcntl.ioctl(terminal, termios.TIOCSWINSZ, struct.pack("4H", 24, 80, 0, 0))
-    program = subprocess.Popen([os.environ["PROGRAM"], "cart.json"], stdin=terminal, stdout=terminal)
-    os.close(terminal)
-    try:
+    with start_program() as (program, keyboard):
         read(keyboard, 60, b"M0")
         if is_damaged:
             with open("cart.json", "w") as file:
@@ -71,9 +48,6 @@ def end_during_search(ending, is_damaged):
         after = read(keyboard, 60)
         program.wait(60)
         return before, after
-    finally:
-        program.kill()
-        os.close(keyboard)
 
 
 for ending in [signal.SIGHUP, signal.SIGTERM, signal.SIGKILL]:
