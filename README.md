@@ -1,24 +1,66 @@
 # Laptop Donor Bench
 
-A full-screen terminal program for a cart of broken school laptops. You record each machine's good
-and bad parts, and move parts between machines in an outline. It shows which machines become whole,
-suggests donors, and prints bench instructions that open each machine once.
+This is a full-screen terminal program for a technician who has a cart of broken school laptops and no
+money for spares. You record which parts of each machine are good and which are bad, and plan moves of
+parts between machines. The program shows which machines become whole, suggests donors, and prints a
+sheet of bench instructions that opens each machine once.
+
+## Try it
+Run these commands in this folder. They build the program, and open a copy of the sample cart.
 
     stet build
     cp sample/cart.json tmp/cart.json
     tmp/main tmp/cart.json
 
-Press `S` and Enter to plan the whole sample cart, `3` to read the instructions, and `q` to quit.
-Then this writes the instructions to standard output, which you can pipe to a printer:
+Press `S` to have repairs suggested, and Enter to accept them. The top line now says
+`1 of 12 work → 8 after 16 moves, 135 min`. Press `q` to quit, and then ask for the sheet:
 
     tmp/main --print tmp/cart.json
 
-To start your own cart, name a file that doesn't exist yet. Changes are saved as you make them.
+It goes to standard output, so you can pipe it to a printer. It begins like this:
+
+    BENCH INSTRUCTIONS
+    11 machines to open, once each. 135 min of screwdriver time.
+    Working machines: 1 today, 8 afterward.
+
+## Mending your own cart
+Start the program with the name of a file that doesn't exist yet, as in `tmp/main my-cart.json`. Your
+changes are saved there as you make them. `1`, `2` and `3` switch between the Cart, Models and Bench
+screens, and the arrows move the selection. `u` undoes a change, `U` redoes it, and `q` quits.
+
+1. **Describe each model.** On the Models screen, press `a`, type its name and press Enter. It starts
+   with six typical parts. On a part, `t` sets the minutes that it takes to come out, `c` lists what
+   has to come out first, and `f` lists the other models that it fits.
+2. **Record each machine.** On the Cart screen, press `a`, choose its model, and enter its asset tag.
+   Every part starts out good, so go down to each bad one and press Space, or `x` if it's missing. A
+   machine works when every slot of its model holds a good part. To record a loose part, press `n` on
+   a bin.
+3. **Plan the repairs.** Press `S` to have repairs suggested for the whole cart, or `s` for the selected
+   machine or part. To move a part yourself, press `m` on it and choose a machine or a bin. This only
+   changes the *plan*, and the record still says where each part is today.
+4. **Print the sheet.** The Bench screen shows it. There `p` writes it to bench-sheet.txt, or to the
+   file that you named with `--sheet` when you started the program.
+5. **Tick off the work.** Follow the sheet from the top, and as you close each machine, press `t` and
+   Enter on the Bench screen. That records its steps as done. **If the plan trades parts in a circle,
+   this can tick off a machine that you haven't touched.** Such a sheet says "Make room for" near its
+   top. In that case, type the machine's tag after `t`, before you press Enter.
+
+If the machine that you tick off is to get a part that's still in another, you're asked whether to tick
+them off together. A part that has come out for a machine that's still to do waits in the Tray bin. You
+can also press `d` once at the end, which records the whole plan as done.
+
+A part that's in the way of a move is *pushed out*, to the Spares bin if it's good and to Scrap if it's
+bad, even if you mark it later. It goes back if nothing is to take its slot after all. To make that move
+your own, so that it stands, press `m` on the part and choose a place, which may be the same bin.
+
+If you entered a machine as the wrong model, press `M` on its heading to *correct* it. The old model's
+parts that are in it today become the new model's, wherever they came from. A slot that only the new
+model has gets a good part, and one that only the old model has goes, with its part. Planned moves carry
+on, except any that no longer fit, which are dropped and named.
 
 ## Keys
-`1`, `2` and `3` switch screens, the arrows move, `u` undoes, `U` redoes and `q` quits. The bottom of
-the screen lists the keys for the selected row. In a menu, typing narrows the list, and the whole name
-of a machine, bin or model puts it first.
+The bottom of the screen lists the keys for the selected row. In a menu, typing narrows the list, and
+the whole name of a machine, bin or model puts it first.
 
 | Screen | Key | What it does |
 |-|-|-|
@@ -38,154 +80,96 @@ of a machine, bin or model puts it first.
 | | `t` | List the machines that are left, and tick one off |
 | | `d`, `x` | Record the whole plan as done, or clear it |
 
-A move only changes the *plan*. The record of where parts are today changes when you tick off
-some of the work with `t`, or all of it with `d`. A part that has come out for another machine then
-waits in the Tray bin. If a machine is to get a part that's still in another, you're asked whether to
-tick them off together. To work down a printed sheet, press `t` and Enter on the Bench screen as you
-close each machine.
+## Limits
+**The screen**
+- If you mark a pushed-out part from its "+" row under Spares or Scrap, that row goes to the other bin
+  and the selection stays behind. A second Space can then mark a neighbor, so use `u` to go back.
+- In a very short window, a menu's selection goes out of sight, and Enter still acts on it. At 80
+  columns, that happens with fewer than four rows, and a long line in the list of fits needs six.
+- A name that's too long for its column loses its middle to "…". Names that differ only there look
+  alike until you widen the window.
+- Undo takes a lot of memory on a large cart. With 1,000 machines, 100 changes take about 390 MB.
 
-A part that's in the way of a move is *pushed out*, to Spares if it's good and to Scrap if it's bad,
-even if you mark it later. It goes back if nothing is to take its slot after all. A move that you
-choose is yours, and stands. To make a push your own, press `m` on the part and choose a place, which
-may be the same bin.
+**Suggestions and the plan**
+- `S` isn't sure to find the best plan. On a cart where one repair blocks two others, it has mended 532
+  machines when 600 were possible.
+- A suggestion never takes a part from a machine that it mends, so you have to plan such a relay
+  yourself. `S` may then say "No more machines can be made whole", although one can be.
+- A good part that's already planned to move isn't offered, even if it's only going to Spares.
+- The screen waits for a search, and so does Ctrl-C. 140 machines take about 2 s with 5 models of 12
+  parts, but 27 s with 20 models of 25 parts that are mostly shared.
+- Giving up on a machine also cancels any move that was to refill one of its donors' slots. That can
+  drop the donor's own repair, and the message doesn't say so.
 
-If a machine was entered as the wrong model, press `M` on its heading. All of the old model's parts
-that are in it today become the new model's, wherever they came from, even another machine or a bin.
-Each stays good or bad. Other models' parts stay what they are, and so do parts that have left. A slot
-that only the new model has gets a good part, and one that only the old model has goes, with its part.
-
-Planned moves carry on, except any that no longer fit, which are dropped and named. If the machine
-holds another model's part that doesn't fit the new one, the correction is refused. List that fit on
-the Models screen, or record the part as taken out, and try again.
-
-On the Cart and Models screens, a name that's too long for its column loses its middle to "…". Names
-that differ only in the middle may then still look alike, until you widen the window. The list of fits
-shows both models' names whole, on more than one row if need be.
-
-## Limits of the suggestions
-- A suggestion never takes a part from a machine that it mends. Say that a1 needs a battery and b1 a
-  screen, and the only spare screen fits a1 but not b1, while a1's fits b1. Only a1 is mended, and you
-  have to plan the relay yourself.
-- The search always does all its rounds, and the screen waits for it. 140 machines take about 2 s with
-  5 models of 12 parts, but 27 s with 20 models of 25 parts that are mostly shared. The cart is saved
-  first, or the screen warns that it can't be.
-
-## What's proved
-These proofs are about the cart and the changes to it. They don't rule out a crash. That a key makes
-the right change, and that the screen and the sheet show the result, is only tested.
-
-**In every cart,** even one from a file that was edited by hand:
-- Every part is in exactly one machine or bin, today and in the plan, and no slot holds two.
-- A machine only holds its own model's parts, and those that are listed as fitting it.
-- No two machines, bins or models have names that differ only in case.
-- A machine counts as working just when every slot of its model holds a good part, and its faults are
-  just the slots that don't.
-- A part is only pushed out while another is to take its slot. It's then planned for Spares if it's
-  good, and for Scrap if it's bad.
-
-**Planning**
-- A part can be moved to any bin, and to any machine that it fits. That never loses, copies or changes
-  a part.
-- Moving a part changes the plan for at most two others. The part that was to be in the new slot stays
-  where it is today, or is pushed out if that place is taken. A part that was pushed out by the move
-  that you've replaced now stays where it is.
-- Canceling a move leaves that part where it is today, along with any that was to take its slot (and
-  so on down the chain), and one that it was to push out. No other move changes.
-- After giving up on a machine, no part is to move into it, and none is sent anywhere new. That it
-  cancels no more than `c` on each of those parts would is only tested.
-- Your own move of a part to a bin stands when you move, cancel or remove another part, give up on a
-  machine or accept a suggestion.
-- No suggestion takes a part from a machine that works today, or that the plan already makes whole.
-  Apart from those, the list of donors for a slot has every good part that fits and isn't planned to
-  move, and no others.
-
-**The work and its time**
-- Each machine that a part enters or leaves is opened once, and no other is opened. Putting that work
-  in order and printing it is only tested.
-- A machine's time counts each part that leaves or enters it once. A part that's only in the way counts
-  once for coming out and once for going back, however many lie under it. Nothing else is counted, and
-  the plan's total is the sum of the machines' times.
-- The totals and the instructions are worked out again after every change.
-
-**Ticking off**
-- A machine is ticked off with just the machines that it waits for, directly or through others. They
-  then hold what the plan gives them, and every other machine holds what it did. What came out is in
-  its bin, or in Tray if it's for a machine that's still to do.
-- Ticking off a bin records just its moves to other bins.
-- No tick changes where a part is to end up, or whether its move is yours or a push.
-
-**Correcting the record**
-- Recording or marking a part leaves every other part as it was, today and in the plan. So does adding
-  a machine or a slot, or removing a bin or a model. Marking a part only changes its own move if that's
-  a push, and it stays one.
-- Removing a part takes only that part, removing a machine only the parts in it, and removing a slot
-  only the model's own parts that sit in it.
-- Correcting a machine's model makes no part good or bad, and changes nothing that another machine or
-  a bin holds today. The machine keeps its place. The old model's parts in it become the new model's,
-  and just the new slots get a good part.
-- In a correction, a part whose slot is gone goes too, with its move. Your other moves stand if they
-  still fit, and no part is sent anywhere new unless it's pushed out.
-- A correction is refused just when the machine holds another model's part that wouldn't fit.
+**Correcting a model**
+- A correction is refused while the machine holds another model's part that doesn't fit the new one.
+  List that fit on the Models screen, or record the part as taken out, and try again.
+- If you correct two machines, the first correction can drop a move between them that would fit again
+  after the second. You have to plan it again.
+- If a correction removes a slot and another brings it back, its part is good, even if it was bad
+  before. So take back a mistaken correction with `u`, and not with `M`.
 
 **Files**
-- What's saved lists each part once, with where it is and where it's going. If that list is accepted
-  on reading, it gives back just those parts and places. The rest of saving is only tested, including
-  the file itself, the models, whose move each is, and mending an older file's push to the wrong bin.
-- Only saving the cart and printing the sheet can write a file. The sheet is only written after
-  checking that its file isn't the cart's. How that's checked is only tested.
+- A cart's file that's been deleted or damaged is only noticed at your next change. If you quit before
+  that, you aren't told.
+- If someone else has changed the file, your next change shows their version, and `u` brings back yours.
+  They aren't told that you've replaced theirs. Until that change, `p` still prints your old plan.
+- `p` overwrites whatever `--sheet` names without asking, even another cart. Only the open cart is safe.
 
-## What's checked on every call
-The search for repairs isn't proved. Its answer is checked before it's shown, and again before it's
-added to the plan. An answer that failed would be dropped with a panic, which no test has seen.
+## What's proved, and what's only tested
+The brief, SPEC.md, has three rules.
 
-It's proved that moves which pass the check fit, and use each part and each slot once. After them,
-each machine that gets a part will work, and no donor will. Each machine that was going to work still
-will, and no other good part's plan changes.
+1. **Every part is in exactly one machine or bin, and fits only the models listed for it.** This is
+   proved of every cart, both today and in the plan, even one from a file that was edited by hand.
+2. **Removing a covering part is charged once per opening.** It's proved that a part which is only in
+   the way is charged once for coming out and once for going back, however many lie under it, and that
+   the plan's time is the sum of the machines' times.
+3. **A working machine is never suggested as a donor.** This is proved of the list of donors for one
+   part. The search behind `S`, and `s` on a machine, isn't proved, so there the rule is checked on
+   every call. It's proved that moves which pass that check take nothing from a working machine, and
+   make whole each machine that gets a part. An answer that failed would be dropped with a panic.
 
-## What's only tested
-Many of these tests draw carts from a random history of changes, with long plans and odd models.
+These things are proved too:
+- Planning a move never loses, copies or changes a part. A part is only pushed out while another is to
+  take its slot, and then to the bin for its condition.
+- Your own move of a part to a bin stands when you move, cancel or remove another part.
+- Machines that are ticked off hold what the plan gave them, and other machines hold what they did. No
+  tick changes where a part is to end up.
+- Correcting a model makes no part good or bad, and changes nothing that another machine or a bin holds
+  today.
+- The list of parts that's made for saving has each part once, with where it is and where it's going.
 
-- That a suggestion is found when there is one, and how good it is. The search isn't sure to find the
-  best plan. It matches trying every plan on about 450 small carts, and mends as many machines as the
-  parts allow on one of 1,000, in about a second. Those models have six parts.
-- That the extra time quoted for a donor is what the plan then grows by.
-- That the printed instructions can be followed in order, with each step under its own machine's
-  heading, and that they open each machine once, end as the plan showed, and give the right time,
-  warnings and bench room. The tests follow the sheet's text for random plans on up to 30 machines,
-  for every way that four can trade screens and keyboards, and for two plans on 1,000.
-- That after each tick, in any order, the record is what following those steps of the sheet leaves on
-  the bench, the time falls by just theirs, and the new sheet can be followed. That the last tick leaves
-  what `d` would.
-- That the other machines keep their order while you tick down a sheet with no circle, and that a donor
-  comes close before a machine that it helps.
-- That a correction pushes out just the parts that planning your moves afresh would, on carts that
-  trade across models. Its message, and that one `u` takes it back.
-- That a file's own "tray" becomes the Tray.
-- That a saved file is always accepted, and that the JSON gives back the same models, fits, machines,
-  bins and parts.
-- That renaming changes one name and nothing else. That renaming, or undoing or redoing it, leaves each
-  screen's rows, what's unfolded and what's selected as they were.
-- That typing a whole name puts its lines first, in each menu of machines, bins or models.
-- That a long name keeps its end in each column, and that a fit is shown whole.
-- That a save never overwrites a file that can't be read, or a version that you haven't seen, and
-  leaves a whole file after a disk fault or a power cut.
-- That a change is either saved, or else warned of on the screen and printed at the end. That it's
-  saved or warned of before a search begins, and isn't lost to a signal during a long one.
-- That the plan has just the moves that you asked for and the pushes that they need, after any run of
-  moves, marks, cancels, removals, suggestions, undos and restarts. That a file keeps whose move each
-  is.
-- That two paths are seen to name one file, through links and after it's been deleted.
-- That setting a time, or ticking a cover or a fit, changes that fact and no other. Adding and
-  removing a model's slots. Undo, the selection, the screens and their keys.
+The proofs are about the cart and the changes to it, and they don't rule out a crash. These things are
+only tested:
+- The sheet can be followed as it's printed, before or after a tick. It opens each machine once, takes
+  the time that it says, and ends as planned.
+- The search does as well as trying every plan on about 450 small carts, and quoted times are right.
+- A file reads back as it was saved, and older files open. A full disk, a request to end the program or
+  someone else's save loses no change without a warning.
+- Each key makes the right change, and the screens show the result. That includes undo, renaming and
+  keeping the selection.
+
+`stet prove --list-claims` lists all that's proved, and `stet test --scripts` runs the tests.
 
 ## The code
+The cart, its rules and its file are in src/. Only main.stet and some tests use src/interface/, which
+has the screens and what their keys do. Each module's tests are beside it.
+
 | In src/ | What it has |
 |-|-|
+| main | The command line, the event loop and printing |
 | model, catalog | How a model comes apart, and which models share parts |
-| names, refusal | Which names are allowed, and why a change was refused |
-| layout, workshop, plan, progress, corrections, remodeling | Where every part is, and the changes that are allowed |
+| names, refusal, renaming | Which names are allowed, why a change was refused, and changing a name |
+| layout, workshop, plan, progress, removal, model_edits, correction | Where every part is, and the changes that are allowed |
 | opening, schedule, sheet | The work on each machine, its order, and the printed instructions |
 | donors, suggestion, search, matching, vetting | Which parts are free, the search for repairs, and the check of its answer |
-| record, to_record, from_record, storage | The saved file |
-| app, dialog, outline, recording, modeling, planning, ticking, renaming | The interface's state and actions |
-| view, cart_screen, model_screen, bench_screen, dialog_view, look, shortening | The screens and keys |
+| record, to_record, from_record, storage | The saved file's format, and writing and reading it |
+| older_files, record_entries | Repairs to older files, and the terms for the claims about saving |
+
+| In src/interface/ | What it has |
+|-|-|
+| app, dialog, outline, model_outline | The interface's state, undo, and the rows of the two outlines |
+| selection | What's selected and unfolded, and keeping that across a change |
+| cart_actions, model_actions, plan_actions, tick_actions, rename_actions | What the keys do |
+| autosave, search_actions | When the cart is saved, and when a search runs |
+| view, cart_screen, model_screen, bench_screen, dialog_view, key_help, look, shortening | The screens and their keys |
